@@ -1,0 +1,58 @@
+// Turns time into frames. It's all in whole numbers, so that the rounding can be proved.
+import json { Json }
+
+// A game's frames per second, such as 59.94.
+pub type Fps = Decimal(2)
+pub type Rate = Fps where 10 <= it <= 240, "Use from 10 to 240 frames a second."
+
+// A time in microseconds.
+pub type Micros = Int
+
+// Plots and averages are finer than a verdict is, and count in thousandths of a frame.
+pub type Fine = Int
+pub const fine_per_frame = 1000
+const half_frame = fine_per_frame / 2
+
+// This is a minute at 60 frames a second.
+pub const longest_wait = 3600
+pub type Frame = Int where 0 <= it <= longest_wait, "Use a whole number from 0 to 3600."
+
+// The frames on which an input is allowed, counting from its reference input. Both ends are
+// allowed.
+pub data FrameWindow { earliest: Int, latest: Int }
+  where 0 <= earliest <= latest <= 2 * longest_wait
+
+FrameWindow is Json
+
+pub fn to_fine(elapsed: Micros, rate: Rate) -> Fine { (elapsed * rate.units).floor_div(100_000) }
+
+pub fn to_micros(fine: Fine, rate: Rate) -> Micros { (fine * 100_000).floor_div(rate.units) }
+
+// Half a frame rounds up.
+pub fn nearest_frame(fine: Fine) -> Int { (fine + half_frame).floor_div(fine_per_frame) }
+
+pub fn whole_frames(elapsed: Micros, rate: Rate) -> Int {
+  // The answer is within half a frame of the exact one. The unit here is a frame over 100 million.
+  spec error = elapsed * rate.units - result * 100_000_000
+  claim -50_000_000 <= error < 50_000_000
+
+  nearest_frame(to_fine(elapsed, rate))
+}
+
+pub fn FrameWindow.allows(self, frame: Int) -> Bool { @earliest <= frame <= @latest }
+
+pub fn FrameWindow.width(self) -> Int { @latest - @earliest + 1 }
+
+// The best moment to aim for.
+pub fn FrameWindow.middle(self) -> Fine { (@earliest + @latest) * half_frame }
+
+// The first moment that rounds to a frame of the window.
+pub fn FrameWindow.opens(self) -> Fine { @earliest * fine_per_frame - half_frame }
+
+// The first moment after that which doesn't.
+pub fn FrameWindow.closes(self) -> Fine { @latest * fine_per_frame + half_frame }
+
+// The box that's drawn for a window holds exactly the moments that the window allows.
+pub proof fn edges_agree_with_frames(window: FrameWindow, moment: i32) {
+  claim (window.opens() <= moment < window.closes()) == window.allows(nearest_frame(moment))
+}

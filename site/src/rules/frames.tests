@@ -1,0 +1,28 @@
+test "time rounds to the nearest frame, and half a frame rounds up" {
+  expect whole_frames(0, 60) == 0
+  expect whole_frames(8_333, 60) == 0
+  expect whole_frames(8_334, 60) == 1
+  expect whole_frames(25_000, 60) == 2
+  expect whole_frames(1_000_000, 30) == 30
+}
+
+test "a time before the reference is a negative number of frames" {
+  expect whole_frames(-8_000, 60) == 0
+  expect whole_frames(-9_000, 60) == -1
+  expect whole_frames(-50_000, 60) == -3
+}
+
+test "a fractional rate doesn't drift over a long wait" {
+  expect whole_frames(60_000_000, 60) == 3600
+  expect whole_frames(60_000_000, 59.94) == 3596
+}
+
+test "a window's middle may be between two frames" {
+  window = FrameWindow { earliest: 4, latest: 5 }
+  expect (window.opens(), window.middle(), window.closes()) == (3500, 4500, 5500)
+  expect window.width() == 2
+}
+
+test "a frame's time converts back to that frame" (frame: Frame, rate: Rate) {
+  expect whole_frames(to_micros(frame * fine_per_frame, rate), rate) == frame
+}
