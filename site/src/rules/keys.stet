@@ -1,0 +1,42 @@
+// Turns what a keyboard reports into inputs. A keyboard goes on reporting a key that's held, and
+// this is where those reports are dropped.
+import ./frames { Micros }
+import ./trick { Edge }
+
+// No other file can make an Input, so every one has come through Keys.
+pub type Input { pub readonly code: Text, pub readonly edge: Edge, pub readonly at: Micros }
+
+pub type Keys { held: Set<Text> }
+
+pub fn Keys.new() -> Keys { Keys { held: Set() } }
+
+pub fn Keys.is_held(self, code: Str) -> Bool { @held.has(code) }
+
+// `is_repeat` matters when the first report was missed, as when the key went down in another
+// window.
+pub fn Keys.down(edit self, code: Str, at: Micros, is_repeat: Bool) -> Input? {
+  claim (result is none) == (is_repeat or old @is_held(code))
+  claim if result is some(input) {
+    input.code == code and input.edge == :press and input.at == at
+  }
+
+  claim every other: Text { @is_held(other) == (other == code or old @is_held(other)) }
+
+  was_held = @held.has(code)
+  @held.add(code)
+  if was_held or is_repeat { return none }
+  Input { code, edge: :press, at }
+}
+
+pub fn Keys.up(edit self, code: Str, at: Micros) -> Input? {
+  claim (result is none) == not old @is_held(code)
+  claim if result is some(input) {
+    input.code == code and input.edge == :release and input.at == at
+  }
+
+  claim every other: Text { @is_held(other) == (other != code and old @is_held(other)) }
+
+  if not @held.has(code) { return none }
+  @held.swap_remove(code)
+  Input { code, edge: :release, at }
+}
