@@ -1,0 +1,108 @@
+// Judges one attempt at a plan.
+import json { Json }
+import ./frames { Fine, Micros, to_fine, whole_frames }
+import ./plan { Plan }
+
+// The time since an attempt began. The longest trick that can be described takes under three hours.
+const day: Micros = 86_400_000_000
+pub type Elapsed = Int where -day <= it <= day
+
+// `times` says when each step landed, and is none if it never did.
+pub data Attempt { plan: Plan, times: List<Elapsed?> } where times.size == plan.roles.size
+Attempt is Json
+
+// Early and late hold how many frames outside its window an input was. A step is missed if it never
+// came. It's unjudged if it wasn't asked for, or if the fault was another step's.
+pub type Verdict = hit | early(Int) | late(Int) | missed | unjudged
+
+pub fn Verdict.is_fault(self) -> Bool { self is :early(_) | :late(_) | :missed }
+
+// The time from a step's own reference input to the step, if both have landed.
+pub fn Attempt.gap(self, at: Size) -> Micros? {
+  link = try @plan.link(at)
+  (try @times[at]) - (try @times[link.reference])
+}
+
+// The frame on which a step landed, counting from its reference input.
+pub fn Attempt.frame(self, at: Size) -> Int? { whole_frames(try @gap(at), @plan.rate) }
+
+// How far a step landed from the middle of its window. It's negative if that was early.
+pub fn Attempt.offset(self, at: Size) -> Fine? {
+  to_fine(try @gap(at), @plan.rate) - (try @plan.link(at)).window.middle()
+}
+
+// Whether a step was done as the plan asks.
+fn Attempt.is_done(self, at: Size) -> Bool {
+  match @plan.roles[at] {
+    :left_out => true
+    :untimed => @times[at] is not none
+    :timed(link) => link.window.allows(@frame(at) else return false)
+  }
+}
+
+pub fn Attempt.verdict(self, at: Size) -> Verdict {
+  require at < @times.size
+  claim never panics
+  claim (result == :hit) == (@plan.includes(at) and @is_done(at))
+
+  // An input is judged by the whole frames since its own reference input, and by nothing else.
+  claim if @plan.roles[at] is :timed(link)
+      and @times[at] is some(landed)
+      and @times[link.reference] is some(began) {
+    frame = whole_frames(landed - began, @plan.rate)
+    match result {
+      :hit => link.window.earliest <= frame <= link.window.latest
+      :early(frames) => frames > 0 and frame + frames == link.window.earliest
+      :late(frames) => frames > 0 and frame - frames == link.window.latest
+      :missed | :unjudged => false
+    }
+  }
+
+  // Nothing is blamed for the absence of its reference input.
+  claim if @plan.roles[at] is :timed(link) and @times[link.reference] is none {
+    result == :unjudged
+  }
+
+  if not @plan.includes(at) { return :unjudged }
+  if @times[at] is none {
+    // People stop once an attempt has gone wrong, and what they then leave out isn't a new fault.
+    is_first_fault = every earlier in 0..at { @is_done(earlier) }
+    return if is_first_fault { :missed } else { :unjudged }
+  }
+
+  window = (@plan.link(at) else return :hit).window
+  frame = @frame(at) else return :unjudged
+  if frame < window.earliest { return :early(window.earliest - frame) }
+  if frame > window.latest { return :late(frame - window.latest) }
+  :hit
+}
+
+pub fn Attempt.is_landed(self) -> Bool {
+  claim result == every at in 0..@times.size { not @plan.includes(at) or @verdict(at) == :hit }
+
+  every at in 0..@times.size { @is_done(at) }
+}
+
+// The steps that are to blame, in order.
+pub fn Attempt.faults(self) -> List<Size> {
+  var found = List<Size>()
+  for at in 0..@times.size {
+    if @verdict(at).is_fault() { found.push(at) }
+  }
+
+  found
+}
+
+// One late press isn't blamed twice. If a reference input is delayed, and the input that follows it
+// keeps its rhythm, that one's verdict stays the same, whatever happens to all the others.
+pub proof fn a_delay_is_not_passed_on(steady: Attempt, delayed: Attempt, at: Size, delay: i32) {
+  require steady.plan == delayed.plan and at < steady.times.size
+
+  claim if steady.plan.link(at) is some(link)
+      and steady.times[at] is some(landed)
+      and steady.times[link.reference] is some(began)
+      and delayed.times[at] == landed + delay
+      and delayed.times[link.reference] == began + delay {
+    delayed.verdict(at) == steady.verdict(at)
+  }
+}

@@ -1,0 +1,56 @@
+// A plan says what one attempt asks for: the whole trick, or a part of it for practice.
+import json { Json }
+import ./frames { Rate }
+import ./trick { Link, Trick }
+
+// An untimed step has to be done, but may come at any time.
+pub type Role = left_out | untimed | timed(Link)
+Role is Json
+
+// There's a role for each of the trick's steps, at the same position.
+pub data Plan { rate: Rate, roles: List<Role> } where links_point_back(roles)
+Plan is Json
+
+// A timed step's reference comes before it, and is part of the plan.
+fn links_point_back(roles: [Role]) -> Bool {
+  every at in 0..roles.size {
+    match roles[at] {
+      :timed(link) => link.reference < at and roles[link.reference] != :left_out
+      else => true
+    }
+  }
+}
+
+// The whole trick, with its true windows.
+pub fn real(trick: Trick) -> Plan {
+  claim is_real(result, trick)
+
+  Plan { rate: trick.rate, roles: trick.steps.map(step => true_role(step.link)) }
+}
+
+pub fn true_role(link: Link?) -> Role {
+  if link is some(found) { :timed(found) } else { :untimed }
+}
+
+// Whether a plan asks for all of the trick as it is now, with nothing made easier or harder.
+pub fn is_real(plan: Plan, trick: Trick) -> Bool {
+  claim result
+    == (plan.rate == trick.rate
+      and plan.roles.size == trick.steps.size
+      and every at in 0..trick.steps.size {
+        plan.roles[at] != :left_out and plan.link(at) == trick.steps[at].link
+      })
+
+  plan.rate == trick.rate
+    and plan.roles.size == trick.steps.size
+    and every at in 0..trick.steps.size { plan.roles[at] == true_role(trick.steps[at].link) }
+}
+
+pub fn Plan.link(self, at: Size) -> Link? {
+  if @roles[at] is :timed(link) { link } else { none }
+}
+
+pub fn Plan.includes(self, at: Size) -> Bool { @roles[at] != :left_out }
+
+// The step that starts an attempt.
+pub fn Plan.opener(self) -> Size? { @roles.find_where(role => role != :left_out) }
