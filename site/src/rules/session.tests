@@ -1,0 +1,104 @@
+import ./frames { FrameWindow }
+import ./helpers { micros }
+import ./keys { Keys }
+import ./plan { real }
+import ./samples { ledge_skip, triple_hop }
+import ./trick { Key, Link, Step }
+
+// Plays a script such as "0+KeyX 5-KeyX", which presses X on frame 0 and lets go on frame 5, and
+// then waits. Returns the attempts that it made.
+fn perform(trick: Trick, script: Str) -> List<Attempt> {
+  var keys = Keys(), session = Session(), attempts = List<Attempt>()
+  for word in script.words() {
+    is_press = word.has('+')
+    (frame, code) = word.cut(if is_press { '+' } else { '-' })
+    at = micros(frame.to_int() else panic("a word begins with its frame"))
+    key = code else panic("a word ends with its key")
+    input = (if is_press { keys.down(key, at, false) } else { keys.up(key, at) }) else continue
+    if session.end_before(input) is some(ended) { attempts.push(ended) }
+    if session.hear(input, trick, real(trick)) is some(ended) { attempts.push(ended) }
+  }
+
+  if session.time_out(micros(100_000)) is some(ended) { attempts.push(ended) }
+  attempts
+}
+
+// The frame of each link of each attempt, from its own reference.
+fn frames_of(trick: Trick, script: Str) -> List<List<Int?>> {
+  perform(trick, script)
+    .map(attempt => List.filled_by(trick.steps.size - 1, at => attempt.frame(at + 1)))
+}
+
+test "an attempt begins with the first key, and ends with the last input" {
+  script = "10+KeyC 20-KeyC 60+ArrowRight 90+KeyX 102-KeyX 120+KeyC 141+KeyX 150-KeyX"
+  expect frames_of(ledge_skip, script) == [[30, 12, 30, 21]]
+}
+
+test "holding the key doesn't make the second and third hops" {
+  attempts = perform(triple_hop, "0+Space 30+Space 66+Space")
+  expect attempts.size == 1 and is_false_start(attempts[0])
+  expect frames_of(triple_hop, "0+Space 5-Space 30+Space 35-Space 66+Space") == [[15, 18]]
+}
+
+test "mashing doesn't help, since the first press is the one that's judged" {
+  script = "0+ArrowRight 30+KeyX 42-KeyX 54+KeyC 57-KeyC 60+KeyC 81+KeyX"
+  expect frames_of(ledge_skip, script) == [[30, 12, 24, 27]]
+}
+
+test "an input is waited for until half a second after its own window" {
+  late_jump = "0+ArrowRight 63+KeyX 75-KeyX 93+KeyC"
+  expect frames_of(ledge_skip, "{late_jump} 146+KeyX") == [[63, 12, 30, 53]]
+  expect frames_of(ledge_skip, "{late_jump} 147+KeyX") == [[63, 12, 30, none]]
+}
+
+test "pressing the first key afresh ends one attempt and begins the next" {
+  script = "0+ArrowRight 10+KeyX 12-KeyX 14-ArrowRight 20+ArrowRight 50+KeyX"
+  expect frames_of(ledge_skip, script) == [[10, 2, none, none], [30, none, none, none]]
+}
+
+const chord = Trick {
+  name: "Chord",
+  rate: 60,
+  steps: [
+    Step { label: "A", key: Key { code: "A", name: "A" }, edge: :press },
+    Step {
+      label: "B",
+      key: Key { code: "B", name: "B" },
+      edge: :press,
+      link: Link { reference: 0, window: FrameWindow { earliest: 0, latest: 1 } },
+    },
+  ],
+}
+
+test "a press just before the first key is judged, and one from long before isn't" {
+  expect frames_of(chord, "10+B 10+A") == [[0]]
+  expect frames_of(chord, "8+B 10+A") == [[-2]]
+  expect frames_of(chord, "0+B 10+A") == [[none]]
+}
+
+test "a key that's still held from one attempt isn't a press in the next" {
+  expect frames_of(chord, "0+B 1+A 2-A 3+A") == [[-1], [none]]
+  expect frames_of(chord, "0+A 1+B 2-A 3+A") == [[1], [none]]
+}
+
+table Button | code: Str {
+  right      | "ArrowRight"
+  x          | "KeyX"
+  c          | "KeyC"
+}
+
+data Touch { button: Button, is_down: Bool, pause: u8 }
+
+test "whatever is played, no more presses are counted than keys went down" (touches: List<Touch>) {
+  var script = "", frame = 0, held = Set<Button>(), presses = 0
+  for touch in touches {
+    frame += touch.pause / 8
+    script.add("{frame}{if touch.is_down { "+" } else { "-" }}{touch.button.code} ")
+    if touch.is_down and not held.has(touch.button) { presses += 1 }
+    if touch.is_down { held.add(touch.button) } else { held.swap_remove(touch.button) }
+  }
+
+  counted = perform(ledge_skip, script)
+    .sum(attempt => [0, 1, 3, 4].count(step => attempt.times[step] is not none))
+  expect counted <= presses
+}

@@ -1,0 +1,49 @@
+// Works out when each step of an attempt is due. The cues are drawn from this, and since they move
+// with the inputs that they're timed from, they always show what will be judged.
+import ./attempt { Attempt }
+import ./frames { Fine, FrameWindow, to_fine }
+import ./trick { Trick }
+
+// A window, with the step that it's counted from and the time at which that landed or is due.
+pub data Target { reference: Size, from: Fine, window: FrameWindow }
+
+// Times count from the attempt's start.
+pub data Cue { key step: Size, due: Fine, target: Target?, landed: Fine? }
+
+pub fn Cue.time(self) -> Fine { @landed else @due }
+
+// There's a cue for each step that the attempt's plan includes.
+pub fn cues(trick: Trick, attempt: Attempt) -> List<Cue> {
+  opener = attempt.plan.opener() else return []
+  ideal = ideal_times(trick)
+  var found = List<Cue>()
+  for step in 0..trick.steps.size {
+    if not attempt.plan.includes(step) { continue }
+    target = attempt.plan.link(step).map(link => Target {
+      reference: link.reference,
+      from: cue_for(found, link.reference).time(),
+      window: link.window,
+    })
+
+    due = target.map(it => it.from + it.window.middle()) else max(ideal[step] - ideal[opener], 0)
+    landed = attempt.times[step].map(time => to_fine(time, attempt.plan.rate))
+    found.push(Cue { step, due, target, landed })
+  }
+
+  found
+}
+
+fn cue_for(among: [Cue], step: Size) -> Cue {
+  among.first_where(cue => cue.step == step) else panic("a plan includes every reference")
+}
+
+// When each step would land if every one hit the middle of its window.
+fn ideal_times(trick: Trick) -> List<Fine> {
+  var times = List<Fine>()
+  for step in trick.steps {
+    time = step.link.map(link => times[link.reference] + link.window.middle()) else 0
+    times.push(time)
+  }
+
+  times
+}
