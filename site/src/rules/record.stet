@@ -1,0 +1,88 @@
+// How someone has done at the real trick. Every success rate that the page shows comes from here.
+import ./attempt { Attempt }
+import ./plan { is_real }
+import ./trick { Trick }
+
+// The attempts are in the order in which they were made.
+pub type Record { trick: Trick, pub readonly attempts: List<Attempt> }
+  claim every attempt in @attempts { is_real(attempt.plan, @trick) }
+
+pub data Score { landed: Size, made: Size } where landed <= made
+
+// Keeps the attempts that were made with the trick's true windows, and no others.
+pub fn Record.new(trick: Trick, log: [Attempt]) -> Record {
+  claim result.trick == trick
+  claim result.attempts == log.filter(attempt => is_real(attempt.plan, trick))
+
+  Record { trick, attempts: log.filter(attempt => is_real(attempt.plan, trick)) }
+}
+
+pub fn Record.latest(self, count: Size) -> Record {
+  Record { trick: @trick, attempts: @attempts[max(@attempts.size - count, 0)..].list() }
+}
+
+pub fn Record.score(self) -> Score {
+  claim result.made == @attempts.size
+  claim result.landed == @attempts.count(attempt => attempt.is_landed())
+
+  score_of(@attempts)
+}
+
+// A score for each run of this many attempts, oldest first. The last may have fewer.
+pub fn Record.scores_by(self, count: Size) -> List<Score> {
+  var scores = List<Score>()
+  for chunk in @attempts.chunks(count) { scores.push(score_of(chunk)) }
+  scores
+}
+
+fn score_of(attempts: [Attempt]) -> Score {
+  Score { landed: attempts.count(attempt => attempt.is_landed()), made: attempts.size }
+}
+
+// This rounds down, so that 100% means that none failed.
+pub fn Score.percent(self) -> Int? {
+  claim (result is none) == (@made == 0)
+  claim if result is some(percent) { percent * @made <= 100 * @landed < (percent + 1) * @made }
+
+  if @made == 0 { none } else { 100 * @landed / @made }
+}
+
+pub fn Record.best_streak(self) -> Int {
+  var best = 0, streak = 0
+  for attempt in @attempts {
+    streak = if attempt.is_landed() { streak + 1 } else { 0 }
+    best = max(best, streak)
+  }
+
+  best
+}
+
+// How many attempts a step was at fault in.
+pub fn Record.cost(self, step: Size) -> Size {
+  @attempts.count(attempt => attempt.verdict(step).is_fault())
+}
+
+// How many attempts would have landed but for this step.
+pub fn Record.sole_cost(self, step: Size) -> Size {
+  @attempts.count(attempt => attempt.faults() == [step])
+}
+
+// The step that costs the most attempts. A tie goes to the one that more often fails by itself, and
+// then to the earlier one.
+pub fn Record.weakest(self) -> Size? {
+  claim match result {
+    some(worst) => worst < @trick.steps.size
+      and @cost(worst) > 0
+      and every step in 0..@trick.steps.size { @cost(step) <= @cost(worst) }
+    none => every step in 0..@trick.steps.size { @cost(step) == 0 }
+  }
+
+  var worst: Size = 0
+  for step in 0..@trick.steps.size {
+    invariant worst < @trick.steps.size and every other in 0..step { @cost(other) <= @cost(worst) }
+
+    if (@cost(step), @sole_cost(step)) > (@cost(worst), @sole_cost(worst)) { worst = step }
+  }
+
+  if @cost(worst) > 0 { worst } else { none }
+}
