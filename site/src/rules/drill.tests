@@ -1,0 +1,51 @@
+import ./helpers { ledge, played }
+import ./samples { ledge_skip }
+
+// Plays the air dash's drill. Each "o" is a perfect attempt, and each "x" has a very late dash.
+fn after(results: Str) -> Drill {
+  var drill = Drill(3, [])
+  for result in results.chars {
+    dash = if result == 'o' { 60 } else { 75 }
+    drill.count(played(drill.plan(ledge_skip), [0, 30, 42, dash, dash + 21]), ledge_skip)
+  }
+
+  drill
+}
+
+test "three hits in a row clear each stage" {
+  stages = [0, 1, 2, 3, 4, 5, 6].map(cleared => after("ooo".repeat(cleared)).stage)
+  expect stages == [:alone(2), :alone(1), :alone(0), :lead_in, :whole, :passed, :passed]
+}
+
+test "a miss starts the count again" {
+  expect after("ooxoo").stage == :alone(2)
+  expect after("ooxooo").stage == :alone(1)
+}
+
+test "five misses in a row go back a stage, but no further than the first" {
+  expect after("oooxxxxoxxxx").stage == :alone(1)
+  expect after("oooxxxxx").stage == :alone(2)
+  expect after("xxxxx").stage == :alone(2)
+  expect after("ooo".repeat(3) + "xxxxx").stage == :alone(0)
+  expect after("ooo".repeat(4) + "xxxxx").stage == :lead_in
+}
+
+test "an attempt that was made at another stage isn't counted" {
+  var drill = after("oo")
+  drill.count(ledge([0, 30, 42, 60, 81]), ledge_skip)
+  expect drill == after("oo")
+}
+
+test "the first window fits most of the earlier attempts" {
+  late_by = [0, 1, 4, 4, 20].map(frames => ledge([0, 30, 42, 61 + frames, none]))
+  expect Drill(3, late_by).widest == 4
+  expect Drill(3, late_by[4..]).widest == 6
+  expect Drill(3, late_by[..2]).widest == 2
+}
+
+test "the second and the last steps have no lead-in" {
+  short: List<Stage> = [:alone(2), :alone(1), :alone(0), :whole]
+  expect Drill(1, []).ladder(ledge_skip) == short
+  expect Drill(4, []).ladder(ledge_skip) == short
+  expect Drill(2, []).ladder(ledge_skip).has(:lead_in)
+}
