@@ -1,0 +1,38 @@
+// Helpers for the tests that play tricks on the page.
+import test_tabs { BrowserTab, css, wait }
+
+// Plays a script such as "0+right 30+x 42-x", which presses or lets go of each key on that frame.
+pub fn play(tab: BrowserTab, script: Str) {
+  var elapsed = 0
+  for word in script.words() {
+    is_press = word.has('+')
+    (digits, name) = word.cut(if is_press { '+' } else { '-' })
+    time = (digits.to_int() else panic("a word begins with its frame")) * 1000 / 60
+    key = name else panic("a word ends with its key")
+    if time > elapsed { wait(Duration.from_ms(time - elapsed)) }
+    elapsed = time
+    if is_press { tab.key_down(key) } else { tab.key_up(key) }
+  }
+}
+
+// Plays the Ledge skip. Each argument is how many frames that input is from the middle of its
+// window.
+pub fn ledge_skip(tab: BrowserTab, jump: Int = 0, cut: Int = 0, dash: Int = 0, kick: Int = 0) {
+  jumps = 30 + jump
+  dashes = jumps + 30 + dash
+  kicks = dashes + 21 + kick
+  play(tab, "0+right {jumps}+x {jumps + 12 + cut}-x {dashes}+c {kicks}+x")
+  play(tab, "0-x 0-c 0-right")
+}
+
+pub fn headline(tab: BrowserTab) -> Text { tab.texts(css(".headline")).join("") }
+
+pub fn results(tab: BrowserTab) -> List<Text> { tab.texts(css("#arena .result")) }
+
+// Reads a percentage from an element's style, such as its "left".
+pub fn percent(tab: BrowserTab, selector: Str, property: Str) -> F64 {
+  style = tab.attribute(css(selector), "style") else panic("{selector} has no style")
+  (_, rest) = style.cut_text("{property}:")
+  (digits, _) = (rest else panic("{selector} has no {property}")).cut('%')
+  digits.trim().to_float() else panic("{property} isn't a percentage")
+}

@@ -1,0 +1,73 @@
+// The keys that are down and the attempt that's under way.
+import ./rules/attempt { Attempt }
+import ./rules/frames { Fine, Micros, to_fine }
+import ./rules/keys { Input, Keys }
+import ./rules/plan { real }
+import ./rules/samples
+import ./rules/session { Session, blank, is_false_start }
+
+// How the latest attempt ended.
+pub type Outcome = judged(Attempt) | false_start | interrupted
+
+pub var held = Keys()
+pub var outcome: Outcome? = none
+var current = Session()
+var now: Micros = 0
+
+pub live trick = samples.ledge_skip
+pub live asked = real(@trick)
+pub live is_running = @current.run is not none
+
+// The attempt for the track to show. A finished one stays for as long as the plan is the same.
+pub live shown: Attempt = @current.run?.attempt else match @outcome {
+  some(:judged(attempt)) if attempt.plan == @asked => attempt
+  else => blank(@asked)
+}
+
+pub live playhead: Fine? = @current.run.map(run => to_fine(@now - run.began, @trick.rate))
+
+// Inputs are timed by their events' own stamps, so a slow redraw doesn't make one late.
+pub fn key_down(code: Str, time_stamp: F64, is_repeat: Bool = false) {
+  hear(@held.down(code, micros_of(time_stamp), is_repeat) else return)
+}
+
+pub fn key_up(code: Str, time_stamp: F64) {
+  hear(@held.up(code, micros_of(time_stamp)) else return)
+}
+
+pub fn micros_of(milliseconds: F64) -> Micros { (milliseconds * 1000.0).round().to_int_clamped() }
+
+fn hear(input: Input) {
+  @now = max(@now, input.at)
+  if @current.end_before(input) is some(attempt) { finish(attempt) }
+  if @current.hear(input, @trick, @asked) is some(attempt) { finish(attempt) }
+}
+
+fn finish(attempt: Attempt) {
+  @outcome = if is_false_start(attempt) { :false_start } else { :judged(attempt) }
+}
+
+// Drops the attempt without counting it, and forgets which keys are down.
+pub fn interrupt() {
+  if @is_running { @outcome = :interrupted }
+  @current = Session()
+  @held = Keys()
+}
+
+task follow_attempt {
+  run while @is_running
+
+  loop {
+    frame_time = await Window.next_frame()
+    @now = max(@now, micros_of(frame_time))
+    if @current.time_out(@now) is some(attempt) { finish(attempt) }
+  }
+}
+
+// Keys that go to another window are never reported, so nothing after this could be judged fairly.
+task notice_leaving {
+  loop {
+    await Window.wait_for(["blur", "visibilitychange"])
+    interrupt()
+  }
+}

@@ -1,0 +1,43 @@
+.arena { outline: none }
+
+header { display: block }
+
+.headline {
+  margin: 0;
+  color: var(--tone, var(--foreground));
+  font-size: 1.65rem;
+  font-weight: 750;
+  letter-spacing: -.02em;
+  line-height: 1.2;
+}
+
+.prompt { margin: .25rem 0 0; color: var(--muted-foreground) }
+
+footer { display: flex; flex-wrap: wrap; align-items: center; justify-content: space-between; gap: .75rem }
+
+.pads { display: flex; flex-wrap: wrap; gap: .5rem }
+
+.pad {
+  min-width: 3.4rem;
+  height: 2.9rem;
+  border: 1px solid var(--input);
+  border-radius: .6rem;
+  background: var(--muted);
+  box-shadow: 0 4px 0 black;
+  color: var(--foreground);
+  font: 700 1.1rem var(--mono);
+  transition: none;
+  touch-action: none;
+  user-select: none;
+}
+
+.pad[aria-pressed=true] { background: var(--window); box-shadow: none; color: black; translate: 0 4px }
+
+/* The pads mustn't move under a thumb when the words above them change. */
+@media (max-width: 40rem) {
+  header { height: 5.8rem; overflow: hidden }
+  .headline { font-size: 1.15rem }
+  .prompt { font-size: .85rem }
+  .pads { flex: 1 0 100% }
+  .pad { flex: 1; height: 4.5rem }
+}

@@ -1,0 +1,74 @@
+// Where the trick is performed: what just happened, the track, and the keys.
+import ../practice
+import ../rules/attempt { Attempt }
+import ../rules/trick { Key, Trick }
+import ../wording
+import ./track { Track }
+
+pub view Arena() {
+  <section id="arena" class="panel arena" aria-label="Practice" tabindex="-1">
+    <Headline/>
+    <Track trick={practice.trick} attempt={practice.shown} playhead={practice.playhead}/>
+    <footer>
+      <div class="pads" role="group" aria-label="Keys">
+        for key in practice.trick.keys() key key.code { <Pad button={key}/> }
+      </div>
+    </footer>
+  </section>
+}
+
+data News { text: Text, tone: Literal = "plain-news" }
+
+view Headline() {
+  live opener = practice.trick.steps[practice.asked.opener() else 0].key
+  live news = if practice.is_running {
+    News { text: "Go!" }
+  } else {
+    match practice.outcome {
+      some(:judged(attempt)) => news_of(attempt, practice.trick)
+      some(:false_start) => News { text: "False start, not counted" }
+      some(:interrupted) => News { text: "Interrupted, not counted" }
+      none => News { text: "Ready when you are" }
+    }
+  }
+
+  <header>
+    <h2 class="headline {@news.tone}" role="status">{@news.text}</h2>
+    <p class="prompt">
+      if practice.is_running {
+        "Make each input as the line crosses its box."
+      } else if practice.held.is_held(@opener.code) {
+        "Let go of " <kbd>{@opener.name}</kbd> ", then press it to go again."
+      } else {
+        "Press "
+        <kbd>{@opener.name}</kbd>
+        " to start, then make each input as the line crosses its box."
+      }
+    </p>
+  </header>
+}
+
+fn news_of(attempt: Attempt, trick: Trick) -> News {
+  faults = attempt.faults()
+  first = faults.first() else return News { text: "Landed!", tone: "hit" }
+  verdict = attempt.verdict(first)
+  others = if faults.size > 1 { ", and {faults.size - 1} more missed" } else { "" }
+  News { text: wording.fault(trick.steps[first], verdict) + others, tone: wording.tone(verdict) }
+}
+
+// A pad lights up with its key, and stands in for it on a touch screen. The empty handler for moves
+// keeps the pointer with the pad when a finger slides off it.
+view Pad(button: Key) {
+  <button
+    class="pad"
+    tabindex="-1"
+    aria-pressed={practice.held.is_held(button.code)}
+    on.pointerdown={if event.button == 0 { practice.key_down(button.code, event.time_stamp) }}
+    on.pointermove={}
+    on.pointerup={practice.key_up(button.code, event.time_stamp)}
+    on.pointercancel={practice.interrupt()}
+    on.contextmenu.prevent={}
+  >
+    {button.name}
+  </button>
+}
