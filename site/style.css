@@ -24,7 +24,20 @@ body { background: radial-gradient(70rem 26rem at 30% -8rem, rgb(143 123 255 / .
 .app { max-width: 86rem; margin-inline: auto; padding: 0 clamp(.6rem, 2vw, 1.5rem) 2rem; background: none; outline: none }
 
 .top { display: flex; flex-wrap: wrap; align-items: center; gap: .5rem; padding-block: .8rem }
-.top h1 { margin: 0 auto 0 0; font-size: 1.1rem }
+.top h1 { display: flex; align-items: center; gap: .6rem; margin: 0 auto 0 0; font-size: 1.1rem }
+.top h1 svg { width: 2rem }
+.picker { min-width: 0; max-width: 22rem }
+.picker b { overflow: hidden; text-overflow: ellipsis; white-space: nowrap }
+
+main { display: grid; grid-template-columns: minmax(0, 1fr) 21rem; gap: .9rem; align-items: start }
+.column { display: grid; grid-template-columns: minmax(0, 1fr); gap: .9rem }
+
+@media (max-width: 66rem) {
+  main { grid-template-columns: minmax(0, 1fr) }
+}
+
+.eyebrow { margin: 0; color: var(--muted-foreground); font-size: .75rem; font-weight: 650; letter-spacing: .08em; text-transform: uppercase }
+.note { margin: 0; color: var(--muted-foreground); font-size: .8rem }
 
 .panel {
   display: grid;

@@ -1,24 +1,38 @@
+import widgets/tooltips
+import ./library
 import ./practice
 import ./views/arena { Arena }
+import ./views/scoreboard { Scoreboard }
+import ./views/toolbar { Toolbar }
+
+// A field or an open menu has its own use for the keys.
+fn is_for_trick(event: KeyEvent) -> Bool {
+  library.trick.has_key(event.code)
+    and not (event.in_text_field or event.ctrl or event.alt or event.meta)
+    and Window.find("[role=menu], [role=listbox]", "role").is_empty()
+}
 
 fn key_down(event: KeyEvent) {
-  if event.in_text_field or event.ctrl or event.alt or event.meta { return }
-  if not practice.trick.has_key(event.code) { return }
+  // A Mac doesn't report the keys that come up while Command is down.
+  if event.key == "Meta" { practice.interrupt() }
+  if not is_for_trick(event) { return }
   event.prevent_default()
   practice.key_down(event.code, event.time_stamp, is_repeat: event.repeat)
 }
 
+fn key_up(event: KeyEvent) {
+  // Letting go of Space would otherwise click whichever button has the focus.
+  if practice.held.is_held(event.code) { event.prevent_default() }
+  practice.key_up(event.code, event.time_stamp)
+}
+
 view Page() {
-  <div
-    class="app dark"
-    on.keydown={key_down(event)}
-    on.keyup={practice.key_up(event.code, event.time_stamp)}
-  >
-    <header class="top">
-      <h1>"Hitting the Frame Window"</h1>
-    </header>
+  <div class="app dark" on.keydown={key_down(event)} on.keyup={key_up(event)}>
+    <Toolbar/>
     <main>
-      <Arena/>
+      <div class="column"><Arena/></div>
+      <div class="column"><Scoreboard/></div>
     </main>
+    <tooltips.Tooltips/>
   </div>
 }

@@ -1,5 +1,5 @@
 // Helpers for the tests that play tricks on the page.
-import test_tabs { BrowserTab, css, wait }
+import test_tabs { BrowserTab, css, role, wait }
 
 // Plays a script such as "0+right 30+x 42-x", which presses or lets go of each key on that frame.
 pub fn play(tab: BrowserTab, script: Str) {
@@ -35,4 +35,13 @@ pub fn percent(tab: BrowserTab, selector: Str, property: Str) -> F64 {
   (_, rest) = style.cut_text("{property}:")
   (digits, _) = (rest else panic("{selector} has no {property}")).cut('%')
   digits.trim().to_float() else panic("{property} isn't a percentage")
+}
+
+pub fn scores(tab: BrowserTab) -> List<Text> {
+  tab.texts(css("[aria-label='The real trick'] dl > div"))
+}
+
+pub fn choose(tab: BrowserTab, trick: Str) {
+  tab.click("Trick")
+  tab.click(role(:option, trick))
 }

@@ -1,9 +1,10 @@
 // The keys that are down and the attempt that's under way.
+import ./history
+import ./library
 import ./rules/attempt { Attempt }
 import ./rules/frames { Fine, Micros, to_fine }
 import ./rules/keys { Input, Keys }
 import ./rules/plan { real }
-import ./rules/samples
 import ./rules/session { Session, blank, is_false_start }
 
 // How the latest attempt ended.
@@ -14,8 +15,7 @@ pub var outcome: Outcome? = none
 var current = Session()
 var now: Micros = 0
 
-pub live trick = samples.ledge_skip
-pub live asked = real(@trick)
+pub live asked = real(library.trick)
 pub live is_running = @current.run is not none
 
 // The attempt for the track to show. A finished one stays for as long as the plan is the same.
@@ -24,7 +24,7 @@ pub live shown: Attempt = @current.run?.attempt else match @outcome {
   else => blank(@asked)
 }
 
-pub live playhead: Fine? = @current.run.map(run => to_fine(@now - run.began, @trick.rate))
+pub live playhead: Fine? = @current.run.map(run => to_fine(@now - run.began, library.trick.rate))
 
 // Inputs are timed by their events' own stamps, so a slow redraw doesn't make one late.
 pub fn key_down(code: Str, time_stamp: F64, is_repeat: Bool = false) {
@@ -40,11 +40,17 @@ pub fn micros_of(milliseconds: F64) -> Micros { (milliseconds * 1000.0).round().
 fn hear(input: Input) {
   @now = max(@now, input.at)
   if @current.end_before(input) is some(attempt) { finish(attempt) }
-  if @current.hear(input, @trick, @asked) is some(attempt) { finish(attempt) }
+  if @current.hear(input, library.trick, @asked) is some(attempt) { finish(attempt) }
 }
 
 fn finish(attempt: Attempt) {
-  @outcome = if is_false_start(attempt) { :false_start } else { :judged(attempt) }
+  if is_false_start(attempt) {
+    @outcome = :false_start
+    return
+  }
+
+  @outcome = :judged(attempt)
+  history.add(attempt)
 }
 
 // Drops the attempt without counting it, and forgets which keys are down.
@@ -52,6 +58,14 @@ pub fn interrupt() {
   if @is_running { @outcome = :interrupted }
   @current = Session()
   @held = Keys()
+}
+
+// Another tab can change the trick too, so this watches for it.
+task start_afresh {
+  restart on library.entry.id, library.trick
+
+  @current = Session()
+  @outcome = none
 }
 
 task follow_attempt {

@@ -1,4 +1,5 @@
 // Where the trick is performed: what just happened, the track, and the keys.
+import ../library
 import ../practice
 import ../rules/attempt { Attempt }
 import ../rules/trick { Key, Trick }
@@ -8,24 +9,27 @@ import ./track { Track }
 pub view Arena() {
   <section id="arena" class="panel arena" aria-label="Practice" tabindex="-1">
     <Headline/>
-    <Track trick={practice.trick} attempt={practice.shown} playhead={practice.playhead}/>
+    <Track trick={library.trick} attempt={practice.shown} playhead={practice.playhead}/>
     <footer>
       <div class="pads" role="group" aria-label="Keys">
-        for key in practice.trick.keys() key key.code { <Pad button={key}/> }
+        for key in library.trick.keys() key key.code { <Pad button={key}/> }
       </div>
     </footer>
   </section>
 }
 
+// Takes the focus from whichever control has it, which might also act on the trick's keys.
+pub fn focus() { Window.focus("arena") }
+
 data News { text: Text, tone: Literal = "plain-news" }
 
 view Headline() {
-  live opener = practice.trick.steps[practice.asked.opener() else 0].key
+  live opener = library.trick.steps[practice.asked.opener() else 0].key
   live news = if practice.is_running {
     News { text: "Go!" }
   } else {
     match practice.outcome {
-      some(:judged(attempt)) => news_of(attempt, practice.trick)
+      some(:judged(attempt)) => news_of(attempt, library.trick)
       some(:false_start) => News { text: "False start, not counted" }
       some(:interrupted) => News { text: "Interrupted, not counted" }
       none => News { text: "Ready when you are" }

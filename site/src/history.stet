@@ -1,0 +1,27 @@
+// Keeps every attempt in the browser, each with the plan that it was judged by.
+import json { Json }
+import page
+import storage
+import ./library
+import ./rules/attempt { Attempt }
+import ./rules/record { Record }
+
+// The diagnosis goes by this many of the latest real attempts, since habits change with practice.
+pub const recent_count = 30
+
+data Logged { trick_id: Text, at: Moment, attempt: Attempt }
+Logged is Json
+
+live log = storage.records<Logged>("attempts")
+
+live for_this_trick = @log.all.values()
+  .filter(logged => logged.trick_id == library.entry.id)
+  .sorted_by(logged => logged.at)
+
+pub live all_time = Record(library.trick, @for_this_trick.map(logged => logged.attempt))
+pub live recent = @all_time.latest(recent_count)
+pub live uncounted = @for_this_trick.size - @all_time.attempts.size
+
+pub fn add(attempt: Attempt) {
+  @log.set(page.uuid(), Logged { trick_id: library.entry.id, at: Clock.now(), attempt })
+}

@@ -1,0 +1,36 @@
+// The page's name, and the controls for choosing and managing tricks.
+import widgets/menus
+import ../library
+import ../practice
+import ../wording
+import ./arena
+
+pub view Toolbar() {
+  <header class="top" on.pointerdown={practice.interrupt()}>
+    <h1>
+      <svg viewBox="0 0 32 20" aria-hidden="true">
+        <rect x="0" y="3" width="6" height="14" rx="1.5" fill="#55c2ff" opacity=".55"/>
+        <rect x="9" y="0" width="14" height="20" rx="3" fill="#a08fff"/>
+        <circle cx="16" cy="10" r="3.5" fill="#131416"/>
+        <rect x="26" y="3" width="6" height="14" rx="1.5" fill="#ffa552" opacity=".55"/>
+      </svg>
+      "Hitting the Frame Window"
+    </h1>
+    <menus.Select aria-label="Trick" class="picker">
+      view label() {
+        <b>{library.trick.name}</b>
+        <small class="muted">{wording.rate(library.trick.rate)}</small>
+      }
+      for entry in library.entries {
+        <menus.Option selected={entry.id == library.entry.id} on.click={open(entry.id)}>
+          {entry.trick.name}
+        </menus.Option>
+      }
+    </menus.Select>
+  </header>
+}
+
+fn open(id: Str) {
+  library.open(id)
+  arena.focus()
+}
