@@ -2,6 +2,8 @@ import widgets/tooltips
 import ./library
 import ./practice
 import ./views/arena { Arena }
+import ./views/coach { Coach }
+import ./views/links { Links }
 import ./views/scoreboard { Scoreboard }
 import ./views/toolbar { Toolbar }
 
@@ -30,8 +32,8 @@ view Page() {
   <div class="app dark" on.keydown={key_down(event)} on.keyup={key_up(event)}>
     <Toolbar/>
     <main>
-      <div class="column"><Arena/></div>
-      <div class="column"><Scoreboard/></div>
+      <div class="column"><Arena/><Links/></div>
+      <div class="column"><Coach/><Scoreboard/></div>
     </main>
     <tooltips.Tooltips/>
   </div>

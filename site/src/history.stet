@@ -5,6 +5,7 @@ import storage
 import ./library
 import ./rules/attempt { Attempt }
 import ./rules/record { Record }
+import ./rules/timing { fewest_inputs }
 
 // The diagnosis goes by this many of the latest real attempts, since habits change with practice.
 pub const recent_count = 30
@@ -20,6 +21,7 @@ live for_this_trick = @log.all.values()
 
 pub live all_time = Record(library.trick, @for_this_trick.map(logged => logged.attempt))
 pub live recent = @all_time.latest(recent_count)
+pub live weakest = if @recent.attempts.size >= fewest_inputs { @recent.weakest() } else { none }
 pub live uncounted = @for_this_trick.size - @all_time.attempts.size
 
 pub fn add(attempt: Attempt) {

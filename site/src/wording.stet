@@ -1,7 +1,7 @@
 // The words for the rules' values.
 import ./rules/attempt { Verdict }
-import ./rules/frames { FrameWindow, Rate }
-import ./rules/trick { Step }
+import ./rules/frames { Fine, FrameWindow, Rate }
+import ./rules/trick { Link, Step, Trick }
 
 pub fn rate(fps: Rate) -> Text {
   digits = "{fps}"
@@ -43,3 +43,27 @@ pub fn tone(verdict: Verdict) -> Literal {
     :unjudged => "unjudged"
   }
 }
+
+// Such as "29–31 after Jump".
+pub fn link(trick: Trick, tie: Link) -> Text {
+  "{window(tie.window)} after {trick.steps[tie.reference].label}"
+}
+
+// A distance in frames, to one decimal place.
+pub fn tenths(distance: Fine) -> Text {
+  rounded = (distance.abs() + 50) / 100
+  "{rounded / 10}.{rounded % 10}"
+}
+
+pub fn bias(amount: Fine) -> Text {
+  if tenths(amount) == "0.0" { return "none" }
+  "{tenths(amount)} {if amount < 0 { "early" } else { "late" }}"
+}
+
+// A bias of under half a frame isn't worth a color.
+pub fn bias_tone(amount: Fine) -> Literal {
+  if amount <= -500 { "early" } else if amount >= 500 { "late" } else { "unjudged" }
+}
+
+expect [rate(60), rate(59.94), rate(60.1)] == ["60 fps", "59.94 fps", "60.1 fps"]
+expect [bias(-1950), bias(40), bias(260)] == ["2.0 early", "none", "0.3 late"]

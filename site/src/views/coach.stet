@@ -1,0 +1,86 @@
+// Names the link that costs the most attempts, and says why it fails.
+import ../history
+import ../library
+import ../rules/frames { FrameWindow }
+import ../rules/timing { Timing, fewest_inputs }
+import ../wording
+
+pub view Coach() {
+  live made = history.recent.attempts.size
+
+  <section class="panel coach" aria-label="Weakest link">
+    <h2 class="eyebrow">"Weakest link"</h2>
+    if history.weakest is some(step) {
+      <Diagnosis step={step}/>
+    } else if @made < fewest_inputs {
+      <h3>
+        "Make {(fewest_inputs - @made).with_noun("more attempt", "more attempts")} to find it"
+      </h3>
+      <ol class="how">
+        <li>
+          <b>"Play the trick."</b>
+          " Each input is timed from its own earlier input, so one slip is blamed once."
+        </li>
+        <li><b>"See what sinks it,"</b> " and whether that's a steady bias or scatter."</li>
+        <li><b>"Drill that link"</b> " in a wide window that shrinks to the true one."</li>
+      </ol>
+    } else {
+      <h3>"There isn't one"</h3>
+      <p>"You landed every one of your last {@made} attempts."</p>
+    }
+  </section>
+}
+
+view Diagnosis(step: Size) {
+  live record = history.recent
+  live cost = @record.cost(step)
+
+  weakest = library.trick.steps.get(step) else return
+  window = (weakest.link else return).window
+  found = timing.analyze(timing.offsets_of(@record.attempts, step), window)
+
+  <h3>{weakest.label}</h3>
+  <p class="toll">
+    "It failed {@cost} of your last {@record.attempts.size} attempts, and was the only fault in {@record.sole_cost(step)}."
+  </p>
+  if found is some(habits) {
+    absent = @cost - habits.lost_to_bias - habits.lost_to_scatter
+    <ul class="causes" aria-label="Why it failed">
+      <Cause label="Bias" count={habits.lost_to_bias} total={@cost}/>
+      <Cause label="Scatter" count={habits.lost_to_scatter} total={@cost}/>
+      if absent > 0 { <Cause label="Never came" count={absent} total={@cost}/> }
+    </ul>
+    <p class="advice">{advice(habits, absent, window)}</p>
+  } else {
+    <p class="advice">"It has come too few times to tell bias from scatter."</p>
+  }
+}
+
+view Cause(label: Str, count: Int, total: Int) {
+  <li>
+    <span>{label}</span>
+    " "
+    <div class="share"><div style.width="{100 * count / max(total, 1)}%"></div></div>
+    <b>"{count}"</b>
+  </li>
+}
+
+fn advice(habits: Timing, absent: Int, window: FrameWindow) -> Text {
+  if absent > max(habits.lost_to_bias, habits.lost_to_scatter) {
+    return "Most often it's left out, or is over half a second late. Learn its place in the order."
+  }
+
+  if habits.lost_to_bias > 0 and habits.lost_to_bias >= habits.lost_to_scatter {
+    (way, remedy) = if habits.bias < 0 { ("early", "later") } else { ("late", "sooner") }
+    return "You're steadily {wording.tenths(habits.bias)} frames {way}. "
+      + "Go a little {remedy} than feels right."
+  }
+
+  room = window.closes() - window.middle()
+  if habits.scatter < room {
+    return "You're usually steady enough. These were occasional slips."
+  }
+
+  "You scatter by ±{wording.tenths(habits.scatter)} frames and the window allows "
+    + "±{wording.tenths(room)}. Work on an even rhythm before you change your aim."
+}

@@ -1,0 +1,10 @@
+.links { padding-top: .4rem }
+.links :global(td) { padding-block: .3rem; vertical-align: middle }
+.links :global(td.plot-cell) { width: 46% }
+
+.link-name { line-height: 1.2 }
+.link-name b { font-weight: 600 }
+.link-name small { display: block; color: var(--muted-foreground); font-size: .75rem }
+
+.amount { color: var(--tone, inherit); font: .85rem var(--mono); white-space: nowrap }
+.weakest b, .amount.weakest { color: var(--missed); font-weight: 700 }

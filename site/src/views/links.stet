@@ -1,0 +1,83 @@
+// A row for each link, with a plot of its recent inputs and what they add up to.
+import fields
+import extra/data_table
+import ../history
+import ../library
+import ../rules/frames { Fine, FrameWindow }
+import ../rules/record { Record }
+import ../rules/timing
+import ../rules/trick { Trick }
+import ../wording
+import ./spread { Spread, axis_for }
+
+data Row { step: Int, bias: Fine?, scatter: Fine?, cost: Int }
+Row is fields.Fields
+
+fn window_of(trick: Trick, step: Size) -> FrameWindow {
+  (trick.steps[step].link else panic("only the first step has no link")).window
+}
+
+fn rows_of(trick: Trick, record: Record) -> List<Row> {
+  List.filled_by(trick.steps.size - 1, before => {
+    step = before + 1
+    found = timing.analyze(timing.offsets_of(record.attempts, step), window_of(trick, step))
+    Row { step, bias: found?.bias, scatter: found?.scatter, cost: record.cost(step) }
+  })
+}
+
+pub view Links() {
+  live columns = [
+    data_table.column("step", "Link"),
+    data_table.column(
+      "plot",
+      "Early ← → late",
+      sortable: false,
+      cell_class: "plot-cell",
+      has_data: false,
+    ),
+    data_table.column("bias", "Bias", numeric: true),
+    data_table.column("scatter", "Scatter", numeric: true),
+    data_table.column("cost", "Cost", numeric: true),
+  ]
+  live rows = rows_of(library.trick, history.recent)
+  live table = data_table.table(@rows, row => "{row.step}", @columns, default_sort: "step")
+  live axis = axis_for(library.trick.steps.filter_map(step => step.link?.window))
+  live weakest = history.weakest
+
+  <section class="panel links" aria-label="Links">
+    <data_table.Table table={@table} label="Your recent timing on each link">
+      view cell(row, field) {
+        step = library.trick.steps.get(row.step) else return
+        link = step.link else return
+        match field {
+          "step" => <div class="link-name" class.weakest={@weakest == row.step}>
+            <b>{step.label}</b>
+            " "
+            <small>{wording.link(library.trick, link)}</small>
+          </div>
+          "plot" => <Spread
+            offsets={timing.offsets_of(history.recent.attempts, row.step)}
+            window={link.window}
+            bias={row.bias}
+            axis={@axis}
+          />
+          "bias" => <span class="amount {wording.bias_tone(row.bias else 0)}">
+            {row.bias.map(bias => wording.bias(bias)) else "–"}
+          </span>
+          "scatter" => <span class="amount">
+            {row.scatter.map(scatter => "±{wording.tenths(scatter)}") else "–"}
+          </span>
+          else => <span class="amount" class.weakest={@weakest == row.step}>
+            "{row.cost} of {history.recent.attempts.size}"
+          </span>
+        }
+      }
+    </data_table.Table>
+    <p class="note">
+      "Your last {history.recent_count} real attempts, in frames, with the newest dot lowest. "
+      <b>"Bias"</b> " is how far your typical input is from the middle of its window. "
+      <b>"Scatter"</b> " is how close to that four in five land. "
+      <b>"Cost"</b> " is the attempts that the link failed."
+    </p>
+  </section>
+}

@@ -1,0 +1,44 @@
+import test_tabs { BrowserTab, css, open_tab }
+import ../playing { ledge_skip, percent }
+
+with test_tabs
+
+fn rows(tab: BrowserTab) -> List<Text> { tab.texts(css(".links tbody tr")) }
+
+test "each link is listed before there's anything to plot" {
+  tab = open_tab("/")
+  expect rows(tab) == [
+    "Jump 26–34 after Run – – 0 of 0",
+    "Cut the jump 9–15 after Jump – – 0 of 0",
+    "Air dash 29–31 after Jump – – 0 of 0",
+    "Wall kick 19–23 after Air dash – – 0 of 0",
+  ]
+  expect tab.count(css(".dot")) == 0
+}
+
+test "a steady error shows as bias, and an uneven one as scatter" {
+  tab = open_tab("/")
+  for (dash, kick) in [(2, -3), (3, 3), (2, 0), (2, -2), (1, 4)] {
+    ledge_skip(tab, cut: -3, dash: dash, kick: kick)
+  }
+
+  expect rows(tab) == [
+    "Jump 26–34 after Run none ±0.0 0 of 5",
+    "Cut the jump 9–15 after Jump 3.0 early ±0.0 0 of 5",
+    "Air dash 29–31 after Jump 2.0 late ±1.0 4 of 5",
+    "Wall kick 19–23 after Air dash none ±3.0 3 of 5",
+  ]
+  expect tab.name_of(css("tr:nth-child(4) .spread")) == "1 early, 2 in the window, 2 late"
+}
+
+test "each input is plotted by its distance from the middle of its window" {
+  tab = open_tab("/")
+  ledge_skip(tab, jump: 6, dash: -3)
+
+  // The axis reaches 8 frames each way.
+  expect percent(tab, "tr:nth-child(1) .dot.late", "left").is_near(87.5, 0.5)
+  expect percent(tab, "tr:nth-child(3) .dot.early", "left").is_near(31.25, 0.5)
+  expect percent(tab, "tr:nth-child(4) .dot.hit", "left").is_near(50.0, 0.5)
+  expect percent(tab, "tr:nth-child(3) .band", "left").is_near(40.63, 0.02)
+  expect percent(tab, "tr:nth-child(3) .band", "width").is_near(18.75, 0.02)
+}

@@ -1,0 +1,46 @@
+// Plots a link's inputs as early or late, around its window.
+import ../rules/frames { Fine, FrameWindow, fine_per_frame, nearest_frame }
+import ./axis { Axis }
+
+// All the links share one scale, so that they can be compared by eye.
+pub fn axis_for(windows: [FrameWindow]) -> Axis {
+  widest = windows.map(window => window.width()).max() else 1
+  reach = (min(widest / 2, 10) + 4) * fine_per_frame
+  Axis { start: -reach, end: reach }
+}
+
+// The class for an input that landed this far from the middle of the window.
+pub fn tone(offset: Fine, window: FrameWindow) -> Literal {
+  if window.allows(nearest_frame(window.middle() + offset)) { return "hit" }
+  if offset < 0 { "early" } else { "late" }
+}
+
+pub view Spread(offsets: List<Fine>, window: FrameWindow, bias: Fine?, axis: Axis) {
+  live half = window.closes() - window.middle()
+  live early = offsets.count(offset => tone(offset, window) == "early")
+  live late = offsets.count(offset => tone(offset, window) == "late")
+
+  <div
+    class="spread"
+    role="img"
+    aria-label="{@early} early, {offsets.size - @early - @late} in the window, {@late} late"
+  >
+    <div
+      class="band"
+      style.left="{axis.place(-@half)}%"
+      style.width="{axis.length(-@half, @half)}%"
+      style.background-size="{100.0 * F64(fine_per_frame) / F64(min(2 * @half, axis.end - axis.start))}% 100%"
+    ></div>
+    if bias is some(typical) {
+      <div class="typical" style.left="{axis.place(typical)}%"></div>
+    }
+    for at, offset in offsets key at {
+      <div
+        class="dot {tone(offset, window)}"
+        class.beyond={offset.abs() > axis.end}
+        style.left="{axis.place(offset)}%"
+        style.top="{12 + 76 * (at + 1) / offsets.size}%"
+      ></div>
+    }
+  </div>
+}
