@@ -3,6 +3,7 @@ import ./library
 import ./practice
 import ./views/arena { Arena }
 import ./views/coach { Coach }
+import ./views/ladder { Ladder }
 import ./views/links { Links }
 import ./views/scoreboard { Scoreboard }
 import ./views/toolbar { Toolbar }
@@ -33,7 +34,14 @@ view Page() {
     <Toolbar/>
     <main>
       <div class="column"><Arena/><Links/></div>
-      <div class="column"><Coach/><Scoreboard/></div>
+      <div class="column">
+        if library.entry.drilling is some(drilling) {
+          <Ladder drilling={drilling} trick={library.trick}/>
+        } else {
+          <Coach/>
+        }
+        <Scoreboard/>
+      </div>
     </main>
     <tooltips.Tooltips/>
   </div>

@@ -27,3 +27,8 @@ pub live uncounted = @for_this_trick.size - @all_time.attempts.size
 pub fn add(attempt: Attempt) {
   @log.set(page.uuid(), Logged { trick_id: library.entry.id, at: Clock.now(), attempt })
 }
+
+// Every attempt at this trick from that moment on, whether or not it was a real one.
+pub fn since(began: Moment) -> List<Attempt> {
+  @for_this_trick.filter(logged => logged.at > began).map(logged => logged.attempt)
+}

@@ -1,11 +1,29 @@
 // Keeps the shelf of tricks in the browser.
 import storage
-import ./rules/shelf
+import ./rules/attempt { Attempt }
+import ./rules/drill { Drill }
+import ./rules/shelf { Drilling }
 
 live saved = storage.slot("shelf", shelf.starter)
 
 pub live entries = @saved.value.entries
 pub live entry = @saved.value.open_entry()
 pub live trick = @entry.trick
+pub live drill = @entry.drilling?.drill
 
 pub fn open(id: Str) { @saved.change(it => it.open_id = id) }
+
+pub fn start_drill(drill: Drill) { set_drilling(Drilling { drill, began: Clock.now() }) }
+
+pub fn end_drill() { set_drilling(none) }
+
+fn set_drilling(drilling: Drilling?) {
+  id = @entry.id
+  @saved.change(it => it.change(id, entry => entry.drilling = copy drilling))
+}
+
+pub fn count_in_drill(attempt: Attempt) {
+  if @drill is none { return }
+  id = @entry.id
+  @saved.change(it => it.change(id, entry => entry.count(attempt)))
+}

@@ -4,23 +4,23 @@ import ./library
 import ./rules/attempt { Attempt }
 import ./rules/frames { Fine, Micros, to_fine }
 import ./rules/keys { Input, Keys }
-import ./rules/plan { real }
 import ./rules/session { Session, blank, is_false_start }
+import ./rules/stage { Stage }
 
 // How the latest attempt ended.
-pub type Outcome = judged(Attempt) | false_start | interrupted
+pub type Outcome = judged(Attempt) | new_stage(Attempt, Stage) | false_start | interrupted
 
 pub var held = Keys()
 pub var outcome: Outcome? = none
 var current = Session()
 var now: Micros = 0
 
-pub live asked = real(library.trick)
+pub live asked = library.entry.plan()
 pub live is_running = @current.run is not none
 
 // The attempt for the track to show. A finished one stays for as long as the plan is the same.
 pub live shown: Attempt = @current.run?.attempt else match @outcome {
-  some(:judged(attempt)) if attempt.plan == @asked => attempt
+  some(:judged(attempt) | :new_stage(attempt, _)) if attempt.plan == @asked => attempt
   else => blank(@asked)
 }
 
@@ -49,8 +49,13 @@ fn finish(attempt: Attempt) {
     return
   }
 
-  @outcome = :judged(attempt)
+  stage_before = library.drill?.stage
   history.add(attempt)
+  library.count_in_drill(attempt)
+  @outcome = match library.drill?.stage {
+    some(stage) if stage != stage_before => :new_stage(attempt, stage)
+    else => :judged(attempt)
+  }
 }
 
 // Drops the attempt without counting it, and forgets which keys are down.
@@ -62,7 +67,7 @@ pub fn interrupt() {
 
 // Another tab can change the trick too, so this watches for it.
 task start_afresh {
-  restart on library.entry.id, library.trick
+  restart on library.entry.id, library.trick, library.entry.drilling?.began
 
   @current = Session()
   @outcome = none

@@ -1,6 +1,7 @@
 // The words for the rules' values.
 import ./rules/attempt { Verdict }
 import ./rules/frames { Fine, FrameWindow, Rate }
+import ./rules/stage { Stage }
 import ./rules/trick { Link, Step, Trick }
 
 pub fn rate(fps: Rate) -> Text {
@@ -47,6 +48,15 @@ pub fn tone(verdict: Verdict) -> Literal {
 // Such as "29–31 after Jump".
 pub fn link(trick: Trick, tie: Link) -> Text {
   "{window(tie.window)} after {trick.steps[tie.reference].label}"
+}
+
+pub fn stage(current: Stage) -> Text {
+  match current {
+    :alone(0) => "True window"
+    :alone(slack) => "{slack.with_noun("frame", "frames")} of slack"
+    :lead_in => "With its lead-in"
+    :whole | :passed => "Whole trick"
+  }
 }
 
 // A distance in frames, to one decimal place.

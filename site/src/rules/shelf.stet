@@ -1,6 +1,8 @@
 // The tricks that someone has, and which of them is open.
 import json { Json }
+import ./attempt { Attempt }
 import ./drill { Drill }
+import ./plan { Plan, real }
 import ./samples
 import ./trick { Trick }
 
@@ -27,4 +29,19 @@ pub const starter = Shelf {
 
 pub fn Shelf.open_entry(self) -> read Entry {
   @entries[@entries.find_where(entry => entry.id == @open_id) else 0]
+}
+
+// Does nothing if the trick has gone, as it may have in another tab.
+pub fn Shelf.change(edit self, id: Str, make_change: fn(edit Entry)) {
+  at = @entries.find_where(entry => entry.id == id) else return
+  make_change(edit @entries[at])
+}
+
+// What the next attempt asks for.
+pub fn Entry.plan(self) -> Plan { @drilling.map(it => it.drill.plan(@trick)) else real(@trick) }
+
+pub fn Entry.count(edit self, attempt: Attempt) {
+  var drilling = @drilling else return
+  drilling.drill.count(attempt, @trick)
+  @drilling = drilling
 }

@@ -56,3 +56,7 @@ pub fn Trick.keys(self) -> List<Key> {
 }
 
 pub fn Trick.has_key(self, code: Str) -> Bool { @steps.any(step => step.key.code == code) }
+
+pub fn Trick.window_of(self, step: Size) -> FrameWindow {
+  (@steps[step].link else panic("only the first step has no link")).window
+}

@@ -2,6 +2,18 @@
 
 header { display: block }
 
+.mode {
+  display: flex;
+  float: right;
+  gap: .6rem;
+  align-items: center;
+  margin: 0;
+  padding: .25rem .7rem;
+  border: 1px dashed var(--window);
+  border-radius: 1rem;
+  font-size: .85rem;
+}
+
 .headline {
   margin: 0;
   color: var(--tone, var(--foreground));

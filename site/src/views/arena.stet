@@ -2,8 +2,11 @@
 import ../library
 import ../practice
 import ../rules/attempt { Attempt }
+import ../rules/plan { is_real }
+import ../rules/stage { Stage }
 import ../rules/trick { Key, Trick }
 import ../wording
+import ./pips { Pips }
 import ./track { Track }
 
 pub view Arena() {
@@ -30,6 +33,7 @@ view Headline() {
   } else {
     match practice.outcome {
       some(:judged(attempt)) => news_of(attempt, library.trick)
+      some(:new_stage(attempt, stage)) => news_of_stage(attempt, stage)
       some(:false_start) => News { text: "False start, not counted" }
       some(:interrupted) => News { text: "Interrupted, not counted" }
       none => News { text: "Ready when you are" }
@@ -37,6 +41,9 @@ view Headline() {
   }
 
   <header>
+    if library.drill is some(drill) and drill.stage != :passed {
+      <p class="mode">{wording.stage(drill.stage)} <Pips hits={drill.hits}/></p>
+    }
     <h2 class="headline {@news.tone}" role="status">{@news.text}</h2>
     <p class="prompt">
       if practice.is_running {
@@ -54,10 +61,17 @@ view Headline() {
 
 fn news_of(attempt: Attempt, trick: Trick) -> News {
   faults = attempt.faults()
-  first = faults.first() else return News { text: "Landed!", tone: "hit" }
+  praise = if is_real(attempt.plan, trick) { "Landed!" } else { "Hit!" }
+  first = faults.first() else return News { text: praise, tone: "hit" }
   verdict = attempt.verdict(first)
   others = if faults.size > 1 { ", and {faults.size - 1} more missed" } else { "" }
   News { text: wording.fault(trick.steps[first], verdict) + others, tone: wording.tone(verdict) }
+}
+
+fn news_of_stage(attempt: Attempt, stage: Stage) -> News {
+  if stage == :passed { return News { text: "Drill passed!", tone: "hit" } }
+  if not attempt.is_landed() { return News { text: "Back a stage: {wording.stage(stage)}" } }
+  News { text: "Cleared! Next: {wording.stage(stage)}", tone: "hit" }
 }
 
 // A pad lights up with its key, and stands in for it on a touch screen. The empty handler for moves

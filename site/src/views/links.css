@@ -1,6 +1,10 @@
-.links { padding-top: .4rem }
+.links { --background: var(--card); padding-top: .4rem }
 .links :global(td) { padding-block: .3rem; vertical-align: middle }
-.links :global(td.plot-cell) { width: 46% }
+
+@media (min-width: 48rem) {
+  .links :global(td.plot-cell) { width: 44% }
+  .links :global(th:nth-child(2)) { text-align: center }
+}
 
 .link-name { line-height: 1.2 }
 .link-name b { font-weight: 600 }

@@ -3,34 +3,38 @@ import fields
 import extra/data_table
 import ../history
 import ../library
-import ../rules/frames { Fine, FrameWindow }
+import ../rules/frames { Fine }
 import ../rules/record { Record }
 import ../rules/timing
 import ../rules/trick { Trick }
 import ../wording
+import ./ladder { start_drill }
 import ./spread { Spread, axis_for }
 
-data Row { step: Int, bias: Fine?, scatter: Fine?, cost: Int }
+// The table sorts the links by `order`, which is text so that its column is aligned as words are.
+data Row { step: Int, order: Text, bias: Fine?, scatter: Fine?, cost: Int }
 Row is fields.Fields
-
-fn window_of(trick: Trick, step: Size) -> FrameWindow {
-  (trick.steps[step].link else panic("only the first step has no link")).window
-}
 
 fn rows_of(trick: Trick, record: Record) -> List<Row> {
   List.filled_by(trick.steps.size - 1, before => {
     step = before + 1
-    found = timing.analyze(timing.offsets_of(record.attempts, step), window_of(trick, step))
-    Row { step, bias: found?.bias, scatter: found?.scatter, cost: record.cost(step) }
+    found = timing.analyze(timing.offsets_of(record.attempts, step), trick.window_of(step))
+    Row {
+      step,
+      order: step.zero_pad(2),
+      bias: found?.bias,
+      scatter: found?.scatter,
+      cost: record.cost(step),
+    }
   })
 }
 
 pub view Links() {
   live columns = [
-    data_table.column("step", "Link"),
+    data_table.column("order", "Link"),
     data_table.column(
       "plot",
-      "Early ← → late",
+      "← Early · Late →",
       sortable: false,
       cell_class: "plot-cell",
       has_data: false,
@@ -38,9 +42,10 @@ pub view Links() {
     data_table.column("bias", "Bias", numeric: true),
     data_table.column("scatter", "Scatter", numeric: true),
     data_table.column("cost", "Cost", numeric: true),
+    data_table.actions_column("Practice", width: 72),
   ]
   live rows = rows_of(library.trick, history.recent)
-  live table = data_table.table(@rows, row => "{row.step}", @columns, default_sort: "step")
+  live table = data_table.table(@rows, row => "{row.step}", @columns, default_sort: "order")
   live axis = axis_for(library.trick.steps.filter_map(step => step.link?.window))
   live weakest = history.weakest
 
@@ -50,7 +55,7 @@ pub view Links() {
         step = library.trick.steps.get(row.step) else return
         link = step.link else return
         match field {
-          "step" => <div class="link-name" class.weakest={@weakest == row.step}>
+          "order" => <div class="link-name" class.weakest={@weakest == row.step}>
             <b>{step.label}</b>
             " "
             <small>{wording.link(library.trick, link)}</small>
@@ -67,9 +72,16 @@ pub view Links() {
           "scatter" => <span class="amount">
             {row.scatter.map(scatter => "±{wording.tenths(scatter)}") else "–"}
           </span>
-          else => <span class="amount" class.weakest={@weakest == row.step}>
+          "cost" => <span class="amount" class.weakest={@weakest == row.step}>
             "{row.cost} of {history.recent.attempts.size}"
           </span>
+          else => <button
+            class="small"
+            aria-label="Drill {step.label}"
+            on.click={start_drill(row.step)}
+          >
+            "Drill"
+          </button>
         }
       }
     </data_table.Table>

@@ -8,10 +8,10 @@ fn rows(tab: BrowserTab) -> List<Text> { tab.texts(css(".links tbody tr")) }
 test "each link is listed before there's anything to plot" {
   tab = open_tab("/")
   expect rows(tab) == [
-    "Jump 26–34 after Run – – 0 of 0",
-    "Cut the jump 9–15 after Jump – – 0 of 0",
-    "Air dash 29–31 after Jump – – 0 of 0",
-    "Wall kick 19–23 after Air dash – – 0 of 0",
+    "Jump 26–34 after Run – – 0 of 0 Drill",
+    "Cut the jump 9–15 after Jump – – 0 of 0 Drill",
+    "Air dash 29–31 after Jump – – 0 of 0 Drill",
+    "Wall kick 19–23 after Air dash – – 0 of 0 Drill",
   ]
   expect tab.count(css(".dot")) == 0
 }
@@ -23,10 +23,10 @@ test "a steady error shows as bias, and an uneven one as scatter" {
   }
 
   expect rows(tab) == [
-    "Jump 26–34 after Run none ±0.0 0 of 5",
-    "Cut the jump 9–15 after Jump 3.0 early ±0.0 0 of 5",
-    "Air dash 29–31 after Jump 2.0 late ±1.0 4 of 5",
-    "Wall kick 19–23 after Air dash none ±3.0 3 of 5",
+    "Jump 26–34 after Run none ±0.0 0 of 5 Drill",
+    "Cut the jump 9–15 after Jump 3.0 early ±0.0 0 of 5 Drill",
+    "Air dash 29–31 after Jump 2.0 late ±1.0 4 of 5 Drill",
+    "Wall kick 19–23 after Air dash none ±3.0 3 of 5 Drill",
   ]
   expect tab.name_of(css("tr:nth-child(4) .spread")) == "1 early, 2 in the window, 2 late"
 }

@@ -1,0 +1,62 @@
+// A drill's progress: the stages, the hits in a row, and a chart of the shrinking window.
+import ../history
+import ../library
+import ../rules/drill { Drill, hits_to_advance, misses_to_ease }
+import ../rules/shelf { Drilling }
+import ../rules/stage { Stage, widened }
+import ../rules/trick { Trick }
+import ../wording
+import ./arena
+import ./funnel { Funnel }
+import ./pips { Pips }
+
+pub fn start_drill(step: Size) {
+  library.start_drill(Drill(step, history.recent.attempts))
+  arena.focus()
+}
+
+fn end_drill() {
+  library.end_drill()
+  arena.focus()
+}
+
+pub view Ladder(drilling: Drilling, trick: Trick) {
+  live drill = drilling.drill
+  live stages = @drill.ladder(trick)
+  live cleared = @stages.find(@drill.stage) else @stages.size
+  live is_passed = @drill.stage == :passed
+
+  <section class="panel drill" aria-label="Drill">
+    <h2 class="eyebrow">
+      if @is_passed { "Drill passed" } else { "Drilling" }
+    </h2>
+    <h3>{trick.steps[@drill.step].label}</h3>
+    <ol aria-label="Stages">
+      for at, stage in @stages key at {
+        <li class.cleared={at < @cleared} aria-current={if at == @cleared { "step" }}>
+          <span>{wording.stage(stage)}</span>
+          " "
+          <small>{detail(trick, @drill.step, stage)}</small>
+          if at == @cleared { <Pips hits={@drill.hits}/> }
+        </li>
+      }
+    </ol>
+    <Funnel attempts={history.since(drilling.began)} step={@drill.step} trick={trick}/>
+    if not @is_passed {
+      <p class="note">
+        "{hits_to_advance} in a row move you on. {misses_to_ease} misses in a row step you back."
+      </p>
+    }
+    <button class.primary={@is_passed} on.click={end_drill()}>
+      if @is_passed { "Find the next weakest link" } else { "End the drill" }
+    </button>
+  </section>
+}
+
+fn detail(trick: Trick, step: Size, stage: Stage) -> Text {
+  match stage {
+    :alone(slack) => "{wording.window(widened(trick.window_of(step), slack))} f"
+    :lead_in => "{step + 1} inputs"
+    :whole | :passed => "{trick.steps.size} inputs"
+  }
+}

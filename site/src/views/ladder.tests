@@ -1,0 +1,117 @@
+import test_tabs { BrowserTab, css, open_tab, wait }
+import ../playing { choose, headline, ledge_skip, percent, play, results, scores }
+
+with test_tabs
+
+// Plays the jump and the air dash alone, with the dash this far from the middle of its window.
+fn dash_alone(tab: BrowserTab, by: Int, times: Int = 1) {
+  for _ in 0..times { play(tab, "5+x 17-x {35 + by}+c {38 + by}-c") }
+}
+
+fn stage(tab: BrowserTab) -> Text { tab.texts(css(".drill [aria-current]")).join("") }
+
+fn drill_the_dash() -> BrowserTab {
+  tab = open_tab("/")
+  tab.click("Drill Air dash")
+  tab
+}
+
+test "the weakest link's drill begins wide enough for the way that it's been missed" {
+  tab = open_tab("/")
+  for _ in 0..5 { ledge_skip(tab, dash: 4) }
+  tab.click("Drill this link")
+  expect tab.texts(css(".drill li")) == [
+    "3 frames of slack 26–34 f",
+    "2 frames of slack 27–33 f",
+    "1 frame of slack 28–32 f",
+    "True window 29–31 f",
+    "With its lead-in 4 inputs",
+    "Whole trick 5 inputs",
+  ]
+  expect tab.texts(css("#arena .name b")) == ["Jump", "Air dash"]
+  expect results(tab) == ["start", "26–34 f"]
+}
+
+test "the window tightens, the trick is joined back on, and only then do attempts count" {
+  tab = drill_the_dash()
+  dash_alone(tab, 3, times: 3)
+  expect headline(tab) == "Cleared! Next: 1 frame of slack"
+  dash_alone(tab, 3)
+  expect headline(tab) == "Air dash was 1 frame late"
+  dash_alone(tab, -2, times: 3)
+  expect stage(tab) == "True window 29–31 f"
+  dash_alone(tab, 1, times: 3)
+  expect results(tab) == ["start", "26–34 f", "9–15 f", "29–31 f"]
+  for _ in 0..3 { ledge_skip(tab) }
+  expect stage(tab) == "Whole trick 5 inputs"
+  expect scores(tab)[1] == "All time – 0 of 0"
+  expect tab.has_text(css(".uncounted"), "That leaves out 13.")
+
+  ledge_skip(tab, kick: 4)
+  for _ in 0..3 { ledge_skip(tab) }
+  expect headline(tab) == "Drill passed!"
+  expect scores(tab)[1] == "All time 75% 3 of 4"
+  tab.click("Find the next weakest link")
+  expect tab.count(css(".drill")) == 0 and tab.count(css(".coach")) == 1
+}
+
+test "a hit in a widened window isn't called a landing" {
+  tab = drill_the_dash()
+  dash_alone(tab, 3)
+  expect headline(tab) == "Hit!"
+  expect tab.name_of(css(".drill .pips")) == "1 of 3 in a row"
+  expect tab.count(css(".links .dot")) == 0
+}
+
+test "five misses in a row widen the window again" {
+  tab = drill_the_dash()
+  dash_alone(tab, 0, times: 3)
+  dash_alone(tab, 8, times: 5)
+  expect headline(tab) == "Back a stage: 2 frames of slack"
+}
+
+test "the chart shows each attempt against the window that it had" {
+  tab = drill_the_dash()
+  dash_alone(tab, 0, times: 3)
+  dash_alone(tab, 3)
+
+  // The axis is 11 frames high, and the windows are 7 and then 5.
+  expect tab.count(css(".try.hit")) == 3
+  expect percent(tab, ".try:nth-of-type(1) .margin", "height").is_near(63.64, 0.02)
+  expect percent(tab, ".try.late .margin", "height").is_near(45.45, 0.02)
+  expect percent(tab, ".try.late .point", "bottom").is_near(77.27, 0.5)
+  tab.click("End the drill")
+  tab.click("Drill Air dash")
+  expect tab.count(css(".try")) == 0
+}
+
+test "a drill stays with its trick, through a reload" {
+  tab = drill_the_dash()
+  dash_alone(tab, 0, times: 4)
+  choose(tab, "Triple hop")
+  expect tab.count(css(".drill")) == 0
+  wait(1s)
+  tab.reload()
+  choose(tab, "Ledge skip")
+  expect stage(tab) == "1 frame of slack 28–32 f"
+  expect tab.name_of(css(".drill .pips")) == "1 of 3 in a row"
+}
+
+test "ending a drill in the middle of an attempt drops that attempt" {
+  tab = drill_the_dash()
+  play(tab, "0+x")
+  tab.click("End the drill")
+  play(tab, "30+c")
+  wait(2s)
+  expect headline(tab) == "Ready when you are"
+  expect not tab.has_text(css(".uncounted"), "That leaves out")
+}
+
+test "a link from a release is drilled by holding its key for any time first" {
+  tab = open_tab("/")
+  choose(tab, "Slide cancel")
+  tab.click("Drill Hop")
+  expect results(tab) == ["start", "any time", "3–8 f"]
+  play(tab, "0+down 90-down 98+x")
+  expect headline(tab) == "Hit!"
+}
