@@ -24,6 +24,7 @@ header { display: block }
 }
 
 .prompt { margin: .25rem 0 0; color: var(--muted-foreground) }
+.prompt kbd { padding: .1rem .45rem; border: 0; background: var(--foreground); color: var(--background); font: 700 .85rem var(--mono) }
 
 footer { display: flex; flex-wrap: wrap; align-items: center; justify-content: space-between; gap: .75rem }
 

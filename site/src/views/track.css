@@ -44,7 +44,7 @@ small { color: var(--muted-foreground); font-size: .75rem }
   position: absolute;
   inset-block: 0;
   z-index: 2;
-  width: 4rem;
+  width: 1.5rem;
   translate: -100%;
   border-right: 2px solid white;
   background: linear-gradient(to right, transparent, rgb(255 255 255 / .12));
@@ -78,22 +78,25 @@ small { color: var(--muted-foreground); font-size: .75rem }
 .missed .gate { background-color: var(--missed); box-shadow: none }
 .unjudged .gate { opacity: .35; box-shadow: none }
 
-.anytime, .mark, .ring { top: 50%; aspect-ratio: 1; border-radius: 50%; translate: -50% -50% }
+.anytime, .mark, .ring { top: 50%; translate: -50% -50% }
+.anytime, .ring { aspect-ratio: 1; border-radius: 50% }
 .anytime { width: 1rem; border: 2px solid var(--window); background: var(--card) }
 .ring { z-index: 1; border: 2px solid white }
 
 .mark {
   z-index: 1;
-  width: .85rem;
+  width: 5px;
+  height: 2rem;
+  border-radius: 3px;
   background: var(--tone);
-  box-shadow: 0 0 0 2px var(--card), 0 0 .9rem var(--tone);
+  box-shadow: 0 0 0 1px var(--card), 0 0 .9rem var(--tone);
 }
 
 @media (prefers-reduced-motion: no-preference) {
   .mark { animation: pop .25s ease-out }
 }
 
-@keyframes pop { from { scale: 2.4 } }
+@keyframes pop { from { scale: 4 1.4 } }
 
 /* On a phone, each name sits above its lane, so that the lane has the whole width. */
 @media (max-width: 40rem) {

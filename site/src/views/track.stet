@@ -22,8 +22,8 @@ pub view Track(trick: Trick, attempt: Attempt, playhead: Fine? = none) {
       for frame in @axis.ticks(10) {
         <span style.left="{@axis.place(frame * fine_per_frame)}%">"{frame}"</span>
       }
-      if playhead is some(time) {
-        <div class="playhead" style.left="{@axis.place(time)}%"></div>
+      if not @is_over {
+        <div class="playhead" style.left="{@axis.place(playhead else 0)}%"></div>
       }
     </div>
     <ol aria-label="Inputs">
