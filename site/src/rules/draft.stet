@@ -1,0 +1,121 @@
+// A trick that's being written. It may be incomplete or wrong, and can say how.
+import ./frames { Fps, Frame, FrameWindow, Rate, longest_wait }
+import ./trick { Edge, Key, Link, Step, Trick, has_its_press, last_use_of_key, most_steps }
+
+// `reference` is another line's id, so that it survives lines being moved. The first line's
+// reference and frames aren't used.
+pub data Line {
+  key id: Int,
+  label: Text = "",
+  button: Key? = none,
+  edge: Edge = :press,
+  reference: Int? = none,
+  earliest: Int? = 10,
+  latest: Int? = 14,
+}
+
+pub data Draft { name: Text, rate: Fps?, lines: List<Line> }
+
+// `line` is the id of the line that's at fault, if it's about one.
+pub data Problem { message: Text, line: Int? = none }
+
+pub const empty = Draft {
+  name: "",
+  rate: 60,
+  lines: [Line { id: 0 }, Line { id: 1, reference: 0 }],
+}
+
+pub fn from_trick(trick: Trick) -> Draft {
+  lines = List.filled_by(trick.steps.size, id => line_for(trick.steps[id], id))
+  Draft { name: trick.name, rate: trick.rate, lines }
+}
+
+fn line_for(step: Step, id: Int) -> Line {
+  line = Line { id, label: step.label, button: step.key, edge: step.edge }
+  link = step.link else return line
+  Line {
+    ..line,
+    reference: link.reference,
+    earliest: link.window.earliest,
+    latest: link.window.latest,
+  }
+}
+
+// A line with no label goes by what it does.
+pub fn Line.title(self) -> Text {
+  if not @label.is_blank() { return @label.trim() }
+  key = @button else return "Unnamed input"
+  if @edge == :press { "Press {key.name}" } else { "Release {key.name}" }
+}
+
+pub fn Draft.add_line(edit self) {
+  id = (@lines.map(line => line.id).max() else 0) + 1
+  @lines.push(Line { id, reference: @lines.last()?.id })
+}
+
+// A line that was timed from this one is left with no reference. Its frames would mean something
+// else from any other, so only its author can choose.
+pub fn Draft.remove_line(edit self, id: Int) {
+  @lines.retain(line => line.id != id)
+  for edit line in @lines {
+    if line.reference == id { line.reference = none }
+  }
+}
+
+pub fn Draft.trick(self) -> Trick fails Problem {
+  if @name.is_blank() { fail Problem { message: "Give the trick a name." } }
+  rate = Rate.of(@rate else 0) else fail Problem { message: "Use from 10 to 240 frames a second." }
+  if not (2 <= @lines.size <= most_steps) {
+    fail Problem { message: "A trick has from 2 to {most_steps} inputs." }
+  }
+
+  var steps = List<Step>()
+  for at, line in @lines {
+    key = line.button else fail line.problem("Choose its key.")
+    link = if at == 0 { none } else { some(link_for(line, @lines[..at])) }
+    steps.push(Step { label: line.title(), key, edge: line.edge, link })
+    check_key_order(steps, line)
+  }
+
+  Trick { name: @name.trim(), rate, steps }
+}
+
+fn Line.problem(self, message: Str) -> Problem { Problem { message, line: @id } }
+
+fn link_for(line: Line, earlier: [Line]) -> Link fails Problem {
+  reference = earlier.find_where(other => other.id == line.reference)
+    else fail line.problem("Choose an earlier input to time it from.")
+  (some(earliest), some(latest)) = (Frame.of(line.earliest else -1), Frame.of(line.latest else -1))
+    else fail line.problem("Give its first and last frames, from 0 to {longest_wait}.")
+  if earliest > latest { fail line.problem("Its first frame is after its last.") }
+  Link { reference, window: FrameWindow { earliest, latest } }
+}
+
+// Checks the last of these steps against the one before it that has the same key.
+fn check_key_order(steps: [Step], line: Line) fails Problem {
+  at = steps.size - 1
+  if not has_its_press(steps, at) {
+    fail line.problem("{steps[at].key.name} isn't down at that point, so it can't be released.")
+  }
+
+  before = last_use_of_key(steps, at) else return
+  if longest_gap(steps, before, at) < 0 {
+    fail line.problem("It would be over before {steps[before].label}, which uses the same key.")
+  }
+}
+
+// The most frames by which one step can follow another, going by the links that lead to each.
+fn longest_gap(steps: [Step], from: Size, to: Size) -> Int {
+  if from == to { return 0 }
+  link = steps[max(from, to)].link else panic("only the first step has no link")
+  if to > from {
+    longest_gap(steps, from, link.reference) + link.window.latest
+  } else {
+    longest_gap(steps, link.reference, to) - link.window.earliest
+  }
+}
+
+pub fn Draft.problem(self) -> Problem? {
+  _ = @trick() catch problem { return problem }
+  none
+}
