@@ -1,3 +1,4 @@
+import widgets/dialog
 import widgets/tooltips
 import ./library
 import ./practice
@@ -43,6 +44,7 @@ view Page() {
         <Scoreboard/>
       </div>
     </main>
+    <dialog.ConfirmDialog/>
     <tooltips.Tooltips/>
   </div>
 }

@@ -1,8 +1,10 @@
 // Keeps the shelf of tricks in the browser.
+import page
 import storage
 import ./rules/attempt { Attempt }
 import ./rules/drill { Drill }
 import ./rules/shelf { Drilling }
+import ./rules/trick { Trick }
 
 live saved = storage.slot("shelf", shelf.starter)
 
@@ -12,6 +14,12 @@ pub live trick = @entry.trick
 pub live drill = @entry.drilling?.drill
 
 pub fn open(id: Str) { @saved.change(it => it.open_id = id) }
+
+// `id` is none for a new trick.
+pub fn put(id: Text?, described: Trick) {
+  chosen_id = id else page.uuid()
+  @saved.change(it => it.put(chosen_id, described))
+}
 
 pub fn start_drill(drill: Drill) { set_drilling(Drilling { drill, began: Clock.now() }) }
 

@@ -119,3 +119,7 @@ pub fn Draft.problem(self) -> Problem? {
   _ = @trick() catch problem { return problem }
   none
 }
+
+pub fn Draft.finished(self) -> Trick? {
+  @trick() catch _ { return none }
+}

@@ -2,7 +2,7 @@
 import json { Json }
 import ./attempt { Attempt }
 import ./drill { Drill }
-import ./plan { Plan, real }
+import ./plan { Plan, is_real, real }
 import ./samples
 import ./trick { Trick }
 
@@ -44,4 +44,13 @@ pub fn Entry.count(edit self, attempt: Attempt) {
   var drilling = @drilling else return
   drilling.drill.count(attempt, @trick)
   @drilling = drilling
+}
+
+// Adds or replaces a trick, and opens it. Its drill is kept only if its timings are the same.
+pub fn Shelf.put(edit self, id: Str, trick: Trick) {
+  @open_id = id
+  at = @entries.find_where(entry => entry.id == id) else return @entries.push(Entry { id, trick })
+  before = @entries[at]
+  drilling = if is_real(real(before.trick), trick) { before.drilling } else { none }
+  @entries[at] = Entry { id, trick, drilling }
 }

@@ -1,4 +1,5 @@
-.links { --background: var(--card); padding-top: .4rem }
+.links { padding-top: .4rem }
+.links :global(:is(table, thead, tr, th, td)) { background: var(--card) }
 .links :global(td) { padding-block: .3rem; vertical-align: middle }
 
 @media (min-width: 48rem) {

@@ -1,9 +1,16 @@
 // The page's name, and the controls for choosing and managing tricks.
+import icons { Icon }
 import widgets/menus
 import ../library
 import ../practice
+import ../rules/draft { Draft }
 import ../wording
 import ./arena
+import ./editor { Editor }
+
+data Editing { id: Text?, original: Draft }
+
+var editing: Editing? = none
 
 pub view Toolbar() {
   <header class="top" on.pointerdown={practice.interrupt()}>
@@ -27,10 +34,29 @@ pub view Toolbar() {
         </menus.Option>
       }
     </menus.Select>
+    <button class="ghost" on.click={edit_trick(library.entry.id, draft.from_trick(library.trick))}>
+      <Icon name={icons.pencil}/>"Edit"
+    </button>
+    <button class="ghost" on.click={edit_trick(none, draft.empty)}>
+      <Icon name={icons.plus}/>"New trick"
+    </button>
   </header>
+  if @editing is some(current) {
+    <Editor id={current.id} original={current.original} on.close={close_editor()}/>
+  }
 }
 
 fn open(id: Str) {
   library.open(id)
+  arena.focus()
+}
+
+fn edit_trick(id: Text?, original: Draft) {
+  practice.interrupt()
+  @editing = Editing { id, original }
+}
+
+fn close_editor() {
+  @editing = none
   arena.focus()
 }

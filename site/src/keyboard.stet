@@ -1,0 +1,37 @@
+// Which keys a trick may use, and what to call them.
+import ./rules/trick { Key }
+
+// For someone with no keyboard to choose from.
+pub const common: List<Key> = [
+  Key { code: "ArrowLeft", name: "←" },
+  Key { code: "ArrowRight", name: "→" },
+  Key { code: "ArrowUp", name: "↑" },
+  Key { code: "ArrowDown", name: "↓" },
+  Key { code: "KeyX", name: "X" },
+  Key { code: "KeyC", name: "C" },
+  Key { code: "KeyV", name: "V" },
+  Key { code: "Space", name: "Space" },
+]
+
+// These work the page itself, or don't report both going down and coming up.
+const reserved: List<Text> = ["Tab", "Enter", "Escape", "CapsLock", "Control", "Alt", "Meta"]
+
+// Gives none for a key that's left to the page or the browser.
+pub fn key_of(event: KeyEvent) -> Key? {
+  if event.ctrl or event.alt or event.meta or reserved.has(event.key) { return none }
+  if event.code.is_empty() { return none }
+  common.first_where(key => key.code == event.code)
+    else Key { code: event.code, name: name_of(event) }
+}
+
+fn name_of(event: KeyEvent) -> Text {
+  if event.code.strip_prefix("Numpad") is not none { return "Num {event.key}" }
+  if event.code.strip_prefix("Digit") is some(digit) { return digit }
+  if event.code == "ShiftRight" { return "R Shift" }
+  if event.key.char_count() == 1 { event.key.upper_ascii() } else { event.key }
+}
+
+expect key_of(KeyEvent { code: "KeyQ", key: "a" }) == Key { code: "KeyQ", name: "A" }
+expect key_of(KeyEvent { code: "Digit1", key: "!", shift: true })?.name == "1"
+expect key_of(KeyEvent { code: "KeyW", key: "w", ctrl: true }) is none
+expect key_of(KeyEvent { code: "NumpadEnter", key: "Enter" }) is none

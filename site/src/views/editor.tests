@@ -1,0 +1,143 @@
+import test_tabs { BrowserTab, css, open_tab, wait }
+import ../playing { headline, ledge_skip, play, results, scores }
+
+with test_tabs
+
+fn set_key(tab: BrowserTab, input: Int, key: Str) {
+  tab.click("Key for input {input}")
+  tab.press(key)
+}
+
+fn set_window(tab: BrowserTab, input: Int, earliest: Str, latest: Str) {
+  tab.type("First frame for input {input}", earliest)
+  tab.type("Last frame for input {input}", latest)
+}
+
+fn problems(tab: BrowserTab) -> List<Text> { tab.texts(css("dialog [role=alert]")) }
+
+test "a new trick is described, played at its own frame rate, and kept" {
+  tab = open_tab("/")
+  tab.click("New trick")
+  tab.type("Name", "Bomb boost")
+  tab.type("Frames a second", "20")
+  tab.type("Name of input 1", "Bomb")
+  set_key(tab, 1, "b")
+  set_key(tab, 2, "space")
+  set_window(tab, 2, "10", "11")
+  tab.click("Add an input")
+  set_key(tab, 3, "b")
+  tab.type("Press or release for input 3", "release")
+  tab.type("Reference for input 3", "1. Bomb")
+  set_window(tab, 3, "20", "20")
+  tab.click("Save")
+
+  tab.reload()
+  expect tab.texts(css("#arena .name b")) == ["Bomb", "Press Space", "Release B"]
+  play(tab, "0+b 33+space 66-b")
+  expect results(tab) == ["start", "hit", "2 late"]
+}
+
+test "a half-filled form isn't saved, and says what it lacks" {
+  tab = open_tab("/")
+  tab.click("New trick")
+  expect problems(tab) == []
+  tab.click("Save")
+  expect problems(tab) == ["Give the trick a name."]
+  tab.type("Name", "Half")
+  set_key(tab, 1, "a")
+  expect problems(tab) == ["Input 2: Choose its key."]
+  tab.click("Key for input 2")
+  tab.click(css(".listening button", text: "↑"))
+  set_window(tab, 2, "4", "soon")
+  tab.click("Save")
+  expect problems(tab) == ["Input 2: Give its first and last frames, from 0 to 3600."]
+}
+
+test "the trick's keys don't start an attempt while it's being edited" {
+  tab = open_tab("/")
+  tab.click("Edit")
+  tab.press_in("Add an input", "right")
+  set_key(tab, 4, "right")
+  wait(2s)
+  expect headline(tab) == "Ready when you are"
+}
+
+test "Escape stops listening for a key, and then asks before it discards anything" {
+  tab = open_tab("/")
+  tab.click("Edit")
+  tab.type("Name", "Changed")
+  set_key(tab, 2, "escape")
+  expect tab.texts(css(".choose"))[1] == "X" and not tab.is_visible("Discard")
+  tab.press("escape")
+  tab.click("Keep editing")
+  expect tab.value("Name") == "Changed"
+  tab.click("Cancel")
+  tab.click("Discard")
+  expect tab.count(css("dialog")) == 0 and tab.texts(css(".picker b")) == ["Ledge skip"]
+}
+
+test "typing in a field doesn't set a key that was left waiting" {
+  tab = open_tab("/")
+  tab.click("Edit")
+  tab.click("Key for input 2")
+  tab.type("Name of input 2", "Hop")
+  expect tab.value("Name of input 2") == "Hop" and tab.texts(css(".choose"))[1] == "X"
+}
+
+test "removing an input leaves the right fields in the others" {
+  tab = open_tab("/")
+  tab.click("Edit")
+  tab.click("Remove input 4")
+  expect tab.value("Name of input 4") == "Wall kick"
+    and tab.value("First frame for input 4") == "19"
+  expect problems(tab) == ["Input 4: Choose an earlier input to time it from."]
+  tab.type("Reference for input 4", "2. Jump")
+  tab.click("Save")
+  expect tab.texts(css(".link-name"))[2] == "Wall kick 19–23 after Jump"
+}
+
+test "inputs can be put in another order" {
+  tab = open_tab("/")
+  tab.click("Edit")
+  tab.press_in(css("dialog li:nth-child(3) > button"), "space")
+  tab.press("down")
+  tab.press("space")
+  tab.click("Save")
+  expect tab.texts(css(".link-name"))[1..] == [
+    "Air dash 29–31 after Jump",
+    "Cut the jump 9–15 after Jump",
+    "Wall kick 19–23 after Air dash",
+  ]
+}
+
+test "widening a window can't improve the rate, and changing it back restores the old one" {
+  tab = open_tab("/")
+  ledge_skip(tab)
+  ledge_skip(tab, dash: 3)
+  tab.click("Edit")
+  set_window(tab, 4, "20", "40")
+  expect tab.has_text(css(".alert.warning"), "the 2 attempts that you've made won't count")
+  tab.click("Save")
+  expect scores(tab)[1] == "All time – 0 of 0"
+  ledge_skip(tab, dash: 3)
+  tab.click("Edit")
+  set_window(tab, 4, "29", "31")
+  tab.click("Save")
+  expect scores(tab)[1] == "All time 50% 1 of 2"
+}
+
+test "a new name or key keeps the rate and the drill, and a new window ends the drill" {
+  tab = open_tab("/")
+  ledge_skip(tab)
+  tab.click("Drill Wall kick")
+  tab.click("Edit")
+  tab.type("Name", "Gap skip")
+  set_key(tab, 4, "v")
+  expect tab.count(css(".alert.warning")) == 0
+  tab.click("Save")
+  expect scores(tab)[1] == "All time 100% 1 of 1" and tab.count(css(".drill")) == 1
+  tab.click("Edit")
+  tab.click("Remove input 5")
+  tab.click("Save")
+  expect tab.count(css(".drill")) == 0 and results(tab).size == 4
+}
