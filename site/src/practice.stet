@@ -2,7 +2,7 @@
 import ./history
 import ./library
 import ./rules/attempt { Attempt }
-import ./rules/frames { Fine, Micros, to_fine }
+import ./rules/frames { Fine, Micros, from_milliseconds, to_fine }
 import ./rules/keys { Input, Keys }
 import ./rules/session { Session, blank, is_false_start }
 import ./rules/stage { Stage }
@@ -28,14 +28,12 @@ pub live playhead: Fine? = @current.run.map(run => to_fine(@now - run.began, lib
 
 // Inputs are timed by their events' own stamps, so a slow redraw doesn't make one late.
 pub fn key_down(code: Str, time_stamp: F64, is_repeat: Bool = false) {
-  hear(@held.down(code, micros_of(time_stamp), is_repeat) else return)
+  hear(@held.down(code, from_milliseconds(time_stamp), is_repeat) else return)
 }
 
 pub fn key_up(code: Str, time_stamp: F64) {
-  hear(@held.up(code, micros_of(time_stamp)) else return)
+  hear(@held.up(code, from_milliseconds(time_stamp)) else return)
 }
-
-pub fn micros_of(milliseconds: F64) -> Micros { (milliseconds * 1000.0).round().to_int_clamped() }
 
 fn hear(input: Input) {
   @now = max(@now, input.at)
@@ -78,7 +76,7 @@ task follow_attempt {
 
   loop {
     frame_time = await Window.next_frame()
-    @now = max(@now, micros_of(frame_time))
+    @now = max(@now, from_milliseconds(frame_time))
     if @current.time_out(@now) is some(attempt) { finish(attempt) }
   }
 }

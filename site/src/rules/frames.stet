@@ -24,6 +24,9 @@ pub data FrameWindow { earliest: Int, latest: Int }
 
 FrameWindow is Json
 
+// A browser gives its times in milliseconds, with a fraction.
+pub fn from_milliseconds(time: F64) -> Micros { (time * 1000.0).round().to_int_clamped() }
+
 pub fn to_fine(elapsed: Micros, rate: Rate) -> Fine { (elapsed * rate.units).floor_div(100_000) }
 
 pub fn to_micros(fine: Fine, rate: Rate) -> Micros { (fine * 100_000).floor_div(rate.units) }

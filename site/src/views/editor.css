@@ -5,3 +5,4 @@ footer { position: sticky; bottom: -1.5rem; z-index: 3; margin-block: 0 -1.5rem;
 .about { display: grid; grid-template-columns: minmax(0, 1fr) 8.5rem; gap: .75rem }
 .preview { padding: .75rem 1rem; border-radius: .6rem; background: var(--card); border: 1px solid var(--border) }
 .preview :global(.track) { --row: 2.3rem }
+footer p { flex: 1 1 14rem; align-self: center; margin: 0 }

@@ -1,28 +1,28 @@
 // The dialog in which a trick is described.
 import icons { Icon }
-import extra/sortable { Sortable }
 import widgets/dialog
 import ../history
-import ../keyboard
 import ../library
-import ../rules/draft { Draft, Line }
+import ../rules/draft { Draft, Problem }
+import ../rules/frames { Rate }
 import ../rules/plan { is_real, real }
 import ../rules/session { blank }
-import ../rules/trick { Key, Trick, most_steps }
-import ./line_fields { LineFields }
+import ../rules/trick { Trick, most_steps }
+import ./lines { Lines }
+import ./recorder { Recorder }
 import ./track { Track }
 
 // `id` is none for a new trick.
 pub view Editor(id: Text?, original: Draft, on.close) {
   var draft = original
   var has_tried_to_save = false
-
-  // The line that's waiting for its key to be pressed.
-  var listening: Int? = none
+  var is_recording = false
 
   live finished = @draft.finished()
-  live problem = @draft.problem()
-  live shown_problem = if @has_tried_to_save or id is not none { @problem } else { none }
+  live rate = Rate.of(@draft.rate else 0)
+
+  // A new trick is bound to be incomplete at first, so it isn't criticized until Save is pressed.
+  live problem = if @has_tried_to_save or id is not none { @draft.problem() } else { none }
 
   fn save() {
     @has_tried_to_save = true
@@ -33,95 +33,72 @@ pub view Editor(id: Text?, original: Draft, on.close) {
   action cancel() {
     skip if running
 
-    if @draft == original
-        or await dialog.confirm(
-          "Discard your changes?",
-          accept: "Discard",
-          decline: "Keep editing",
-        ) {
-      await on.close()
-    }
-  }
-
-  fn choose_key(key: Key) {
-    line_id = @listening.take()
-    if edit @draft.lines.first_where(line => line.id == line_id) is some(line) { line.button = key }
-  }
-
-  fn key_down(event: KeyEvent) {
-    if event.in_text_field { @listening = none }
-    if @listening is none { return }
-    if event.key == "Escape" {
-      event.prevent_default()
-      @listening = none
-    } else if keyboard.key_of(event) is some(key) and not event.repeat {
-      event.prevent_default()
-      choose_key(key)
-    }
+    if @draft == original or await confirm_discarding() { await on.close() }
   }
 
   <dialog.AlertDialog class="editor" aria-label="Describe a trick" on.close={cancel()}>
-    <form novalidate on.submit={save()} on.keydown={key_down(event)}>
+    <form novalidate on.submit={if not @is_recording { save() }}>
       <h2>
         if id is none { "New trick" } else { "Edit trick" }
       </h2>
       <div class="about">
         <label>"Name" <input maxlength="40" autofocus value={edit @draft.name}/></label>
-        <label>"Frames a second" <input inputmode="decimal" value={edit @draft.rate}/></label>
+        <label>
+          "Frames a second"
+          <input inputmode="decimal" disabled={@is_recording} value={edit @draft.rate}/>
+        </label>
       </div>
-      <Sortable
-        items={@draft.lines}
-        id={line => line.id}
-        name={line => line.title()}
-        label="The trick's inputs"
-        by_handle_only
-        on.move={value.apply(edit @draft.lines, line => line.id)}
-      >
-        view row(line) {
-          at = @draft.lines.find_where(other => other.id == line.id) else return
-          <LineFields
-            line={edit @draft.lines[at]}
-            earlier={@draft.lines[..at].list()}
-            is_listening={@listening == line.id}
-            is_at_fault={@shown_problem?.line == line.id}
-            on.listen={@listening = if value { line.id } else { none }}
-            on.choose={choose_key(value)}
-            on.remove={@draft.remove_line(line.id)}
-          />
+      if @is_recording and @rate is some(rate) {
+        <Recorder
+          rate={rate}
+          on.done={(@draft.lines, @is_recording) = (value, false)}
+          on.cancel={@is_recording = false}
+        />
+      } else {
+        <Lines draft={edit @draft} at_fault={@problem?.line}/>
+        <div class="row">
+          <button
+            type="button"
+            disabled={@draft.lines.size >= most_steps}
+            on.click={@draft.add_line()}
+          >
+            <Icon name={icons.plus}/>"Add an input"
+          </button>
+          <button type="button" disabled={@rate is none} on.click={@is_recording = true}>
+            <Icon name={icons.circle_dot}/>"Record it instead"
+          </button>
+        </div>
+        if @finished is some(trick) {
+          <div class="preview"><Track trick={trick} attempt={blank(real(trick))}/></div>
         }
-      </Sortable>
-      <div class="row">
-        <button
-          type="button"
-          disabled={@draft.lines.size >= most_steps}
-          on.click={@draft.add_line()}
-        >
-          <Icon name={icons.plus}/>"Add an input"
-        </button>
-      </div>
-      if @finished is some(trick) {
-        <div class="preview"><Track trick={trick} attempt={blank(real(trick))}/></div>
-        if id is not none { <Consequence trick={trick}/> }
+        <footer>
+          if @problem is some(problem) { <Complaint problem={problem} draft={@draft}/> }
+          if id is not none and @finished is some(trick) { <Consequence trick={trick}/> }
+          <button type="button" on.click={cancel()}>"Cancel"</button>
+          <button class="primary">"Save"</button>
+        </footer>
       }
-      if @shown_problem is some(wrong) {
-        at = @draft.lines.find_where(line => line.id == wrong.line)
-        <p class="alert danger" role="alert">
-          "{at.map(found => "Input {found + 1}: ") else ""}{wrong.message}"
-        </p>
-      }
-      <footer>
-        <button type="button" on.click={cancel()}>"Cancel"</button>
-        <button class="primary">"Save"</button>
-      </footer>
     </form>
   </dialog.AlertDialog>
+}
+
+fn confirm_discarding() -> Bool {
+  await dialog.confirm("Discard your changes?", accept: "Discard", decline: "Keep editing")
+}
+
+view Complaint(problem: Problem, draft: Draft) {
+  live at = draft.lines.find_where(line => line.id == problem.line)
+
+  <p class="danger" role="alert">
+    "{@at.map(found => "Input {found + 1}: ") else ""}{problem.message}"
+  </p>
 }
 
 view Consequence(trick: Trick) {
   live made = history.all_time.attempts.size
 
   if @made > 0 and not is_real(real(library.trick), trick) {
-    <p class="alert warning">
+    <p class="warning">
       "With these timings, the {@made.with_noun("attempt", "attempts")} that you've made won't count. "
       "Nothing is erased, in case you change them back."
     </p>

@@ -116,7 +116,7 @@ test "widening a window can't improve the rate, and changing it back restores th
   ledge_skip(tab, dash: 3)
   tab.click("Edit")
   set_window(tab, 4, "20", "40")
-  expect tab.has_text(css(".alert.warning"), "the 2 attempts that you've made won't count")
+  expect tab.has_text(css("dialog .warning"), "the 2 attempts that you've made won't count")
   tab.click("Save")
   expect scores(tab)[1] == "All time – 0 of 0"
   ledge_skip(tab, dash: 3)
@@ -133,7 +133,7 @@ test "a new name or key keeps the rate and the drill, and a new window ends the 
   tab.click("Edit")
   tab.type("Name", "Gap skip")
   set_key(tab, 4, "v")
-  expect tab.count(css(".alert.warning")) == 0
+  expect tab.count(css("dialog .warning")) == 0
   tab.click("Save")
   expect scores(tab)[1] == "All time 100% 1 of 1" and tab.count(css(".drill")) == 1
   tab.click("Edit")
