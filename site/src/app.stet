@@ -2,12 +2,15 @@ import widgets/dialog
 import widgets/tooltips
 import ./library
 import ./practice
+import ./speaker { BrowserSpeaker, Speaker }
 import ./views/arena { Arena }
 import ./views/coach { Coach }
 import ./views/ladder { Ladder }
 import ./views/links { Links }
 import ./views/scoreboard { Scoreboard }
 import ./views/toolbar { Toolbar }
+
+with Speaker = BrowserSpeaker {}
 
 // A field or an open menu has its own use for the keys.
 fn is_for_trick(event: KeyEvent) -> Bool {

@@ -1,7 +1,8 @@
 import test_tabs { css, open_tab, wait }
-import ./playing { headline, ledge_skip, percent, play, results }
+import ./playing { Silence, headline, ledge_skip, percent, play, results }
+import ./speaker { Speaker }
 
-with test_tabs
+with test_tabs, Speaker = Silence {}
 
 test "the first screen gives each input and its window" {
   tab = open_tab("/")

@@ -1,5 +1,6 @@
 // Helpers for the tests that play tricks on the page.
 import test_tabs { BrowserTab, css, role, wait }
+import ./speaker { Note, Speaker }
 
 // Plays a script such as "0+right 30+x 42-x", which presses or lets go of each key on that frame.
 pub fn play(tab: BrowserTab, script: Str) {
@@ -44,4 +45,10 @@ pub fn scores(tab: BrowserTab) -> List<Text> {
 pub fn choose(tab: BrowserTab, trick: Str) {
   tab.click("Trick")
   tab.click(role(:option, trick))
+}
+
+pub data Silence {}
+
+pub Silence is Speaker {
+  fn play(self, _note: Note) {}
 }

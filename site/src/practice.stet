@@ -6,6 +6,7 @@ import ./rules/frames { Fine, Micros, from_milliseconds, to_fine }
 import ./rules/keys { Input, Keys }
 import ./rules/session { Session, blank, is_false_start }
 import ./rules/stage { Stage }
+import ./sound
 
 // How the latest attempt ended.
 pub type Outcome = judged(Attempt) | new_stage(Attempt, Stage) | false_start | interrupted
@@ -38,7 +39,13 @@ pub fn key_up(code: Str, time_stamp: F64) {
 fn hear(input: Input) {
   @now = max(@now, input.at)
   if @current.end_before(input) is some(attempt) { finish(attempt) }
-  if @current.hear(input, library.trick, @asked) is some(attempt) { finish(attempt) }
+  landed_before = @current.run?.attempt.times
+  completed = @current.hear(input, library.trick, @asked)
+  if completed is not none or @current.run?.attempt.times != landed_before {
+    sound.tick(input.edge)
+  }
+
+  if completed is some(attempt) { finish(attempt) }
 }
 
 fn finish(attempt: Attempt) {
@@ -47,6 +54,7 @@ fn finish(attempt: Attempt) {
     return
   }
 
+  if attempt.is_landed() { sound.chime() }
   stage_before = library.drill?.stage
   history.add(attempt)
   library.count_in_drill(attempt)

@@ -1,10 +1,13 @@
 // Where the trick is performed: what just happened, the track, and the keys.
+import icons { Icon }
+import ../demo
 import ../library
 import ../practice
 import ../rules/attempt { Attempt }
 import ../rules/plan { is_real }
 import ../rules/stage { Stage }
 import ../rules/trick { Key, Trick }
+import ../sound
 import ../wording
 import ./pips { Pips }
 import ./track { Track }
@@ -12,10 +15,27 @@ import ./track { Track }
 pub view Arena() {
   <section id="arena" class="panel arena" aria-label="Practice" tabindex="-1">
     <Headline/>
-    <Track trick={library.trick} attempt={practice.shown} playhead={practice.playhead}/>
+    if demo.is_playing {
+      <Track trick={library.trick} attempt={demo.shown} playhead={demo.playhead}/>
+    } else {
+      <Track trick={library.trick} attempt={practice.shown} playhead={practice.playhead}/>
+    }
     <footer>
       <div class="pads" role="group" aria-label="Keys">
         for key in library.trick.keys() key key.code { <Pad button={key}/> }
+      </div>
+      <div class="row">
+        <label>
+          <input type="checkbox" role="switch" checked={sound.is_on} on.change={sound.toggle()}/>
+          "Sound"
+        </label>
+        <button class="show" disabled={practice.is_running} on.click={demo.toggle()}>
+          if demo.is_playing {
+            <Icon name={icons.square}/>"Stop"
+          } else {
+            <Icon name={icons.play}/>"Show me"
+          }
+        </button>
       </div>
     </footer>
   </section>
@@ -30,6 +50,8 @@ view Headline() {
   live opener = library.trick.steps[practice.asked.opener() else 0].key
   live news = if practice.is_running {
     News { text: "Go!" }
+  } else if demo.is_playing {
+    News { text: "Watch and listen" }
   } else {
     match practice.outcome {
       some(:judged(attempt)) => news_of(attempt, library.trick)

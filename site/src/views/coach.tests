@@ -1,7 +1,8 @@
 import test_tabs { BrowserTab, css, open_tab, wait }
-import ../playing { ledge_skip, play }
+import ../playing { Silence, ledge_skip, play }
+import ../speaker { Speaker }
 
-with test_tabs
+with test_tabs, Speaker = Silence {}
 
 fn finding(tab: BrowserTab) -> List<Text> { tab.texts(css(".coach :is(h3, p, .causes li)")) }
 

@@ -1,7 +1,8 @@
 import test_tabs { BrowserTab, css, open_tab, wait }
-import ../playing { headline, ledge_skip, play, results, scores }
+import ../playing { Silence, headline, ledge_skip, play, results, scores }
+import ../speaker { Speaker }
 
-with test_tabs
+with test_tabs, Speaker = Silence {}
 
 fn set_key(tab: BrowserTab, input: Int, key: Str) {
   tab.click("Key for input {input}")

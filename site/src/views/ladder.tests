@@ -1,7 +1,8 @@
 import test_tabs { BrowserTab, css, open_tab, wait }
-import ../playing { choose, headline, ledge_skip, percent, play, results, scores }
+import ../playing { Silence, choose, headline, ledge_skip, percent, play, results, scores }
+import ../speaker { Speaker }
 
-with test_tabs
+with test_tabs, Speaker = Silence {}
 
 // Plays the jump and the air dash alone, with the dash this far from the middle of its window.
 fn dash_alone(tab: BrowserTab, by: Int, times: Int = 1) {

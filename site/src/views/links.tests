@@ -1,7 +1,8 @@
 import test_tabs { BrowserTab, css, open_tab }
-import ../playing { ledge_skip, percent }
+import ../playing { Silence, ledge_skip, percent }
+import ../speaker { Speaker }
 
-with test_tabs
+with test_tabs, Speaker = Silence {}
 
 fn rows(tab: BrowserTab) -> List<Text> { tab.texts(css(".links tbody tr")) }
 

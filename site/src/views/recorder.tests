@@ -1,7 +1,8 @@
 import test_tabs { BrowserTab, css, open_tab }
-import ../playing { headline, play }
+import ../playing { Silence, headline, play }
+import ../speaker { Speaker }
 
-with test_tabs
+with test_tabs, Speaker = Silence {}
 
 fn start_recording() -> BrowserTab {
   tab = open_tab("/")

@@ -1,7 +1,8 @@
 import test_tabs { BrowserTab, css, open_tab, role, wait }
-import ../playing { choose, headline, ledge_skip, percent, play, scores }
+import ../playing { Silence, choose, headline, ledge_skip, percent, play, scores }
+import ../speaker { Speaker }
 
-with test_tabs
+with test_tabs, Speaker = Silence {}
 
 test "there are no rates before the first attempt" {
   expect scores(open_tab("/"))
