@@ -1,5 +1,8 @@
 import widgets/dialog
+import widgets/toasts
 import widgets/tooltips
+import ./history
+import ./keyboard
 import ./library
 import ./practice
 import ./speaker { BrowserSpeaker, Speaker }
@@ -12,10 +15,15 @@ import ./views/toolbar { Toolbar }
 
 with Speaker = BrowserSpeaker {}
 
+// Nothing is erased without asking.
+claim before history.erase(_) { dialog.confirm returned true }
+claim before library.remove(_) { dialog.confirm returned true }
+
 // A field or an open menu has its own use for the keys.
 fn is_for_trick(event: KeyEvent) -> Bool {
   library.trick.has_key(event.code)
-    and not (event.in_text_field or event.ctrl or event.alt or event.meta)
+    and keyboard.key_of(event) is not none
+    and not event.in_text_field
     and Window.find("[role=menu], [role=listbox]", "role").is_empty()
 }
 
@@ -48,6 +56,7 @@ view Page() {
       </div>
     </main>
     <dialog.ConfirmDialog/>
+    <toasts.ToastList/>
     <tooltips.Tooltips/>
   </div>
 }

@@ -32,3 +32,9 @@ pub fn add(attempt: Attempt) {
 pub fn since(began: Moment) -> List<Attempt> {
   @for_this_trick.filter(logged => logged.at > began).map(logged => logged.attempt)
 }
+
+pub fn erase(trick_id: Str) {
+  for key in @log.all.keys() {
+    if @log.all.get(key)?.trick_id == trick_id { @log.remove(key) }
+  }
+}

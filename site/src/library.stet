@@ -35,3 +35,5 @@ pub fn count_in_drill(attempt: Attempt) {
   id = @entry.id
   @saved.change(it => it.change(id, entry => entry.count(attempt)))
 }
+
+pub fn remove(id: Str) { @saved.change(it => it.remove(id)) }

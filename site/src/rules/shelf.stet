@@ -54,3 +54,9 @@ pub fn Shelf.put(edit self, id: Str, trick: Trick) {
   drilling = if is_real(real(before.trick), trick) { before.drilling } else { none }
   @entries[at] = Entry { id, trick, drilling }
 }
+
+// The last trick can't be removed.
+pub fn Shelf.remove(edit self, id: Str) {
+  rest = @entries.filter(entry => entry.id != id)
+  if not rest.is_empty() { @entries = rest }
+}

@@ -1,9 +1,12 @@
 // The page's name, and the controls for choosing and managing tricks.
 import icons { Icon }
+import widgets/dialog
 import widgets/menus
+import ../history
 import ../library
 import ../practice
 import ../rules/draft { Draft }
+import ../sharing
 import ../wording
 import ./arena
 import ./editor { Editor }
@@ -40,6 +43,7 @@ pub view Toolbar() {
     <button class="ghost" on.click={edit_trick(none, draft.empty)}>
       <Icon name={icons.plus}/>"New trick"
     </button>
+    <More/>
   </header>
   if @editing is some(current) {
     <Editor id={current.id} original={current.original} on.close={close_editor()}/>
@@ -58,5 +62,38 @@ fn edit_trick(id: Text?, original: Draft) {
 
 fn close_editor() {
   @editing = none
+  arena.focus()
+}
+
+view More() {
+  <menus.Menu aria-label="More" class="ghost icon">
+    view label() { <Icon name={icons.ellipsis}/> }
+    <menus.MenuItem on.click={sharing.copy_link()}>"Copy a link to this trick"</menus.MenuItem>
+    <menus.MenuItem on.click={erase_attempts()}>"Erase its attempts"</menus.MenuItem>
+    <menus.MenuItem disabled={library.entries.size == 1} on.click={delete_trick()}>
+      "Delete this trick"
+    </menus.MenuItem>
+  </menus.Menu>
+}
+
+action erase_attempts() {
+  skip if running
+
+  id = library.entry.id
+  question = "Erase every attempt at “{library.trick.name}”?"
+  if await dialog.confirm(question, accept: "Erase", is_destructive: true) { history.erase(id) }
+  arena.focus()
+}
+
+action delete_trick() {
+  skip if running
+
+  id = library.entry.id
+  question = "Delete “{library.trick.name}” and its attempts?"
+  if await dialog.confirm(question, accept: "Delete", is_destructive: true) {
+    history.erase(id)
+    library.remove(id)
+  }
+
   arena.focus()
 }

@@ -1,0 +1,48 @@
+import test_tabs { BrowserTab, css, open_tab, role, wait }
+import ../playing { Silence, choose, ledge_skip, play, scores }
+import ../speaker { Speaker }
+
+with test_tabs, Speaker = Silence {}
+
+fn pick(tab: BrowserTab, item: Str, answer: Str) {
+  tab.click("More")
+  tab.click(item)
+  tab.click(answer)
+}
+
+test "erasing a trick's attempts needs a yes, and leaves other tricks' alone" {
+  tab = open_tab("/")
+  ledge_skip(tab)
+  choose(tab, "Triple hop")
+  play(tab, "0+space 5-space 30+space 35-space 66+space 70-space")
+  pick(tab, "Erase its attempts", "Cancel")
+  expect scores(tab)[1] == "All time 100% 1 of 1"
+  pick(tab, "Erase its attempts", "Erase")
+  wait(1s)
+  tab.reload()
+  expect scores(tab)[1] == "All time – 0 of 0"
+  choose(tab, "Ledge skip")
+  expect scores(tab)[1] == "All time 100% 1 of 1"
+}
+
+test "deleting a trick opens another, and the last one can't be deleted" {
+  tab = open_tab("/")
+  ledge_skip(tab, kick: 4)
+  pick(tab, "Delete this trick", "Delete")
+  expect tab.texts(css(".picker b")) == ["Slide cancel"]
+  pick(tab, "Delete this trick", "Delete")
+  tab.click("More")
+  expect tab.is_disabled(role(:menuitem, "Delete this trick"))
+}
+
+test "a trick that's shortened in another tab drops the attempt in this one" {
+  (first, second) = (open_tab("/"), open_tab("/"))
+  ledge_skip(first, kick: 4)
+  second.click("Edit")
+  second.click("Remove input 5")
+  play(first, "0+right 30+x")
+  second.click("Save")
+  wait(2s)
+  expect first.texts(css("#arena .name b")).size == 4
+  expect first.has_text(css(".uncounted"), "That leaves out 1.")
+}
