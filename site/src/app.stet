@@ -1,6 +1,7 @@
 import widgets/dialog
 import widgets/toasts
 import widgets/tooltips
+import ./controller { BrowserController, Controller, Touch }
 import ./history
 import ./keyboard
 import ./library
@@ -14,23 +15,24 @@ import ./views/scoreboard { Scoreboard }
 import ./views/toolbar { Toolbar }
 
 with Speaker = BrowserSpeaker {}
+with Controller = BrowserController {}
 
 // Nothing is erased without asking.
 claim before history.erase(_) { dialog.confirm returned true }
 claim before library.remove(_) { dialog.confirm returned true }
 
-// A field or an open menu has its own use for the keys.
-fn is_for_trick(event: KeyEvent) -> Bool {
-  library.trick.has_key(event.code)
-    and keyboard.key_of(event) is not none
-    and not event.in_text_field
-    and Window.find("[role=menu], [role=listbox]", "role").is_empty()
+// A dialog or an open menu has its own use for the keys.
+fn is_for_trick(code: Str) -> Bool {
+  library.trick.has_key(code) and Window.find("dialog, [role=menu], [role=listbox]", "").is_empty()
 }
 
 fn key_down(event: KeyEvent) {
   // A Mac doesn't report the keys that come up while Command is down.
   if event.key == "Meta" { practice.interrupt() }
-  if not is_for_trick(event) { return }
+  if event.in_text_field or keyboard.key_of(event) is none or not is_for_trick(event.code) {
+    return
+  }
+
   event.prevent_default()
   practice.key_down(event.code, event.time_stamp, is_repeat: event.repeat)
 }
@@ -39,6 +41,10 @@ fn key_up(event: KeyEvent) {
   // Letting go of Space would otherwise click whichever button has the focus.
   if practice.held.is_held(event.code) { event.prevent_default() }
   practice.key_up(event.code, event.time_stamp)
+}
+
+fn button_down(touch: Touch) {
+  if is_for_trick(touch.button.code) { practice.key_down(touch.button.code, touch.time_stamp) }
 }
 
 view Page() {
@@ -55,6 +61,11 @@ view Page() {
         <Scoreboard/>
       </div>
     </main>
+    <controller.Listener
+      on.down={button_down(value)}
+      on.up={practice.key_up(value.button.code, value.time_stamp)}
+      on.lost={practice.interrupt()}
+    />
     <dialog.ConfirmDialog/>
     <toasts.ToastList/>
     <tooltips.Tooltips/>

@@ -59,7 +59,7 @@ pub view LineFields(
     </button>
     if is_listening {
       <div class="listening">
-        "Press the key, or pick one:"
+        "Press a key or a controller's button, or pick one:"
         for key in keyboard.common key key.code {
           <button type="button" class="small" on.click={on.choose(key)}>{key.name}</button>
         }

@@ -1,5 +1,6 @@
 // A draft's inputs, which can be changed, removed and put in another order.
 import extra/sortable { Sortable }
+import ../controller
 import ../keyboard
 import ../rules/draft { Draft }
 import ../rules/trick { Key }
@@ -28,6 +29,7 @@ pub view Lines(edit draft: Draft, at_fault: Int?) {
   }
 
   <div on.keydown={key_down(event)}>
+    if @listening is not none { <controller.Listener on.down={choose_key(value.button)}/> }
     <Sortable
       items={@draft.lines}
       id={line => line.id}

@@ -1,4 +1,5 @@
 // Listens to one performance of a trick, and hands back lines for its draft.
+import ../controller
 import ../keyboard
 import ../rules/draft { Line }
 import ../rules/frames { Rate, from_milliseconds }
@@ -36,6 +37,11 @@ pub view Recorder(rate: Rate, on.done: List<Line>, on.cancel) {
   }
 
   <div class="recorder">
+    <controller.Listener
+      on.down={press(value.button, value.time_stamp, false)}
+      on.up={release(value.button.code, value.time_stamp)}
+      on.lost={@held = Keys()}
+    />
     <div
       id="recording"
       role="group"
