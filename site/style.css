@@ -25,9 +25,15 @@ body { background: radial-gradient(70rem 26rem at 30% -8rem, rgb(143 123 255 / .
 
 .top { display: flex; flex-wrap: wrap; align-items: center; gap: .5rem; padding-block: .8rem }
 .top h1 { display: flex; align-items: center; gap: .6rem; margin: 0 auto 0 0; font-size: 1.1rem }
-.top h1 svg { width: 2rem }
 .picker { min-width: 0; max-width: 22rem }
 .picker b { overflow: hidden; text-overflow: ellipsis; white-space: nowrap }
+
+/* On a phone the buttons keep their words for screen readers only, so that they fit on one row. */
+@media (max-width: 40rem) {
+  .top h1 { flex: 1 0 100% }
+  .picker { flex: 1 1 0; max-width: none }
+  .wordy { position: absolute; width: 1px; overflow: hidden; clip-path: inset(50%); white-space: nowrap }
+}
 
 main { display: grid; grid-template-columns: minmax(0, 1fr) 21rem; gap: .9rem; align-items: start }
 .column { display: grid; grid-template-columns: minmax(0, 1fr); gap: .9rem }

@@ -98,3 +98,27 @@ test "the pads stand in for the keys on a touch screen" {
   tab.cancel_touch()
   expect headline(tab) == "Interrupted, not counted"
 }
+
+test "the page and its editor fit a phone, and the track holds still as the words change" {
+  set_time_limit(120s)
+  tab = open_tab("/")
+  for width in [360, 700, 1280] {
+    tab.resize(width, 800)
+    before = tab.bounding_box(css("#arena .track"))
+    ledge_skip(tab, cut: -6, kick: 5)
+    expect tab.bounding_box(css("#arena .track")) == before
+    expect not tab.overflows_horizontally(css("html"))
+    tab.click("Edit")
+    expect not tab.overflows_horizontally(css("dialog"))
+    tab.click("Cancel")
+    tab.scroll_by(css("h1"), 0.0, -2000.0)
+  }
+}
+
+test "random clicks and keys don't break the page" {
+  set_time_limit(120s)
+  tab = open_tab("/")
+  for dash in [0, 3, 3, 0, -4] { ledge_skip(tab, dash: dash) }
+  tab.run_random_steps(80)
+  expect tab.count(css("h1")) == 1
+}

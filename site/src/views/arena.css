@@ -26,6 +26,12 @@ header { display: block }
 .prompt { margin: .25rem 0 0; color: var(--muted-foreground) }
 .prompt kbd { padding: .1rem .45rem; border: 0; background: var(--foreground); color: var(--background); font: 700 .85rem var(--mono) }
 
+/* The track mustn't move when the words above it change. */
+@media (min-width: 40.01rem) {
+  header { height: 3.75rem }
+  .headline, .prompt { overflow: hidden; text-overflow: ellipsis; white-space: nowrap }
+}
+
 footer { display: flex; flex-wrap: wrap; align-items: center; justify-content: space-between; gap: .75rem }
 
 footer .row { gap: 1rem }
@@ -52,6 +58,7 @@ footer .row { gap: 1rem }
 /* The pads mustn't move under a thumb when the words above them change. */
 @media (max-width: 40rem) {
   header { height: 5.8rem; overflow: hidden }
+  .mode { gap: .4rem; padding: .15rem .5rem; font-size: .72rem }
   .headline { font-size: 1.15rem }
   .prompt { font-size: .85rem }
   .pads { flex: 1 0 100% }

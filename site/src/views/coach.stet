@@ -14,9 +14,7 @@ pub view Coach() {
     if history.weakest is some(step) {
       <Diagnosis step={step}/>
     } else if @made < fewest_inputs {
-      <h3>
-        "Make {(fewest_inputs - @made).with_noun("more attempt", "more attempts")} to find it"
-      </h3>
+      <h3>"{(fewest_inputs - @made).with_noun("attempt", "attempts")} to go"</h3>
       <ol class="how">
         <li>
           <b>"Play the trick."</b>

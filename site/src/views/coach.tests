@@ -9,7 +9,7 @@ fn finding(tab: BrowserTab) -> List<Text> { tab.texts(css(".coach :is(h3, p, .ca
 test "no link is named before five attempts, or if none fails" {
   tab = open_tab("/")
   for _ in 0..4 { ledge_skip(tab) }
-  expect finding(tab) == ["Make 1 more attempt to find it"]
+  expect finding(tab) == ["1 attempt to go"]
   ledge_skip(tab)
   expect finding(tab) == ["There isn't one", "You landed every one of your last 5 attempts."]
 }

@@ -18,12 +18,7 @@ var editing: Editing? = none
 pub view Toolbar() {
   <header class="top" on.pointerdown={practice.interrupt()}>
     <h1>
-      <svg viewBox="0 0 32 20" aria-hidden="true">
-        <rect x="0" y="3" width="6" height="14" rx="1.5" fill="#55c2ff" opacity=".55"/>
-        <rect x="9" y="0" width="14" height="20" rx="3" fill="#a08fff"/>
-        <circle cx="16" cy="10" r="3.5" fill="#131416"/>
-        <rect x="26" y="3" width="6" height="14" rx="1.5" fill="#ffa552" opacity=".55"/>
-      </svg>
+      <img src="/icon.svg" alt="" width="28" height="28"/>
       "Hitting the Frame Window"
     </h1>
     <menus.Select aria-label="Trick" class="picker">
@@ -38,10 +33,10 @@ pub view Toolbar() {
       }
     </menus.Select>
     <button class="ghost" on.click={edit_trick(library.entry.id, draft.from_trick(library.trick))}>
-      <Icon name={icons.pencil}/>"Edit"
+      <Icon name={icons.pencil}/><span class="wordy">"Edit"</span>
     </button>
     <button class="ghost" on.click={edit_trick(none, draft.empty)}>
-      <Icon name={icons.plus}/>"New trick"
+      <Icon name={icons.plus}/><span class="wordy">"New trick"</span>
     </button>
     <More/>
   </header>

@@ -70,7 +70,7 @@ small { color: var(--muted-foreground); font-size: .75rem }
 
 .gate {
   background-color: var(--window);
-  background-image: linear-gradient(to left, rgb(0 0 0 / .4) 1px, transparent 1px);
+  background-image: linear-gradient(to left, rgb(0 0 0 / .4) min(1px, 15%), transparent 0);
   box-shadow: 0 0 1rem color-mix(in srgb, var(--window) 45%, transparent);
 }
 
@@ -81,6 +81,7 @@ small { color: var(--muted-foreground); font-size: .75rem }
 .anytime, .mark, .ring { top: 50%; translate: -50% -50% }
 .anytime, .ring { aspect-ratio: 1; border-radius: 50% }
 .anytime { width: 1rem; border: 2px solid var(--window); background: var(--card) }
+.hit .anytime { display: none }
 .ring { z-index: 1; border: 2px solid white }
 
 .mark {
@@ -97,6 +98,14 @@ small { color: var(--muted-foreground); font-size: .75rem }
 }
 
 @keyframes pop { from { scale: 4 1.4 } }
+
+/* A long trick's rows are squeezed, so that all of it is in sight while it's played. */
+@media (min-width: 40.01rem) {
+  .long { --row: 1.5rem }
+  .long .name small { display: none }
+  .long .name .cap { height: 1.25rem; font-size: .7rem }
+  .long .mark { height: 1.3rem }
+}
 
 /* On a phone, each name sits above its lane, so that the lane has the whole width. */
 @media (max-width: 40rem) {

@@ -17,7 +17,7 @@ pub view Track(trick: Trick, attempt: Attempt, playhead: Fine? = none) {
   live axis = axis_for(timeline.cues(trick, blank(attempt.plan)), @cues)
   live is_over = playhead is none and @cues.any(cue => cue.landed is not none)
 
-  <div class="track">
+  <div class="track" class.long={@cues.size > 10}>
     <div class="ruler" aria-hidden="true">
       for frame in @axis.ticks(10) {
         <span style.left="{@axis.place(frame * fine_per_frame)}%">"{frame}"</span>
