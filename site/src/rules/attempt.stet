@@ -58,6 +58,11 @@ pub fn Attempt.verdict(self, at: Size) -> Verdict {
     }
   }
 
+  // Stopping after a mistake isn't a second mistake.
+  claim if result == :missed {
+    @times[at] is none and every earlier in 0..at { @is_done(earlier) }
+  }
+
   // Nothing is blamed for the absence of its reference input.
   claim if @plan.roles[at] is :timed(link) and @times[link.reference] is none {
     result == :unjudged

@@ -18,6 +18,9 @@ pub fn Record.new(trick: Trick, log: [Attempt]) -> Record {
 }
 
 pub fn Record.latest(self, count: Size) -> Record {
+  claim result.trick == @trick and result.attempts.size == min(count, @attempts.size)
+  claim result.attempts == @attempts[@attempts.size - result.attempts.size..]
+
   Record { trick: @trick, attempts: @attempts[max(@attempts.size - count, 0)..].list() }
 }
 

@@ -29,11 +29,21 @@ pub fn plan_for(trick: Trick, step: Size, stage: Stage) -> Plan {
   // Practice with a widened window can never pass for the real trick.
   claim if stage is :alone(slack) and slack > 0 { not is_real(result, trick) }
 
+  // Alone, the link keeps its reference and gains just its slack, and nothing else is timed.
+  claim if stage is :alone(slack) and trick.steps[step].link is some(link) {
+    result.link(step) == Link { ..link, window: widened(link.window, slack) }
+      and every at in 0..trick.steps.size { at == step or result.link(at) is none }
+  }
+
   // Once anything is joined back on, every window that's judged is the true one.
   claim if stage is not :alone(_) {
     every at in 0..trick.steps.size {
       result.link(at) is none or result.link(at) == trick.steps[at].link
     }
+  }
+
+  claim if stage == :lead_in {
+    every at in 0..trick.steps.size { result.includes(at) == (at <= step) }
   }
 
   claim if stage is :whole | :passed { is_real(result, trick) }

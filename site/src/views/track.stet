@@ -69,7 +69,7 @@ fn furthest(cues: [Cue]) -> Fine {
   ends.max() else 0
 }
 
-pub view Name(step: Step) {
+view Name(step: Step) {
   <div class="name">
     <kbd class="cap" class.released={step.edge == :release} aria-hidden="true">{step.key.name}</kbd>
     <div><b>{step.label}</b> " " <small>{wording.action_of(step)}</small></div>
