@@ -40,6 +40,10 @@ test "the cues move with the input that they're timed from" {
   dash = ".cue:nth-child(4) .gate"
   expect percent(tab, dash, "left").is_near(62.92, 0.02)
   expect percent(tab, dash, "width").is_near(3.01, 0.02)
+
+  // The dash's line starts at the jump, two rows up.
+  expect percent(tab, ".cue:nth-child(4) .wire", "left").is_near(34.31, 0.02)
+  expect percent(tab, ".cue:nth-child(4) .wire", "height") == 200.0
   play(tab, "0+right 36+x")
   expect percent(tab, dash, "left").is_near(68.95, 0.02)
   expect percent(tab, ".cue:nth-child(2) .mark", "left").is_near(40.34, 0.02)
@@ -85,6 +89,10 @@ test "leaving the tab drops the attempt, and doesn't leave a key stuck down" {
   tab.show()
   expect headline(tab) == "Interrupted, not counted"
   expect tab.count(css(".pad[aria-pressed=true]")) == 0
+
+  // The page has forgotten that this key is down, and still mustn't take its repeat for a press.
+  tab.key_repeat("right")
+  expect headline(tab) == "Interrupted, not counted"
 }
 
 test "the pads stand in for the keys on a touch screen" {

@@ -116,3 +116,20 @@ test "a link from a release is drilled by holding its key for any time first" {
   play(tab, "0+down 90-down 98+x")
   expect headline(tab) == "Hit!"
 }
+
+test "a window that can't widen evenly is drawn where it really is" {
+  tab = open_tab("/")
+  choose(tab, "Slide cancel")
+  play(tab, "0+down 18+c 27-down 45+x 46-x 46-c")
+  tab.click("Drill Hop")
+
+  // The hop is allowed on frames 0 to 12 after frame 27, and the axis runs from -1.975 to 45.142.
+  expect percent(tab, "#arena .slack", "left").is_near(60.43, 0.02)
+  expect percent(tab, "#arena .slack", "width").is_near(27.59, 0.02)
+  expect percent(tab, "#arena .gate", "width").is_near(4.24, 0.02)
+
+  // The chart runs from frame -3.5 to 14.5.
+  play(tab, "0+down 30-down 39+x")
+  expect percent(tab, ".margin", "bottom").is_near(16.67, 0.02)
+  expect percent(tab, ".point", "bottom").is_near(69.44, 0.5)
+}

@@ -43,3 +43,22 @@ test "each input is plotted by its distance from the middle of its window" {
   expect percent(tab, "tr:nth-child(3) .band", "left").is_near(40.63, 0.02)
   expect percent(tab, "tr:nth-child(3) .band", "width").is_near(18.75, 0.02)
 }
+
+test "a line marks the bias" {
+  tab = open_tab("/")
+  for dash in [2, 2, -4, 3, 2] { ledge_skip(tab, dash: dash) }
+  expect percent(tab, "tr:nth-child(3) .typical", "left").is_near(62.5, 0.5)
+}
+
+test "the table and the weakest link forget a habit that has been mended" {
+  tab = open_tab("/")
+  tab.set_frame_rate(2)
+  for _ in 0..3 { ledge_skip(tab, jump: 6) }
+  ledge_skip(tab, kick: 4)
+  for _ in 0..29 { ledge_skip(tab) }
+  ledge_skip(tab, kick: 4)
+  expect rows(tab)[0] == "Jump 26–34 after Run none ±0.0 0 of 30 Drill"
+  expect tab.name_of(css("tr:nth-child(1) .spread")) == "0 early, 30 in the window, 0 late"
+  expect tab.texts(css(".coach :is(h3, .toll)"))
+    == ["Wall kick", "It failed 1 of your last 30 attempts, and was the only fault in 1."]
+}

@@ -34,6 +34,10 @@ test "the recent rate forgets old attempts, and the bars show them all" {
   for _ in 0..4 { ledge_skip(tab, dash: 2) }
   for _ in 0..28 { ledge_skip(tab) }
   ledge_skip(tab, dash: 2)
+
+  // The browser gives saved attempts back in an order of its own.
+  wait(1s)
+  tab.reload()
   expect scores(tab) == ["Last 30 93% 28 of 30", "All time 84% 28 of 33", "Best streak 28 in a row"]
   expect [1, 2, 3, 4].map(bar => percent(tab, ".bars li:nth-child({bar}) div", "height"))
     == [60.0, 100.0, 100.0, 66.0]
