@@ -111,7 +111,7 @@ small { color: var(--muted-foreground); font-size: .75rem }
 @media (max-width: 40rem) {
   .track { --name: 0px; --result: 0px; --row: 3.3rem }
   .cue { position: relative; display: block }
-  .cue .name, .result { position: absolute; top: .15rem; z-index: 1; font-size: .8rem }
+  .cue .name, .result { position: absolute; top: .15rem; z-index: 3; font-size: .8rem }
   .cue .name { left: 0; max-width: 70%; padding-right: .3rem; background: var(--card) }
   .cue .name .cap { display: none }
   .cue .name b, .cue .name small { display: inline }
