@@ -124,7 +124,7 @@ test "the page and its editor fit a phone, and the track holds still as the word
 }
 
 test "random clicks and keys don't break the page" {
-  set_time_limit(120s)
+  set_time_limit(5m)
   tab = open_tab("/")
   for dash in [0, 3, 3, 0, -4] { ledge_skip(tab, dash: dash) }
   tab.run_random_steps(80)

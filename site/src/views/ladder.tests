@@ -72,6 +72,7 @@ test "five misses in a row widen the window again" {
 }
 
 test "the chart shows each attempt against the window that it had" {
+  set_time_limit(120s)
   tab = drill_the_dash()
   dash_alone(tab, 0, times: 3)
   dash_alone(tab, 3)

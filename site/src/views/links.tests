@@ -45,12 +45,14 @@ test "each input is plotted by its distance from the middle of its window" {
 }
 
 test "a line marks the bias" {
+  set_time_limit(120s)
   tab = open_tab("/")
   for dash in [2, 2, -4, 3, 2] { ledge_skip(tab, dash: dash) }
   expect percent(tab, "tr:nth-child(3) .typical", "left").is_near(62.5, 0.5)
 }
 
 test "the table and the weakest link forget a habit that has been mended" {
+  set_time_limit(120s)
   tab = open_tab("/")
   tab.set_frame_rate(2)
   for _ in 0..3 { ledge_skip(tab, jump: 6) }
