@@ -15,7 +15,11 @@ Attempt is Json
 // came. It's unjudged if it wasn't asked for, or if the fault was another step's.
 pub type Verdict = hit | early(Int) | late(Int) | missed | unjudged
 
-pub fn Verdict.is_fault(self) -> Bool { self is :early(_) | :late(_) | :missed }
+pub fn Verdict.is_fault(self) -> Bool {
+  claim result == (self != :hit and self != :unjudged)
+
+  self is :early(_) | :late(_) | :missed
+}
 
 // The time from a step's own reference input to the step, if both have landed.
 pub fn Attempt.gap(self, at: Size) -> Micros? {
@@ -33,6 +37,9 @@ pub fn Attempt.offset(self, at: Size) -> Fine? {
 
 // Whether a step was done as the plan asks.
 fn Attempt.is_done(self, at: Size) -> Bool {
+  claim if @plan.roles[at] == :left_out { result }
+  claim if @plan.roles[at] == :untimed { result == (@times[at] is not none) }
+
   match @plan.roles[at] {
     :left_out => true
     :untimed => @times[at] is not none
@@ -58,10 +65,18 @@ pub fn Attempt.verdict(self, at: Size) -> Verdict {
     }
   }
 
-  // Stopping after a mistake isn't a second mistake.
+  // An input that never came is blamed just when all before it went right. Stopping after a mistake
+  // isn't a second mistake.
+  claim if @plan.includes(at) and @times[at] is none {
+    result == if every earlier in 0..at { @is_done(earlier) } { :missed } else { :unjudged }
+  }
+
   claim if result == :missed {
     @times[at] is none and every earlier in 0..at { @is_done(earlier) }
   }
+
+  // Nothing is blamed that wasn't asked for.
+  claim if not @plan.includes(at) { result == :unjudged }
 
   // Nothing is blamed for the absence of its reference input.
   claim if @plan.roles[at] is :timed(link) and @times[link.reference] is none {
@@ -83,6 +98,7 @@ pub fn Attempt.verdict(self, at: Size) -> Verdict {
 }
 
 pub fn Attempt.is_landed(self) -> Bool {
+  claim never panics
   claim result == every at in 0..@times.size { not @plan.includes(at) or @verdict(at) == :hit }
 
   every at in 0..@times.size { @is_done(at) }
@@ -90,8 +106,18 @@ pub fn Attempt.is_landed(self) -> Bool {
 
 // The steps that are to blame, in order.
 pub fn Attempt.faults(self) -> List<Size> {
+  claim never panics
+  claim every at in result { at < @times.size and @verdict(at).is_fault() }
+  claim every at in 0..@times.size { result.has(at) == @verdict(at).is_fault() }
+  claim every i in 1..result.size { result[i - 1] < result[i] }
+
+  // No attempt fails without a step to blame, and none that lands has one.
+  claim result.is_empty() == @is_landed()
+
   var found = List<Size>()
   for at in 0..@times.size {
+    invariant found.is_empty() == every earlier in 0..at { @is_done(earlier) }
+
     if @verdict(at).is_fault() { found.push(at) }
   }
 

@@ -47,10 +47,16 @@ pub fn is_real(plan: Plan, trick: Trick) -> Bool {
 }
 
 pub fn Plan.link(self, at: Size) -> Link? {
+  claim every link: Link { (result == link) == (@roles[at] == :timed(link)) }
+
   if @roles[at] is :timed(link) { link } else { none }
 }
 
-pub fn Plan.includes(self, at: Size) -> Bool { @roles[at] != :left_out }
+pub fn Plan.includes(self, at: Size) -> Bool {
+  claim result == (@roles[at] is :untimed | :timed(_))
+
+  @roles[at] != :left_out
+}
 
 // The step that starts an attempt.
 pub fn Plan.opener(self) -> Size? { @roles.find_where(role => role != :left_out) }

@@ -62,11 +62,26 @@ pub fn Record.best_streak(self) -> Int {
 
 // How many attempts a step was at fault in.
 pub fn Record.cost(self, step: Size) -> Size {
+  claim if step < @trick.steps.size {
+    result == @attempts.count(attempt => attempt.verdict(step) is :early(_) | :late(_) | :missed)
+  }
+
+  // A link can't cost an attempt that landed.
+  claim if step < @trick.steps.size {
+    result <= @attempts.count(attempt => not attempt.is_landed())
+  }
+
   @attempts.count(attempt => attempt.verdict(step).is_fault())
 }
 
 // How many attempts would have landed but for this step.
 pub fn Record.sole_cost(self, step: Size) -> Size {
+  claim if step < @trick.steps.size {
+    result == @attempts.count(attempt => every at in 0..attempt.times.size {
+      attempt.verdict(at).is_fault() == (at == step)
+    })
+  }
+
   @attempts.count(attempt => attempt.faults() == [step])
 }
 
@@ -80,11 +95,33 @@ pub fn Record.weakest(self) -> Size? {
     none => every step in 0..@trick.steps.size { @cost(step) == 0 }
   }
 
+  claim if result is some(worst) {
+    every step in 0..@trick.steps.size {
+      if @cost(step) == @cost(worst) {
+        @sole_cost(step) < @sole_cost(worst)
+          or (@sole_cost(step) == @sole_cost(worst) and worst <= step)
+      }
+    }
+  }
+
+  // Nobody who has failed an attempt is told that there's no weak link.
+  claim (result is none) == every attempt in @attempts { attempt.is_landed() }
+
   var worst: Size = 0
   for step in 0..@trick.steps.size {
     invariant worst < @trick.steps.size and every other in 0..step { @cost(other) <= @cost(worst) }
+    invariant worst <= step and every other in 0..step {
+      if @cost(other) == @cost(worst) {
+        @sole_cost(other) < @sole_cost(worst)
+          or (@sole_cost(other) == @sole_cost(worst) and worst <= other)
+      }
+    }
 
     if (@cost(step), @sole_cost(step)) > (@cost(worst), @sole_cost(worst)) { worst = step }
+  }
+
+  prove every attempt in @attempts {
+    if attempt.faults().first() is some(step) { step < @trick.steps.size and @cost(step) > 0 }
   }
 
   if @cost(worst) > 0 { worst } else { none }
