@@ -59,4 +59,13 @@ pub fn Plan.includes(self, at: Size) -> Bool {
 }
 
 // The step that starts an attempt.
-pub fn Plan.opener(self) -> Size? { @roles.find_where(role => role != :left_out) }
+pub fn Plan.opener(self) -> Size? {
+  claim match result {
+    some(first) => first < @roles.size
+      and @includes(first)
+      and every at in 0..first { not @includes(at) }
+    none => every at in 0..@roles.size { not @includes(at) }
+  }
+
+  @roles.find_where(role => role != :left_out)
+}

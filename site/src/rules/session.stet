@@ -27,7 +27,36 @@ fn Run.awaits(self, step: Size) -> Bool {
 }
 
 // A key's steps are taken in order, so an input can only be for the first one that's still to come.
+spec fn is_wanted(input: Input, at: Size, trick: Trick, attempt: Attempt) -> Bool {
+  is_to_come(attempt, at)
+    and trick.steps[at].key.code == input.code
+    and trick.steps[at].edge == input.edge
+    and every earlier in 0..at {
+      not (is_to_come(attempt, earlier) and trick.steps[earlier].key.code == input.code)
+    }
+}
+
+spec fn is_to_come(attempt: Attempt, at: Size) -> Bool {
+  attempt.plan.roles[at] != :left_out and attempt.times[at] is none
+}
+
+// The step that was waiting for this input has its time, and nothing else has changed.
+spec fn has_landed(input: Input, before: Run, after: Attempt) -> Bool {
+  after.plan == before.attempt.plan and every at in 0..before.trick.steps.size {
+    if is_wanted(input, at, before.trick, before.attempt) {
+      after.times[at] == input.at - before.began
+    } else {
+      after.times[at] == before.attempt.times[at]
+    }
+  }
+}
+
 fn Run.step_for(self, input: Input) -> Size? {
+  claim result is not some(found) or found < @trick.steps.size
+  claim every at in 0..@trick.steps.size {
+    (result == at) == is_wanted(input, at, @trick, @attempt)
+  }
+
   for at, step in @trick.steps {
     if step.key.code == input.code and @awaits(at) {
       return if step.edge == input.edge { at } else { none }
@@ -39,6 +68,9 @@ fn Run.step_for(self, input: Input) -> Size? {
 
 // Returns false if no step was waiting for this input.
 fn Run.land(edit self, input: Input) -> Bool {
+  claim @trick == old @trick and @began == old @began and has_landed(input, old self, @attempt)
+  claim result == any at in 0..@trick.steps.size { is_wanted(input, at, @trick, old @attempt) }
+
   // An input only lands a step that asks for its key and edge, and never moves one that has landed.
   claim every at in 0..@trick.steps.size {
     @attempt.times[at] == old @attempt.times[at]
@@ -88,11 +120,33 @@ pub fn is_false_start(attempt: Attempt) -> Bool {
 
 // `spare` holds the keys that are down and that no step has used.
 pub type Session { pub readonly run: Run?, spare: List<Input> }
+  claim @run is none or @spare.is_empty()
+  claim every input in @spare { input.edge == :press }
+  claim every later in 0..@spare.size {
+    every earlier in 0..later { @spare[earlier].code != @spare[later].code }
+  }
 
-pub fn Session.new() -> Session { Session { run: none, spare: [] } }
+pub fn Session.new() -> Session {
+  claim result.is_fresh()
+
+  Session { run: none, spare: [] }
+}
+
+spec fn Session.is_fresh(self) -> Bool { @run is none and @spare.is_empty() }
+
+// An attempt is handed over just as it was played, and none of it is left behind for the next.
+spec fn ends_or_stays(before: Session, after: Session, ended: Attempt?) -> Bool {
+  if ended is none {
+    identical(after, before)
+  } else {
+    ended == before.run?.attempt and after.is_fresh()
+  }
+}
 
 // Ends the attempt if its time has run out, and returns it.
 pub fn Session.time_out(edit self, now: Micros) -> Attempt? {
+  claim ends_or_stays(old self, self, result)
+
   if now <= (try @run).deadline() { return none }
   @finish()
 }
@@ -100,14 +154,60 @@ pub fn Session.time_out(edit self, now: Micros) -> Attempt? {
 // Ends the attempt if this input is too late for it, or is the first key being pressed afresh.
 // Call this before `hear`, since an attempt's end can change the plan for the next.
 pub fn Session.end_before(edit self, input: Input) -> Attempt? {
+  claim ends_or_stays(old self, self, result)
+
   run = try @run
   starts_over = is_opener(input, run.trick, run.attempt.plan) and run.step_for(input) is none
   if starts_over { @finish() } else { @time_out(input.at) }
 }
 
+// The attempt that was just handed over, or else the one that's under way.
+spec fn Session.latest(self, ended: Attempt?) -> Attempt? {
+  if ended is none { @run?.attempt } else { ended }
+}
+
 // Returns the attempt if this input completes it.
 pub fn Session.hear(edit self, input: Input, trick: Trick, plan: Plan) -> Attempt? {
   require plan.roles.size == trick.steps.size
+
+  // An input that a step is waiting for does land. The attempt keeps the plan that it began with,
+  // whatever is asked for now.
+  claim if old @run is some(before) {
+    @latest(result) is some(after) and has_landed(input, before, after)
+  }
+
+  claim if old @run is some(before) and @run is some(after) {
+    after.trick == before.trick and after.began == before.began
+  }
+
+  // Otherwise, an attempt at this plan begins just when its first key is pressed.
+  claim if old @run is none { (@latest(result) is not none) == opens(input, trick, plan) }
+  claim if old @run is none and @latest(result) is some(begun) {
+    begun.plan == plan and is_begun_with(input, old @spare, trick, begun)
+  }
+
+  claim if old @run is none and @run is some(begun) {
+    begun.trick == trick and begun.began == input.at
+  }
+
+  // A press waits for an attempt to begin only until its key is heard from again.
+  claim if @latest(result) is none {
+    every other: Input {
+      @spare.has(other)
+        == if other.code == input.code {
+          other == input and input.edge == :press
+        } else {
+          old @spare.has(other)
+        }
+    }
+  }
+
+  // An attempt is handed over as soon as it has all its inputs, and none is left behind.
+  claim if @latest(result) is some(attempt) {
+    (result is none) == any at in 0..attempt.times.size { is_to_come(attempt, at) }
+  }
+
+  claim if result is not none { @is_fresh() }
 
   @spare.retain(other => other.code != input.code)
   if edit @run is some(run) {
@@ -121,12 +221,55 @@ pub fn Session.hear(edit self, input: Input, trick: Trick, plan: Plan) -> Attemp
   if (try @run).is_complete() { @finish() } else { none }
 }
 
+spec fn opens(input: Input, trick: Trick, plan: Plan) -> Bool {
+  input.edge == :press
+    and plan.opener() is some(first)
+    and trick.steps[first].key.code == input.code
+}
+
+// Whether this step is the first that the plan has for an input's key, and asks for its edge.
+spec fn is_first_for(input: Input, at: Size, trick: Trick, plan: Plan) -> Bool {
+  plan.roles[at] != :left_out
+    and trick.steps[at].key.code == input.code
+    and trick.steps[at].edge == input.edge
+    and every earlier in 0..at {
+      plan.roles[earlier] == :left_out or trick.steps[earlier].key.code != input.code
+    }
+}
+
+// A new attempt holds its first press, the other keys that went down just before, and nothing else.
+spec fn is_begun_with(first: Input, spare: [Input], trick: Trick, begun: Attempt) -> Bool {
+  begun.times.size == trick.steps.size and every at in 0..trick.steps.size {
+    if trick.steps[at].key.code == first.code {
+      begun.times[at] == if is_first_for(first, at, trick, begun.plan) { some(0) } else { none }
+    } else {
+      (every early in spare {
+        if first.at - early.at <= head_start and is_first_for(early, at, trick, begun.plan) {
+          begun.times[at] == early.at - first.at
+        }
+      })
+        and (begun.times[at] is none or any early in spare {
+          first.at - early.at <= head_start and is_first_for(early, at, trick, begun.plan)
+        })
+    }
+  }
+}
+
 fn Session.begin(edit self, input: Input, trick: Trick, plan: Plan) {
   require plan.roles.size == trick.steps.size
+  proved require every early in @spare { early.code != input.code }
+  claim @run is some(run)
+    and run.trick == trick
+    and run.began == input.at
+    and run.attempt.plan == plan
+    and is_begun_with(input, old @spare, trick, run.attempt)
 
   var run = Run { trick, began: input.at, attempt: blank(plan) }
   _ = run.land(input)
-  for early in @spare {
+  for done, early in @spare {
+    invariant run.trick == trick and run.began == input.at and run.attempt.plan == plan
+    invariant is_begun_with(input, @spare[..done], trick, run.attempt)
+
     if input.at - early.at <= head_start { _ = run.land(early) }
   }
 
