@@ -1,9 +1,9 @@
 // Sorts a stream of inputs into attempts. An attempt begins when its plan's first key is pressed.
 import ./attempt { Attempt }
-import ./frames { Micros, to_micros }
+import ./frames { FrameWindow, Micros, Rate, to_micros }
 import ./keys { Input }
 import ./plan { Plan }
-import ./timeline { Cue }
+import ./timeline { Cue, is_true_to }
 import ./trick { Trick }
 
 // How long an input is waited for after its window has closed, so that a late one can be plotted.
@@ -92,14 +92,49 @@ fn Run.land(edit self, input: Input) -> Bool {
   true
 }
 
+// Whether it's at most half a second past a step's window, or three seconds into the attempt if the
+// step is untimed. A window that's counted from an input which hasn't come has no end yet.
+spec fn Run.has_time_for(self, at: Size, now: Int) -> Bool {
+  match @attempt.plan.roles[at] {
+    :left_out => false
+    :untimed => now - @began <= 3_000_000
+    :timed(link) => @attempt.times[link.reference] is some(from)
+      and is_by_end_of(link.window, now - @began - from - 500_000, @attempt.plan.rate)
+  }
+}
+
+// A window ends half a frame after its last frame. The unit here is a frame over 100 million.
+spec fn is_by_end_of(window: FrameWindow, elapsed: Int, rate: Rate) -> Bool {
+  elapsed * rate.units <= window.latest * 100_000_000 + 50_000_000
+}
+
+spec fn Run.is_worth_waiting(self, now: Micros) -> Bool {
+  any at in 0..@trick.steps.size { is_to_come(@attempt, at) and @has_time_for(at, now) }
+}
+
 // The time at which to give up on the steps that are still to come.
 fn Run.deadline(self) -> Micros {
+  claim every now: Micros {
+    if @is_worth_waiting(now) { now <= result }
+  }
+
+  // Only an untimed step is waited for any longer than that.
+  claim result == @began or @is_worth_waiting(result) or any at in 0..@trick.steps.size {
+    is_to_come(@attempt, at) and @attempt.plan.roles[at] == :untimed
+  }
+
   waiting = timeline.cues(@trick, @attempt).filter(cue => cue.landed is none)
+  prove every cue in waiting { is_true_to(cue, @attempt) and is_to_come(@attempt, cue.step) }
+
   @began + (waiting.filter_map(cue => @last_chance(cue)).max() else 0)
 }
 
 // A step whose reference hasn't landed has no time of its own yet.
 fn Run.last_chance(self, cue: Cue) -> Micros? {
+  claim if is_true_to(cue, @attempt) and cue.target is not none and result is some(wait) {
+    @has_time_for(cue.step, @began + wait)
+  }
+
   rate = @attempt.plan.rate
   target = cue.target else return to_micros(cue.due, rate) + untimed_grace
   (try @attempt.times[target.reference]) + to_micros(target.window.closes(), rate) + grace
@@ -115,6 +150,12 @@ fn is_opener(input: Input, trick: Trick, plan: Plan) -> Bool {
 
 // Only the first key was pressed, which is more likely a stray touch than a try at the trick.
 pub fn is_false_start(attempt: Attempt) -> Bool {
+  claim result == every later in 0..attempt.times.size {
+    every earlier in 0..later {
+      attempt.times[earlier] is none or attempt.times[later] is none
+    }
+  }
+
   attempt.times.count(time => time is not none) < 2
 }
 
@@ -146,15 +187,36 @@ spec fn ends_or_stays(before: Session, after: Session, ended: Attempt?) -> Bool 
 // Ends the attempt if its time has run out, and returns it.
 pub fn Session.time_out(edit self, now: Micros) -> Attempt? {
   claim ends_or_stays(old self, self, result)
+  claim if old @run is some(run) { (result is none) == (now <= run.deadline()) }
+
+  // No attempt is cut short while one of its inputs still has time to come.
+  claim if old @run is some(run) and run.is_worth_waiting(now) { result is none }
 
   if now <= (try @run).deadline() { return none }
   @finish()
+}
+
+spec fn Run.is_restarted_by(self, input: Input) -> Bool {
+  opens(input, @trick, @attempt.plan)
+    and every at in 0..@trick.steps.size { not is_wanted(input, at, @trick, @attempt) }
 }
 
 // Ends the attempt if this input is too late for it, or is the first key being pressed afresh.
 // Call this before `hear`, since an attempt's end can change the plan for the next.
 pub fn Session.end_before(edit self, input: Input) -> Attempt? {
   claim ends_or_stays(old self, self, result)
+  claim if old @run is some(run) {
+    (result is none) == (input.at <= run.deadline() and not run.is_restarted_by(input))
+  }
+
+  // An input that a step is waiting for, and that comes in time, is left for `hear` to land.
+  claim if old @run is some(run) {
+    every at in 0..run.trick.steps.size {
+      if is_wanted(input, at, run.trick, run.attempt) and run.has_time_for(at, input.at) {
+        result is none
+      }
+    }
+  }
 
   run = try @run
   starts_over = is_opener(input, run.trick, run.attempt.plan) and run.step_for(input) is none

@@ -2,7 +2,8 @@ import ./frames { FrameWindow }
 import ./helpers { micros }
 import ./keys { Keys }
 import ./plan { real }
-import ./samples { ledge_skip, triple_hop }
+import ./samples { ledge_skip, slide_cancel, triple_hop }
+import ./stage { plan_for }
 import ./trick { Key, Link, Step }
 
 // Plays a script such as "0+KeyX 5-KeyX", which presses X on frame 0 and lets go on frame 5, and
@@ -101,4 +102,14 @@ test "whatever is played, no more presses are counted than keys went down" (touc
   counted = perform(ledge_skip, script)
     .sum(attempt => [0, 1, 3, 4].count(step => attempt.times[step] is not none))
   expect counted <= presses
+}
+
+test "an untimed input is waited for until three seconds after it's due" {
+  // The hop's drill begins by holding down, which is due to be let go on frame 27.
+  drilled = plan_for(slide_cancel, 3, :alone(0))
+  var keys = Keys(), session = Session()
+  press = keys.down("ArrowDown", 0, false) else panic("the key was up")
+  expect session.hear(press, slide_cancel, drilled) is none
+  expect session.time_out(3_450_000) is none
+  expect session.time_out(3_450_001)?.times == [0, none, none, none]
 }

@@ -12,12 +12,46 @@ pub data Cue { key step: Size, due: Fine, target: Target?, landed: Fine? }
 
 pub fn Cue.time(self) -> Fine { @landed else @due }
 
+// A cue has the window that will be judged, and counts it from where its reference really landed.
+pub spec fn is_true_to(cue: Cue, attempt: Attempt) -> Bool {
+  cue.step < attempt.times.size
+    and attempt.plan.includes(cue.step)
+    and cue.landed == fine_time(attempt, cue.step)
+    and match (cue.target, attempt.plan.link(cue.step)) {
+      (some(target), some(link)) => target.reference == link.reference
+        and target.window == link.window
+        and cue.due == target.from + link.window.middle()
+        and (fine_time(attempt, link.reference) is not some(began) or target.from == began)
+      (none, none) => cue.due >= 0
+      else => false
+    }
+}
+
+spec fn fine_time(attempt: Attempt, step: Size) -> Fine? {
+  to_fine(try attempt.times[step], attempt.plan.rate)
+}
+
 // There's a cue for each step that the attempt's plan includes.
 pub fn cues(trick: Trick, attempt: Attempt) -> List<Cue> {
+  claim every step in 0..min(trick.steps.size, attempt.times.size) {
+    if attempt.plan.includes(step) {
+      any cue in result { cue.step == step }
+    }
+  }
+
+  claim every cue in result { is_true_to(cue, attempt) }
+
   opener = attempt.plan.opener() else return []
   ideal = ideal_times(trick)
   var found = List<Cue>()
   for step in 0..trick.steps.size {
+    invariant every cue in found { is_true_to(cue, attempt) }
+    invariant every earlier in 0..step {
+      if attempt.plan.includes(earlier) {
+        any cue in found { cue.step == earlier }
+      }
+    }
+
     if not attempt.plan.includes(step) { continue }
     target = attempt.plan.link(step).map(link => Target {
       reference: link.reference,
