@@ -6,6 +6,8 @@ import ./plan { Plan }
 import ./timeline { Cue, is_true_to }
 import ./trick { Trick }
 
+part proofs/session
+
 // How long an input is waited for after its window has closed, so that a late one can be plotted.
 const grace: Micros = 500_000
 

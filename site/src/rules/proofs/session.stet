@@ -1,0 +1,50 @@
+// Proves a rule about a whole run of calls to a session. The page calls none of this.
+part of session
+
+// The calls that can be made, in any order. The trick and the plan may change at any moment.
+pub type Call = hear(Input, Trick, Plan) | end_before(Input) | time_out(Micros)
+
+// Whether some step of an attempt has this input's key, edge and moment.
+spec fn is_used_in(input: Input, trick: Trick, began: Int, attempt: Attempt) -> Bool {
+  any at in 0..min(trick.steps.size, attempt.times.size) {
+    trick.steps[at].key.code == input.code
+      and trick.steps[at].edge == input.edge
+      and attempt.times[at] == input.at - began
+  }
+}
+
+spec fn Session.holds(self, input: Input) -> Bool {
+  @spare.has(input) or (@run is some(run) and is_used_in(input, run.trick, run.began, run.attempt))
+}
+
+// An input that's heard once is in one attempt at most, and one that's never heard is in none.
+pub fn no_input_is_used_twice(watched: Input, calls: [Call]) -> ProofOnly<Bool> {
+  claim result
+
+  var session = Session()
+  spec var times_heard = 0
+  spec var attempts_using_it = 0
+  for call in calls {
+    invariant attempts_using_it + Int(session.holds(watched)) <= times_heard
+
+    before = copy session.run
+    match call {
+      :hear(input, trick, plan) => {
+        spec times_heard += Int(input == watched)
+        if session.hear(input, trick, plan) is some(ended) {
+          spec attempts_using_it += Int(
+            is_used_in(watched, before?.trick else trick, before?.began else input.at, ended)
+          )
+        }
+      }
+      :end_before(input) => if session.end_before(input) is some(ended) and before is some(run) {
+        spec attempts_using_it += Int(is_used_in(watched, run.trick, run.began, ended))
+      }
+      :time_out(now) => if session.time_out(now) is some(ended) and before is some(run) {
+        spec attempts_using_it += Int(is_used_in(watched, run.trick, run.began, ended))
+      }
+    }
+  }
+
+  proof_only(attempts_using_it <= times_heard)
+}
