@@ -34,3 +34,9 @@ test "a steady shift changes the bias and leaves the scatter alone" (
   expect 5 * offsets.count(offset => (offset - before.bias).abs() <= before.scatter)
     >= 4 * offsets.size
 }
+
+test "a bias isn't blamed if cancelling it would lose as many hits as it saves" {
+  // Moving everything 1000 earlier saves the two late inputs, and loses the two earliest.
+  expect analyze([-1000, -800, 1000, 1600, 1800], window)
+    == Timing { bias: 1000, scatter: 1800, lost_to_bias: 0, lost_to_scatter: 2 }
+}
