@@ -32,6 +32,31 @@ pub fn Attempt.frame(self, at: Size) -> Int? { whole_frames(try @gap(at), @plan.
 
 // How far a step landed from the middle of its window. It's negative if that was early.
 pub fn Attempt.offset(self, at: Size) -> Fine? {
+  require at < @times.size
+  claim never panics
+
+  // It's right to a thousandth of a frame. The unit here is a frame over 100 million.
+  claim if @plan.roles[at] is :timed(link)
+      and @times[at] is some(landed)
+      and @times[link.reference] is some(began) {
+    middle = (link.window.earliest + link.window.latest) * 50_000_000
+    result is some(offset)
+      and 0 <= (landed - began) * @plan.rate.units - middle - offset * 100_000 < 100_000
+  } else {
+    result is none
+  }
+
+  // An input is never plotted on one side of a window's edge and judged on the other.
+  claim if @plan.roles[at] is :timed(link) {
+    half = (link.window.latest - link.window.earliest + 1) * 500
+    match @verdict(at) {
+      :hit => result is some(offset) and -half <= offset < half
+      :early(_) => result is some(offset) and offset < -half
+      :late(_) => result is some(offset) and offset >= half
+      :missed | :unjudged => result is none
+    }
+  }
+
   to_fine(try @gap(at), @plan.rate) - (try @plan.link(at)).window.middle()
 }
 

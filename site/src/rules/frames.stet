@@ -47,7 +47,11 @@ pub fn FrameWindow.allows(self, frame: Int) -> Bool { @earliest <= frame <= @lat
 pub fn FrameWindow.width(self) -> Int { @latest - @earliest + 1 }
 
 // The best moment to aim for.
-pub fn FrameWindow.middle(self) -> Fine { (@earliest + @latest) * half_frame }
+pub fn FrameWindow.middle(self) -> Fine {
+  claim result - @opens() == @closes() - result
+
+  (@earliest + @latest) * half_frame
+}
 
 // The first moment that rounds to a frame of the window.
 pub fn FrameWindow.opens(self) -> Fine { @earliest * fine_per_frame - half_frame }

@@ -1,6 +1,8 @@
 // How someone has done at the real trick. Every success rate that the page shows comes from here.
 import ./attempt { Attempt }
+import ./frames { Fine, FrameWindow }
 import ./plan { is_real }
+import ./timing { Timing, analyze, misses_without }
 import ./trick { Trick }
 
 // The attempts are in the order in which they were made.
@@ -83,6 +85,48 @@ pub fn Record.sole_cost(self, step: Size) -> Size {
   }
 
   @attempts.count(attempt => attempt.faults() == [step])
+}
+
+// How far each of a step's inputs was from the middle of its window, oldest first.
+pub fn Record.offsets(self, step: Size) -> List<Fine> {
+  require step < @trick.steps.size
+  claim result.map(offset => some(offset))
+    == @attempts.map(attempt => attempt.offset(step)).filter(offset => offset is not none)
+
+  @attempts.filter_map(attempt => attempt.offset(step))
+}
+
+pub fn Record.timing(self, step: Size) -> Timing? {
+  require 0 < step < @trick.steps.size
+  claim @trick.steps[step].link is some(link) and result == analyze(@offsets(step), link.window)
+
+  // The misses that are explained are the inputs that were judged early or late. The rest of the
+  // link's cost is the times that it never came.
+  claim if result is some(found) {
+    found.lost_to_bias + found.lost_to_scatter == times_outside(@attempts, step)
+  }
+
+  window = @trick.window_of(step)
+  plotted = @offsets(step)
+  proof plots_agree_with_verdicts(@attempts, step, window)
+  analyze(plotted, window)
+}
+
+spec fn times_outside(attempts: [Attempt], step: Size) -> Int {
+  attempts.count(attempt => attempt.verdict(step) is :early(_) | :late(_))
+}
+
+proof fn plots_agree_with_verdicts(attempts: [Attempt], step: Size, window: FrameWindow) {
+  require every attempt in attempts {
+    step < attempt.times.size and attempt.plan.roles[step] is :timed(link) and link.window == window
+  }
+
+  claim misses_without(0, attempts.filter_map(attempt => attempt.offset(step)), window)
+    == times_outside(attempts, step)
+
+  if attempts.size > 0 {
+    plots_agree_with_verdicts(attempts[..attempts.size - 1], step, window)
+  }
 }
 
 // The step that costs the most attempts. A tie goes to the one that more often fails by itself, and

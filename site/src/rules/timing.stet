@@ -1,6 +1,5 @@
 // Separates a link's steady bias from its scatter. It goes by medians and ranks, so that one wild
 // input doesn't hide a habit.
-import ./attempt { Attempt }
 import ./frames { Fine, FrameWindow, nearest_frame }
 
 // With fewer inputs than this, chance would pass for a habit.
@@ -12,10 +11,6 @@ pub const fewest_inputs = 5
 // - `lost_to_scatter` counts the rest of the misses.
 pub data Timing { bias: Fine, scatter: Fine, lost_to_bias: Int, lost_to_scatter: Int }
 
-pub fn offsets_of(attempts: [Attempt], step: Size) -> List<Fine> {
-  attempts.filter_map(attempt => attempt.offset(step))
-}
-
 // The offsets are from the middle of the window.
 pub fn analyze(offsets: [Fine], window: FrameWindow) -> Timing? {
   claim (result is none) == (offsets.size < fewest_inputs)
@@ -24,7 +19,7 @@ pub fn analyze(offsets: [Fine], window: FrameWindow) -> Timing? {
   claim if result is some(timing) {
     timing.lost_to_bias >= 0
       and timing.lost_to_scatter >= 0
-      and timing.lost_to_bias + timing.lost_to_scatter == misses(offsets, window)
+      and timing.lost_to_bias + timing.lost_to_scatter == misses_without(0, offsets, window)
   }
 
   claim if result is some(timing) {

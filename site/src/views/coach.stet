@@ -36,7 +36,7 @@ view Diagnosis(step: Size) {
 
   weakest = library.trick.steps.get(step) else return
   window = (weakest.link else return).window
-  found = timing.analyze(timing.offsets_of(@record.attempts, step), window)
+  found = @record.timing(step)
 
   <h3>{weakest.label}</h3>
   <p class="toll">

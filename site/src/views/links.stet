@@ -5,7 +5,6 @@ import ../history
 import ../library
 import ../rules/frames { Fine }
 import ../rules/record { Record }
-import ../rules/timing
 import ../rules/trick { Trick }
 import ../wording
 import ./ladder { start_drill }
@@ -18,7 +17,7 @@ Row is fields.Fields
 fn rows_of(trick: Trick, record: Record) -> List<Row> {
   List.filled_by(trick.steps.size - 1, before => {
     step = before + 1
-    found = timing.analyze(timing.offsets_of(record.attempts, step), trick.window_of(step))
+    found = record.timing(step)
     Row {
       step,
       order: step.zero_pad(2),
@@ -61,7 +60,7 @@ pub view Links() {
             <small>{wording.link(library.trick, link)}</small>
           </div>
           "plot" => <Spread
-            offsets={timing.offsets_of(history.recent.attempts, row.step)}
+            offsets={history.recent.offsets(row.step)}
             window={link.window}
             bias={row.bias}
             axis={@axis}
