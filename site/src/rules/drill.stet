@@ -21,6 +21,11 @@ pub type Drill {
   pub readonly misses: Size,
 }
   claim @step > 0 and @hits < hits_to_advance and @misses < misses_to_ease
+  claim @hits == 0 or @misses == 0
+
+  // The window is never wider than the drill began.
+  claim @stage is not :alone(slack) or slack <= @widest
+  claim every method { @step == old @step and @widest == old @widest }
 
 pub Drill is Json
 
@@ -28,13 +33,33 @@ pub Drill is Json
 pub fn Drill.new(step: Size, earlier: [Attempt]) -> Drill {
   require step > 0
   claim result.step == step and result.stage == :alone(result.widest) and result.widest > 0
+  claim result.hits == 0 and result.misses == 0
+  claim 2 <= result.widest <= 6
+
+  // It's the least slack that takes in four in five of the inputs that came.
+  spec slips = earlier.filter_map(attempt => frames_outside(attempt, step))
+  claim result.widest == 6 or takes_in_most(result.widest, slips)
+  claim result.widest == 2 or not takes_in_most(result.widest - 1, slips)
 
   errors = earlier.filter_map(attempt => frames_outside(attempt, step))
   widest = timing.reach(errors).clamp(least_slack, most_slack)
   Drill { step, widest, stage: :alone(widest), hits: 0, misses: 0 }
 }
 
+spec fn takes_in_most(slack: Int, errors: [Int]) -> Bool {
+  5 * errors.count(error => error <= slack) >= 4 * errors.size
+}
+
 fn frames_outside(attempt: Attempt, step: Size) -> Int? {
+  claim if attempt.plan.link(step) is some(link) {
+    match attempt.frame(step) {
+      some(frame) => result == max(0, max(link.window.earliest - frame, frame - link.window.latest))
+      none => result is none
+    }
+  }
+
+  claim result is not some(frames) or frames >= 0
+
   match attempt.verdict(step) {
     :hit => 0
     :early(frames) | :late(frames) => frames
@@ -44,10 +69,24 @@ fn frames_outside(attempt: Attempt, step: Size) -> Int? {
 
 pub fn Drill.plan(self, trick: Trick) -> Plan { plan_for(trick, @step, @stage) }
 
+// The stage that's this far up a ladder.
+spec fn rung(height: Size, widest: Slack, with_lead_in: Bool) -> Stage {
+  if height <= widest { return :alone(widest - height) }
+  if with_lead_in and height == widest + 1 { return :lead_in }
+  if height == widest + 1 + Int(with_lead_in) { :whole } else { :passed }
+}
+
 // Every stage that there is to clear, easiest first.
 pub fn Drill.ladder(self, trick: Trick) -> List<Stage> {
+  claim result.size == @widest + if has_lead_in(trick, @step) { 3 } else { 2 }
+  claim every at, stage in result { stage == rung(at, @widest, has_lead_in(trick, @step)) }
+
   var stages = List<Stage>(), next = Stage.alone(@widest)
   while next != :passed {
+    invariant stages.size <= @widest + if has_lead_in(trick, @step) { 3 } else { 2 }
+    invariant next == rung(stages.size, @widest, has_lead_in(trick, @step))
+    invariant every at, stage in stages { stage == rung(at, @widest, has_lead_in(trick, @step)) }
+
     stages.push(next)
     next = harder(next, has_lead_in(trick, @step))
   }
@@ -76,8 +115,8 @@ fn easier(stage: Stage, with_lead_in: Bool, widest: Slack) -> Stage {
 // Takes account of an attempt, unless it was made at some other stage.
 pub fn Drill.count(edit self, attempt: Attempt, trick: Trick) {
   spec counts = attempt.plan == old @plan(trick) and old @stage != :passed
-  spec advances = counts and attempt.is_landed() and old @hits == hits_to_advance - 1
-  spec eases = counts and not attempt.is_landed() and old @misses == misses_to_ease - 1
+  spec advances = counts and attempt.is_landed() and old @hits == 2
+  spec eases = counts and not attempt.is_landed() and old @misses == 4
 
   // Nothing is joined on while the window is wider than the true one.
   claim if old @stage is :alone(slack) and slack > 0 { @stage is :alone(_) }
@@ -85,16 +124,35 @@ pub fn Drill.count(edit self, attempt: Attempt, trick: Trick) {
   // Three hits in a row take exactly one frame off each side, and then begin the joining.
   claim if advances {
     match old @stage {
-      :alone(0) => @stage is :lead_in | :whole
+      :alone(0) => @stage == if has_lead_in(trick, @step) { :lead_in } else { :whole }
       :alone(slack) => @stage == :alone(slack - 1)
       :lead_in => @stage == :whole
       :whole | :passed => @stage == :passed
     }
   }
 
+  // Five misses in a row go back exactly one stage, unless it's the first.
+  claim if eases {
+    match old @stage {
+      :alone(slack) => @stage == :alone(min(slack + 1, @widest))
+      :lead_in => @stage == :alone(0)
+      :whole => @stage == if has_lead_in(trick, @step) { :lead_in } else { :alone(0) }
+      :passed => false
+    }
+  }
+
+  // A drill never skips a stage of the ladder that's shown, and a hit never takes it down.
+  claim every at, stage in old @ladder(trick) {
+    if stage == old @stage {
+      neighbor = if attempt.is_landed() { at + 1 } else { max(at - 1, 0) }
+      @stage == stage or @stage == (old @ladder(trick).get(neighbor) else :passed)
+    }
+  }
+
   claim if not advances and not eases { @stage == old @stage }
   claim if counts {
     @hits == (if attempt.is_landed() and not advances { old @hits + 1 } else { 0 })
+      and @misses == (if not attempt.is_landed() and not eases { old @misses + 1 } else { 0 })
   }
 
   claim if not counts { identical(self, old self) }
@@ -114,4 +172,8 @@ pub fn Drill.count(edit self, attempt: Attempt, trick: Trick) {
   }
 }
 
-fn Drill.move_to(edit self, stage: Stage) { (@stage, @hits, @misses) = (stage, 0, 0) }
+fn Drill.move_to(edit self, stage: Stage) {
+  proved require stage is not :alone(slack) or slack <= @widest
+
+  (@stage, @hits, @misses) = (stage, 0, 0)
+}

@@ -49,3 +49,18 @@ test "the second and the last steps have no lead-in" {
   expect Drill(4, []).ladder(ledge_skip) == short
   expect Drill(2, []).ladder(ledge_skip).has(:lead_in)
 }
+
+test "stepping back passes over a lead-in that the link doesn't have" {
+  for step in [1, 4] {
+    var drill = Drill { step, widest: 3, stage: :whole, hits: 0, misses: 4 }
+    drill.count(ledge([0, 50, none, none, none]), ledge_skip)
+    expect drill.stage == :alone(0)
+  }
+}
+
+test "a saved drill is read back, unless it's wider than it began" {
+  saved = json.encode(after("oooo"))
+  expect saved == `{"step":3,"widest":2,"stage":{"alone":1},"hits":1,"misses":0}`
+  expect json.try_decode<Drill>(saved) == after("oooo")
+  expect json.try_decode<Drill>(saved.replace(`"alone":1`, `"alone":3`)) is none
+}

@@ -84,4 +84,8 @@ fn up_to(trick: Trick, last: Size) -> Plan {
 
 // The second step has nothing before it but its reference, and the last step's lead-in is the whole
 // trick. Neither needs a stage for it.
-pub fn has_lead_in(trick: Trick, step: Size) -> Bool { 1 < step < trick.steps.size - 1 }
+pub fn has_lead_in(trick: Trick, step: Size) -> Bool {
+  claim if 0 < step < trick.steps.size { result == (step != 1 and step != trick.steps.size - 1) }
+
+  1 < step < trick.steps.size - 1
+}
