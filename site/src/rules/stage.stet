@@ -25,6 +25,11 @@ pub fn widened(window: FrameWindow, slack: Slack) -> FrameWindow {
 // `step` is the one whose link is being drilled.
 pub fn plan_for(trick: Trick, step: Size, stage: Stage) -> Plan {
   require 0 < step < trick.steps.size
+  claim result.rate == trick.rate and result.roles.size == trick.steps.size
+  claim can_be_played(result, trick)
+
+  // Every stage has the link that's being drilled.
+  claim result.link(step) is not none
 
   // Practice with a widened window can never pass for the real trick.
   claim if stage is :alone(slack) and slack > 0 { not is_real(result, trick) }
@@ -33,6 +38,17 @@ pub fn plan_for(trick: Trick, step: Size, stage: Stage) -> Plan {
   claim if stage is :alone(slack) and trick.steps[step].link is some(link) {
     result.link(step) == Link { ..link, window: widened(link.window, slack) }
       and every at in 0..trick.steps.size { at == step or result.link(at) is none }
+  }
+
+  // Only its two ends come along, and the press of one that's a release.
+  claim if stage is :alone(_) and trick.steps[step].link is some(link) {
+    every at in 0..trick.steps.size {
+      result.includes(at)
+        == (at == step
+          or at == link.reference
+          or is_released_by(trick, at, step)
+          or is_released_by(trick, at, link.reference))
+    }
   }
 
   // Once anything is joined back on, every window that's judged is the true one.
@@ -44,6 +60,7 @@ pub fn plan_for(trick: Trick, step: Size, stage: Stage) -> Plan {
 
   claim if stage == :lead_in {
     every at in 0..trick.steps.size { result.includes(at) == (at <= step) }
+      and every at in 0..=step { result.link(at) == trick.steps[at].link }
   }
 
   claim if stage is :whole | :passed { is_real(result, trick) }
@@ -52,6 +69,25 @@ pub fn plan_for(trick: Trick, step: Size, stage: Stage) -> Plan {
     :alone(slack) => alone(trick, step, slack)
     :lead_in => up_to(trick, step)
     :whole | :passed => real(trick)
+  }
+}
+
+// Whether the second of these steps lets go of the key that the first presses.
+spec fn is_released_by(trick: Trick, press: Size, release: Size) -> Bool {
+  code = trick.steps[release].key.code
+  press < release
+    and trick.steps[release].edge == :release
+    and trick.steps[press].edge == :press
+    and trick.steps[press].key.code == code
+    and every between in press + 1..release { trick.steps[between].key.code != code }
+}
+
+// It asks for no release without the press before it.
+pub spec fn can_be_played(plan: Plan, trick: Trick) -> Bool {
+  plan.roles.size == trick.steps.size and every at in 0..trick.steps.size {
+    if plan.includes(at) and trick.steps[at].edge == :release {
+      any press in 0..at { plan.includes(press) and is_released_by(trick, press, at) }
+    }
   }
 }
 
@@ -69,6 +105,11 @@ fn alone(trick: Trick, step: Size, slack: Slack) -> Plan {
 }
 
 fn press_for(trick: Trick, step: Size) -> Size? {
+  claim match result {
+    some(press) => is_released_by(trick, press, step)
+    none => trick.steps[step].edge == :press
+  }
+
   if trick.steps[step].edge == :release { last_use_of_key(trick.steps, step) } else { none }
 }
 

@@ -1,0 +1,26 @@
+import ./samples { ledge_skip }
+
+const drilling = Drilling { drill: Drill(3, []), began: Moment.from_ms(0) }
+
+fn drill_after(edit_trick: fn(edit Trick)) -> Drilling? {
+  var shelf = copy starter, edited = copy ledge_skip
+  shelf.change("ledge-skip", entry => entry.drilling = copy drilling)
+  edit_trick(edit edited)
+  shelf.put("ledge-skip", edited)
+  shelf.open_entry().drilling
+}
+
+test "a drill outlasts a new key, but not a new rate or another link's new reference" {
+  expect drill_after(trick => trick.steps[3].key.code = "KeyV") == drilling
+  expect drill_after(trick => trick.rate = 59.94) is none
+  expect drill_after(trick => if edit trick.steps[4].link is some(link) { link.reference = 2 })
+    is none
+}
+
+test "a change goes to the trick that it names, and nowhere if that has gone" {
+  var shelf = copy starter
+  shelf.change("gone", entry => entry.drilling = copy drilling)
+  expect shelf == starter
+  shelf.change("slide-cancel", entry => entry.drilling = copy drilling)
+  expect shelf.entries.map(entry => entry.drilling) == [none, drilling, none]
+}
