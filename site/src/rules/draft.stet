@@ -26,6 +26,11 @@ pub const empty = Draft {
 }
 
 pub fn from_trick(trick: Trick) -> Draft {
+  claim result.rate == trick.rate and result.lines.size == trick.steps.size
+  claim every at, step in trick.steps {
+    result.lines[at].id == at and is_as_written(step, at, result.lines)
+  }
+
   lines = List.filled_by(trick.steps.size, id => line_for(trick.steps[id], id))
   Draft { name: trick.name, rate: trick.rate, lines }
 }
@@ -62,7 +67,25 @@ pub fn Draft.remove_line(edit self, id: Int) {
   }
 }
 
+spec fn is_as_written(step: Step, at: Size, lines: [Line]) -> Bool {
+  line = lines[at]
+  step.key == line.button and step.edge == line.edge and match step.link {
+    none => at == 0
+    some(link) => link.reference < at
+      and lines[link.reference].id == line.reference
+      and link.window.earliest == line.earliest
+      and link.window.latest == line.latest
+  }
+}
+
 pub fn Draft.trick(self) -> Trick fails Problem {
+  // The true windows are the ones that were typed.
+  claim if succeeds {
+    result.rate == @rate
+      and result.steps.size == @lines.size
+      and every at, step in result.steps { is_as_written(step, at, @lines) }
+  }
+
   if @name.is_blank() { fail Problem { message: "Give the trick a name." } }
   rate = Rate.of(@rate else 0) else fail Problem { message: "Use from 10 to 240 frames a second." }
   if not (2 <= @lines.size <= most_steps) {
@@ -71,6 +94,8 @@ pub fn Draft.trick(self) -> Trick fails Problem {
 
   var steps = List<Step>()
   for at, line in @lines {
+    invariant steps.size == at and every done, step in steps { is_as_written(step, done, @lines) }
+
     key = line.button else fail line.problem("Choose its key.")
     link = if at == 0 { none } else { some(link_for(line, @lines[..at])) }
     steps.push(Step { label: line.title(), key, edge: line.edge, link })

@@ -35,8 +35,21 @@ pub fn Record.score(self) -> Score {
 
 // A score for each run of this many attempts, oldest first. The last may have fewer.
 pub fn Record.scores_by(self, count: Size) -> List<Score> {
+  require count > 0
+  claim result.sum(score => score.made) == @attempts.size
+  claim result.sum(score => score.landed) == @attempts.count(attempt => attempt.is_landed())
+
   var scores = List<Score>()
-  for chunk in @attempts.chunks(count) { scores.push(score_of(chunk)) }
+  for chunk in @attempts.chunks(count) {
+    invariant scores.sum(score => score.made) + _rest.remaining().flat_map(later => later).size
+      == @attempts.size
+    invariant scores.sum(score => score.landed)
+        + _rest.remaining().flat_map(later => later).count(attempt => attempt.is_landed())
+      == @attempts.count(attempt => attempt.is_landed())
+
+    scores.push(score_of(chunk))
+  }
+
   scores
 }
 
@@ -52,9 +65,29 @@ pub fn Score.percent(self) -> Int? {
   if @made == 0 { none } else { 100 * @landed / @made }
 }
 
+spec fn is_streak(attempts: [Attempt], start: Int, end: Int) -> Bool {
+  0 <= start <= end <= attempts.size and every at in start..end { attempts[at].is_landed() }
+}
+
 pub fn Record.best_streak(self) -> Int {
+  claim any end in 0..=@attempts.size { result <= end and is_streak(@attempts, end - result, end) }
+  claim every end in 0..=@attempts.size {
+    every start in 0..end {
+      if is_streak(@attempts, start, end) { end - start <= result }
+    }
+  }
+
   var best = 0, streak = 0
-  for attempt in @attempts {
+  for done, attempt in @attempts {
+    invariant 0 <= streak <= done and streak <= best and is_streak(@attempts, done - streak, done)
+    invariant streak == done or not @attempts[done - streak - 1].is_landed()
+    invariant any end in 0..=done { best <= end and is_streak(@attempts, end - best, end) }
+    invariant every end in 0..=done {
+      every start in 0..end {
+        if is_streak(@attempts, start, end) { end - start <= best }
+      }
+    }
+
     streak = if attempt.is_landed() { streak + 1 } else { 0 }
     best = max(best, streak)
   }
