@@ -6,6 +6,8 @@ import ./history
 import ./keyboard
 import ./library
 import ./practice
+import ./rules/session { Session, is_false_start }
+import ./rules/shelf { Shelf }
 import ./speaker { BrowserSpeaker, Speaker }
 import ./views/arena { Arena }
 import ./views/coach { Coach }
@@ -20,6 +22,21 @@ with Controller = BrowserController {}
 // Nothing is erased without asking.
 claim before history.erase(_) { dialog.confirm returned true }
 claim before library.remove(_) { dialog.confirm returned true }
+claim never uses Shelf.remove except [library.remove]
+
+// An input first has the chance to end the attempt before, which can change the plan for the next.
+claim before Session.hear(_, input, _, _) { Session.end_before(_, input) called }
+
+// A false start is never kept, and a drill counts no attempt that wasn't.
+claim before history.add(kept) { is_false_start(kept) returned false }
+claim before library.count_in_drill(counted) { history.add(counted) called }
+
+// An attempt is only kept just as the session handed it over, with the plan that it was played by.
+claim before history.add(kept) {
+  (any Session.hear(_, _, _, _) returned ended { ended == kept })
+    or (any Session.end_before(_, _) returned ended { ended == kept })
+    or (any Session.time_out(_, _) returned ended { ended == kept })
+}
 
 // A dialog or an open menu has its own use for the keys.
 fn is_for_trick(code: Str) -> Bool {
