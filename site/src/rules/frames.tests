@@ -26,3 +26,9 @@ test "a window's middle may be between two frames" {
 test "a frame's time converts back to that frame" (frame: Frame, rate: Rate) {
   expect whole_frames(to_micros(frame * fine_per_frame, rate), rate) == frame
 }
+
+test "a browser's time keeps its fraction of a millisecond, which can decide a frame" {
+  expect from_milliseconds(86_400_000.1) == 86_400_000_100
+  expect whole_frames(from_milliseconds(1008.3) - from_milliseconds(1000.0), 60) == 0
+  expect whole_frames(from_milliseconds(1008.4) - from_milliseconds(1000.0), 60) == 1
+}

@@ -45,3 +45,14 @@ test "going back leaves the draft as it was" {
   tab.click("Back")
   expect tab.texts(css(".choose")) == ["→", "X", "X", "C", "X"]
 }
+
+test "a key that was already down when the recording began isn't recorded" {
+  tab = open_tab("/")
+  tab.click("New trick")
+  tab.key_down("shift")
+  tab.click("Record it instead")
+  tab.key_repeat("shift")
+  tab.key_up("shift")
+  play(tab, "0+a 5-a")
+  expect tab.texts(css(".caps kbd")) == ["A"]
+}

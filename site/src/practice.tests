@@ -1,0 +1,84 @@
+import json
+import test_tabs { BrowserTab, css, open_tab, wait }
+import ./playing { Silence, headline, ledge_skip, play, results, scores }
+import ./rules/samples
+import ./rules/shelf { Entry, Shelf }
+import ./speaker { Speaker }
+
+with test_tabs, Speaker = Silence {}
+
+// Drills the air dash until its lead-in is joined on, and then hits that this many times.
+fn drill_to_lead_in(hits: Int) -> BrowserTab {
+  tab = open_tab("/")
+  tab.set_frame_rate(2)
+  tab.click("Drill Air dash")
+  for _ in 0..9 { play(tab, "5+x 17-x 35+c 38-c") }
+  for _ in 0..hits { ledge_skip(tab) }
+  tab
+}
+
+test "starting over counts the attempt that was given up" {
+  tab = open_tab("/")
+  play(tab, "0+right 40+x 41-x 42-right")
+  ledge_skip(tab)
+  expect headline(tab) == "Landed!" and scores(tab)[1] == "All time 50% 1 of 2"
+}
+
+test "a press that ends the fifth miss begins an attempt at the easier stage" {
+  tab = drill_to_lead_in(3)
+  for _ in 0..5 { play(tab, "0+right 40+x 41-x 42-right") }
+  expect results(tab).size == 5
+  ledge_skip(tab)
+  expect headline(tab) == "Hit!" and results(tab) == ["start", "hit", "hit", "hit"]
+  expect tab.name_of(css(".drill .pips")) == "1 of 3 in a row"
+  expect scores(tab)[1] == "All time 0% 0 of 5"
+}
+
+test "an attempt is kept with the plan that it began with, though another tab moves the drill on" {
+  first = drill_to_lead_in(2)
+  second = open_tab("/")
+
+  // Both tabs play the lead-in together, until the second makes its dash a little sooner.
+  for (pause, input) in [(0, "+right"), (30, "+x"), (12, "-x")] {
+    play(second, "{pause}{input}")
+    play(first, "0{input}")
+  }
+
+  play(second, "17+c")
+  expect headline(second) == "Cleared! Next: Whole trick"
+  play(first, "2+c")
+  wait(1s)
+  expect headline(first) == "Hit!"
+  expect first.name_of(css(".drill .pips")) == "0 of 3 in a row"
+  expect scores(first)[1] == "All time – 0 of 0"
+  expect first.has_text(css(".uncounted"), "That leaves out 13.")
+}
+
+test "an attempt isn't credited to a trick that another tab opens, even an identical one" {
+  entries: List<Entry> = [
+    Entry { id: "one", trick: samples.ledge_skip },
+    Entry { id: "two", trick: samples.ledge_skip },
+  ]
+  tab = open_tab("/")
+  tab.store(:local, "shelf", json.encode(Shelf { entries, open_id: "one" }))
+  play(tab, "0+right 30+x 42-x")
+  expect headline(tab) == "Go!"
+  tab.store(:local, "shelf", json.encode(Shelf { entries, open_id: "two" }))
+  play(tab, "18+c 39+x")
+  expect headline(tab) == "Ready when you are" and scores(tab)[1] == "All time – 0 of 0"
+}
+
+test "Command drops the attempt, since a Mac hides the releases that follow it" {
+  tab = open_tab("/")
+  play(tab, "0+right 30+x 35+meta")
+  expect headline(tab) == "Interrupted, not counted"
+}
+
+test "a right click on a pad isn't a press" {
+  set_time_limit(120s)
+  tab = open_tab("/")
+  tab.right_click(css(".pad", text: "→"))
+  expect headline(tab) == "Ready when you are"
+  tab.click(css(".pad", text: "→"))
+  expect headline(tab) == "Go!"
+}
