@@ -35,6 +35,45 @@ test "deleting a trick opens another, and the last one can't be deleted" {
   expect tab.is_disabled(role(:menuitem, "Delete this trick"))
 }
 
+// Lands the Slide cancel and then the Ledge skip, which is left open.
+fn land_two_tricks(tab: BrowserTab) {
+  choose(tab, "Slide cancel")
+  play(tab, "0+down 18+c 27-down 32+x 33-x 33-c")
+  choose(tab, "Ledge skip")
+  ledge_skip(tab)
+}
+
+test "deleting a trick needs a yes, and leaves the next one's attempts alone" {
+  tab = open_tab("/")
+  land_two_tricks(tab)
+  pick(tab, "Delete this trick", "Cancel")
+  expect tab.texts(css(".picker b")) == ["Ledge skip"] and scores(tab)[1] == "All time 100% 1 of 1"
+  pick(tab, "Delete this trick", "Delete")
+  expect tab.texts(css(".picker b")) == ["Slide cancel"]
+  expect scores(tab)[1] == "All time 100% 1 of 1"
+}
+
+test "a yes erases the trick that was asked about, though another tab has opened a different one" {
+  for (item, answer) in [("Erase its attempts", "Erase"), ("Delete this trick", "Delete")] {
+    (first, second) = (open_tab("/", browser: answer), open_tab("/", browser: answer))
+    land_two_tricks(first)
+    first.click("More")
+    first.click(item)
+    choose(second, "Slide cancel")
+    wait(1s)
+    first.click(answer)
+    expect first.texts(css(".picker b")) == ["Slide cancel"]
+    expect scores(first)[1] == "All time 100% 1 of 1"
+    first.click("Trick")
+    if answer == "Delete" {
+      expect first.texts(role(:option)) == ["Slide cancel", "Triple hop"]
+    } else {
+      first.click(role(:option, "Ledge skip"))
+      expect scores(first)[1] == "All time – 0 of 0"
+    }
+  }
+}
+
 test "a trick that's shortened in another tab drops the attempt in this one" {
   (first, second) = (open_tab("/"), open_tab("/"))
   ledge_skip(first, kick: 4)

@@ -1,0 +1,44 @@
+import json
+import test_tabs { BrowserTab, css, open_tab, wait }
+import ./playing { Silence, ledge_skip, scores }
+import ./rules/helpers { ledge }
+import ./speaker { Speaker }
+
+with test_tabs, Speaker = Silence {}
+
+// Opens the page with an earlier attempt at the Ledge skip for each of these, oldest first. Each is
+// how late its air dash was.
+fn open_after(dashes: [Int]) -> BrowserTab {
+  tab = open_tab("/")
+  for order, late in dashes {
+    attempt = ledge([0, 30, 42, 60 + late, 81 + late])
+    logged = Logged { trick_id: "ledge-skip", at: Moment.from_ms(order), attempt }
+    tab.store_file("attempts/{dashes.size - order}", json.encode(logged).bytes)
+  }
+
+  tab.reload()
+  tab
+}
+
+test "a new attempt pushes out none of a long history" {
+  set_time_limit(120s)
+  tab = open_after(List.filled(100, 4) + List.filled(200, 0))
+  ledge_skip(tab)
+  wait(1s)
+  tab.reload()
+  expect scores(tab)
+    == ["Last 30 100% 30 of 30", "All time 66% 201 of 301", "Best streak 201 in a row"]
+}
+
+test "a drill's first width goes by the recent attempts alone" {
+  tab = open_after(List.filled(20, 9) + List.filled(30, 4))
+  tab.click("Drill this link")
+  expect tab.texts(css(".drill li"))[0] == "3 frames of slack 26–34 f"
+}
+
+test "a link that fails every time still isn't named until the fifth attempt" {
+  tab = open_after([4, 4, 4, 4])
+  expect tab.texts(css(".coach h3")) == ["1 attempt to go"]
+  ledge_skip(tab)
+  expect tab.texts(css(".coach h3")) == ["Air dash"]
+}
