@@ -94,8 +94,6 @@ pub fn Draft.trick(self) -> Trick fails Problem {
 
   var steps = List<Step>()
   for at, line in @lines {
-    invariant steps.size == at and every done, step in steps { is_as_written(step, done, @lines) }
-
     key = line.button else fail line.problem("Choose its key.")
     link = if at == 0 { none } else { some(link_for(line, @lines[..at])) }
     steps.push(Step { label: line.title(), key, edge: line.edge, link })

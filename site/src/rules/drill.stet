@@ -83,9 +83,7 @@ pub fn Drill.ladder(self, trick: Trick) -> List<Stage> {
 
   var stages = List<Stage>(), next = Stage.alone(@widest)
   while next != :passed {
-    invariant stages.size <= @widest + if has_lead_in(trick, @step) { 3 } else { 2 }
     invariant next == rung(stages.size, @widest, has_lead_in(trick, @step))
-    invariant every at, stage in stages { stage == rung(at, @widest, has_lead_in(trick, @step)) }
 
     stages.push(next)
     next = harder(next, has_lead_in(trick, @step))

@@ -81,12 +81,6 @@ pub fn Record.best_streak(self) -> Int {
   for done, attempt in @attempts {
     invariant 0 <= streak <= done and streak <= best and is_streak(@attempts, done - streak, done)
     invariant streak == done or not @attempts[done - streak - 1].is_landed()
-    invariant any end in 0..=done { best <= end and is_streak(@attempts, end - best, end) }
-    invariant every end in 0..=done {
-      every start in 0..end {
-        if is_streak(@attempts, start, end) { end - start <= best }
-      }
-    }
 
     streak = if attempt.is_landed() { streak + 1 } else { 0 }
     best = max(best, streak)

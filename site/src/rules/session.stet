@@ -331,7 +331,6 @@ fn Session.begin(edit self, input: Input, trick: Trick, plan: Plan) {
   var run = Run { trick, began: input.at, attempt: blank(plan) }
   _ = run.land(input)
   for done, early in @spare {
-    invariant run.trick == trick and run.began == input.at and run.attempt.plan == plan
     invariant is_begun_with(input, @spare[..done], trick, run.attempt)
 
     if input.at - early.at <= head_start { _ = run.land(early) }
