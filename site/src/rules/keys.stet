@@ -8,7 +8,11 @@ pub type Input { pub readonly code: Text, pub readonly edge: Edge, pub readonly 
 
 pub type Keys { held: Set<Text> }
 
-pub fn Keys.new() -> Keys { Keys { held: Set() } }
+pub fn Keys.new() -> Keys {
+  claim every code: Text { not result.is_held(code) }
+
+  Keys { held: Set() }
+}
 
 pub fn Keys.is_held(self, code: Str) -> Bool { @held.has(code) }
 

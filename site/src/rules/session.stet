@@ -161,7 +161,7 @@ pub fn is_false_start(attempt: Attempt) -> Bool {
   attempt.times.count(time => time is not none) < 2
 }
 
-// `spare` holds the keys that are down and that no step has used.
+// `spare` holds the keys that went down since the last attempt ended, and are still down.
 pub type Session { pub readonly run: Run?, spare: List<Input> }
   claim @run is none or @spare.is_empty()
   claim every input in @spare { input.edge == :press }
@@ -308,12 +308,12 @@ spec fn is_begun_with(first: Input, spare: [Input], trick: Trick, begun: Attempt
       begun.times[at] == if is_first_for(first, at, trick, begun.plan) { some(0) } else { none }
     } else {
       (every early in spare {
-        if first.at - early.at <= head_start and is_first_for(early, at, trick, begun.plan) {
+        if first.at - early.at <= 120_000 and is_first_for(early, at, trick, begun.plan) {
           begun.times[at] == early.at - first.at
         }
       })
         and (begun.times[at] is none or any early in spare {
-          first.at - early.at <= head_start and is_first_for(early, at, trick, begun.plan)
+          first.at - early.at <= 120_000 and is_first_for(early, at, trick, begun.plan)
         })
     }
   }
