@@ -82,6 +82,17 @@ test "a key that's still held from one attempt isn't a press in the next" {
   expect frames_of(chord, "0+A 1+B 2-A 3+A") == [[1], [none]]
 }
 
+test "a press just before a fresh start is judged, though the attempt before was still going" {
+  link = Link { reference: 1, window: FrameWindow { earliest: 58, latest: 62 } }
+  follow_up = Step { label: "C", key: Key { code: "C", name: "C" }, edge: :press, link }
+  trick = Trick { ..chord, steps: chord.steps + [follow_up] }
+  given_up = "0+A 5+B 10-A 10-B"
+  expect frames_of(trick, "{given_up} 30+B 30+A 90+C") == [[5, none], [0, 60]]
+
+  // Here the first attempt runs out of time between the two keys.
+  expect frames_of(trick, "{given_up} 96+B 99+A 156+C") == [[5, none], [-3, 60]]
+}
+
 table Button | code: Str {
   right      | "ArrowRight"
   x          | "KeyX"
