@@ -38,6 +38,10 @@ spec fn is_wanted(input: Input, at: Size, trick: Trick, attempt: Attempt) -> Boo
     }
 }
 
+spec fn Run.wants(self, input: Input) -> Bool {
+  any at in 0..@trick.steps.size { is_wanted(input, at, @trick, @attempt) }
+}
+
 spec fn is_to_come(attempt: Attempt, at: Size) -> Bool {
   attempt.plan.roles[at] != :left_out and attempt.times[at] is none
 }
@@ -182,7 +186,7 @@ spec fn ends_or_stays(before: Session, after: Session, ended: Attempt?) -> Bool 
   if ended is none {
     identical(after, before)
   } else {
-    ended == before.run?.attempt and after.is_fresh()
+    ended == before.run?.attempt and after.is_fresh() and after.spare == before.spare
   }
 }
 
@@ -252,6 +256,11 @@ pub fn Session.hear(edit self, input: Input, trick: Trick, plan: Plan) -> Attemp
 
   claim if old @run is none and @run is some(begun) {
     begun.trick == trick and begun.began == input.at
+  }
+
+  // No press is thrown away. One that this attempt has no step for is kept for the next.
+  claim if input.edge == :press and old @run is some(before) {
+    @spare.has(input) != before.wants(input)
   }
 
   // A press waits for an attempt to begin only until its key is heard from again.
