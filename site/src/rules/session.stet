@@ -165,28 +165,26 @@ pub fn is_false_start(attempt: Attempt) -> Bool {
   attempt.times.count(time => time is not none) < 2
 }
 
-// `spare` holds the keys that went down since the last attempt ended, and are still down.
+// `spare` holds the presses that no step has taken, of keys that are still down.
 pub type Session { pub readonly run: Run?, spare: List<Input> }
-  claim @run is none or @spare.is_empty()
   claim every input in @spare { input.edge == :press }
   claim every later in 0..@spare.size {
     every earlier in 0..later { @spare[earlier].code != @spare[later].code }
   }
 
 pub fn Session.new() -> Session {
-  claim result.is_fresh()
+  claim result.run is none and result.spare.is_empty()
 
   Session { run: none, spare: [] }
 }
 
-spec fn Session.is_fresh(self) -> Bool { @run is none and @spare.is_empty() }
-
-// An attempt is handed over just as it was played, and none of it is left behind for the next.
+// An attempt is handed over just as it was played, and only the spare presses are left for the
+// next.
 spec fn ends_or_stays(before: Session, after: Session, ended: Attempt?) -> Bool {
   if ended is none {
     identical(after, before)
   } else {
-    ended == before.run?.attempt and after.is_fresh() and after.spare == before.spare
+    ended == before.run?.attempt and after.run is none and after.spare == before.spare
   }
 }
 
@@ -263,16 +261,17 @@ pub fn Session.hear(edit self, input: Input, trick: Trick, plan: Plan) -> Attemp
     @spare.has(input) != before.wants(input)
   }
 
-  // A press waits for an attempt to begin only until its key is heard from again.
-  claim if @latest(result) is none {
-    every other: Input {
-      @spare.has(other)
-        == if other.code == input.code {
-          other == input and input.edge == :press
+  // A press is kept until its key is heard from again, or an attempt begins.
+  spec begins = old @run is none and opens(input, trick, plan)
+  spec is_taken = old @run is some(before) and before.wants(input)
+  claim every other: Input {
+    @spare.has(other)
+      == (not begins
+        and if other.code == input.code {
+          other == input and input.edge == :press and not is_taken
         } else {
           old @spare.has(other)
-        }
-    }
+        })
   }
 
   // An attempt is handed over as soon as it has all its inputs, and none is left behind.
@@ -280,11 +279,11 @@ pub fn Session.hear(edit self, input: Input, trick: Trick, plan: Plan) -> Attemp
     (result is none) == any at in 0..attempt.times.size { is_to_come(attempt, at) }
   }
 
-  claim if result is not none { @is_fresh() }
+  claim if result is not none { @run is none }
 
   @spare.retain(other => other.code != input.code)
   if edit @run is some(run) {
-    _ = run.land(input)
+    if not run.land(input) and input.edge == :press { @spare.push(input) }
   } else if is_opener(input, trick, plan) {
     @begin(input, trick, plan)
   } else if input.edge == :press {

@@ -13,8 +13,9 @@ spec fn is_used_in(input: Input, trick: Trick, began: Int, attempt: Attempt) -> 
   }
 }
 
-spec fn Session.holds(self, input: Input) -> Bool {
-  @spare.has(input) or (@run is some(run) and is_used_in(input, run.trick, run.began, run.attempt))
+spec fn Session.copies_of(self, input: Input) -> Int {
+  Int(@spare.has(input))
+    + Int(@run is some(run) and is_used_in(input, run.trick, run.began, run.attempt))
 }
 
 // An input that's heard once is in one attempt at most, and one that's never heard is in none.
@@ -25,7 +26,7 @@ pub fn no_input_is_used_twice(watched: Input, calls: [Call]) -> ProofOnly<Bool> 
   spec var times_heard = 0
   spec var attempts_using_it = 0
   for call in calls {
-    invariant attempts_using_it + Int(session.holds(watched)) <= times_heard
+    invariant attempts_using_it + session.copies_of(watched) <= times_heard
 
     before = copy session.run
     match call {
