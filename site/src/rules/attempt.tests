@@ -1,4 +1,7 @@
-import ./helpers { ledge }
+import ./frames { FrameWindow }
+import ./helpers { ledge, played }
+import ./plan { Role }
+import ./trick { Link }
 
 fn verdicts(attempt: Attempt) -> List<Verdict> {
   List.filled_by(attempt.times.size, at => attempt.verdict(at))
@@ -35,6 +38,18 @@ test "an input that never comes is blamed, and the one that's timed from it isn'
 
 test "stopping after a mistake adds no more faults" {
   expect ledge([0, 40, none, none, none]).faults() == [1]
+}
+
+fn after_first(earliest: Int, latest: Int) -> Role {
+  :timed(Link { reference: 0, window: FrameWindow { earliest, latest } })
+}
+
+test "a mistake is blamed once, though an input that's due after it is listed before it" {
+  asked = Plan { rate: 60, roles: [:untimed, after_first(58, 62), after_first(10, 12)] }
+  expect verdicts(played(asked, [0, none, 20])) == [:hit, :unjudged, :late(8)]
+  expect verdicts(played(asked, [0, none, none])) == [:hit, :unjudged, :missed]
+  expect verdicts(played(asked, [0, 5, none])) == [:hit, :early(53), :unjudged]
+  expect verdicts(played(asked, [0, 70, none])) == [:hit, :late(8), :missed]
 }
 
 test "an offset is measured from the middle of the window" {
