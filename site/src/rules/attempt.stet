@@ -100,6 +100,12 @@ pub fn Attempt.verdict(self, at: Size) -> Verdict {
     @times[at] is none and every earlier in 0..at { @is_done(earlier) }
   }
 
+  // However the steps are listed, nothing is blamed for not coming after she has had reason to
+  // stop.
+  claim if result == :missed {
+    every other, due in @plan.due_times() { @is_done(other) or due >= @plan.due_times()[at] }
+  }
+
   // Nothing is blamed that wasn't asked for.
   claim if not @plan.includes(at) { result == :unjudged }
 

@@ -58,6 +58,26 @@ pub fn Plan.includes(self, at: Size) -> Bool {
   @roles[at] != :left_out
 }
 
+// When each step would land if every link were hit in the middle, in thousandths of a frame. An
+// untimed step is put at the start. An i128 can't overflow, however long a plan is.
+pub fn Plan.due_times(self) -> List<i128> {
+  claim never panics
+  claim result.size == @roles.size
+  claim every at, due in result {
+    due == if @link(at) is some(link) { result[link.reference] + link.window.middle() } else { 0 }
+  }
+
+  var times = List<i128>()
+  for at in 0..@roles.size {
+    invariant times.size == at and every due in times { 0 <= due <= at * 7_200_000 }
+
+    due = if @link(at) is some(link) { times[link.reference] + link.window.middle() } else { 0 }
+    times.push(due)
+  }
+
+  times
+}
+
 // The step that starts an attempt.
 pub fn Plan.opener(self) -> Size? {
   claim match result {
