@@ -1,6 +1,6 @@
 // Judges one attempt at a plan.
 import json { Json }
-import ./frames { Fine, Micros, to_fine, whole_frames }
+import ./frames { Fine, Micros, fine_per_frame, to_fine, whole_frames }
 import ./plan { Plan }
 
 // The time since an attempt began. The longest trick that can be described takes under three hours.
@@ -62,6 +62,8 @@ pub fn Attempt.offset(self, at: Size) -> Fine? {
 
 // Whether a step was done as the plan asks.
 fn Attempt.is_done(self, at: Size) -> Bool {
+  require at < @times.size
+  claim never panics
   claim if @plan.roles[at] == :left_out { result }
   claim if @plan.roles[at] == :untimed { result == (@times[at] is not none) }
 
@@ -69,6 +71,54 @@ fn Attempt.is_done(self, at: Size) -> Bool {
     :left_out => true
     :untimed => @times[at] is not none
     :timed(link) => link.window.allows(@frame(at) else return false)
+  }
+}
+
+// A mistake is made when its step is due, or as much sooner as its input was early.
+fn Attempt.time_of_mistake(self, at: Size) -> i128 {
+  require at < @times.size
+  claim never panics
+  claim result
+    == if @plan.link(at) is some(link) and @frame(at) is some(frame) {
+      min(@plan.due(at), @plan.due(link.reference) + frame * 1000)
+    } else {
+      @plan.due(at)
+    }
+
+  due = @plan.due(at)
+  (some(link), some(frame)) = (@plan.link(at), @frame(at)) else return due
+  due + min(frame * fine_per_frame - link.window.middle(), 0)
+}
+
+// The step that went wrong first, which needn't be the one that's listed first. A tie goes to that.
+fn Attempt.first_mistake(self) -> Size? {
+  claim never panics
+  claim match result {
+    none => every at in 0..@times.size { @is_done(at) }
+    some(first) =>
+      first < @times.size and not @is_done(first) and @is_first_among(@times.size, first)
+  }
+
+  var found: Size? = none
+  for at in 0..@times.size {
+    invariant match found {
+      none => every earlier in 0..at { @is_done(earlier) }
+      some(first) => first < at and not @is_done(first) and @is_first_among(at, first)
+    }
+
+    if @is_done(at) { continue }
+    if found is not some(first) or @time_of_mistake(at) < @time_of_mistake(first) { found = at }
+  }
+
+  found
+}
+
+// Whether no mistake among this many steps was made before this one's.
+spec fn Attempt.is_first_among(self, count: Size, first: Size) -> Bool {
+  every other in 0..count {
+    @is_done(other)
+      or @time_of_mistake(first) < @time_of_mistake(other)
+      or (@time_of_mistake(first) == @time_of_mistake(other) and first <= other)
   }
 }
 
@@ -90,20 +140,18 @@ pub fn Attempt.verdict(self, at: Size) -> Verdict {
     }
   }
 
-  // An input that never came is blamed just when all before it went right. Stopping after a mistake
-  // isn't a second mistake.
+  // An input that never came is blamed just when it's the first thing to go wrong. Stopping after a
+  // mistake isn't a second mistake.
   claim if @plan.includes(at) and @times[at] is none {
-    result == if every earlier in 0..at { @is_done(earlier) } { :missed } else { :unjudged }
+    result == if @is_first_among(@times.size, at) { :missed } else { :unjudged }
   }
 
-  claim if result == :missed {
-    @times[at] is none and every earlier in 0..at { @is_done(earlier) }
-  }
+  claim if result == :missed { @times[at] is none }
 
   // However the steps are listed, nothing is blamed for not coming after she has had reason to
   // stop.
   claim if result == :missed {
-    every other, due in @plan.due_times() { @is_done(other) or due >= @plan.due_times()[at] }
+    every other in 0..@times.size { @is_done(other) or @plan.due(other) >= @plan.due(at) }
   }
 
   // Nothing is blamed that wasn't asked for.
@@ -117,8 +165,7 @@ pub fn Attempt.verdict(self, at: Size) -> Verdict {
   if not @plan.includes(at) { return :unjudged }
   if @times[at] is none {
     // People stop once an attempt has gone wrong, and what they then leave out isn't a new fault.
-    is_first_fault = every earlier in 0..at { @is_done(earlier) }
-    return if is_first_fault { :missed } else { :unjudged }
+    return if @first_mistake() == at { :missed } else { :unjudged }
   }
 
   window = (@plan.link(at) else return :hit).window
@@ -147,8 +194,6 @@ pub fn Attempt.faults(self) -> List<Size> {
 
   var found = List<Size>()
   for at in 0..@times.size {
-    invariant found.is_empty() == every earlier in 0..at { @is_done(earlier) }
-
     if @verdict(at).is_fault() { found.push(at) }
   }
 

@@ -58,24 +58,34 @@ pub fn Plan.includes(self, at: Size) -> Bool {
   @roles[at] != :left_out
 }
 
-// When each step would land if every link were hit in the middle, in thousandths of a frame. An
+// When a step would land if every link were hit in the middle, in thousandths of a frame. An
 // untimed step is put at the start. An i128 can't overflow, however long a plan is.
-pub fn Plan.due_times(self) -> List<i128> {
+pub fn Plan.due(self, at: Size) -> i128 {
+  require at < @roles.size
   claim never panics
-  claim result.size == @roles.size
-  claim every at, due in result {
-    due == if @link(at) is some(link) { result[link.reference] + link.window.middle() } else { 0 }
+  claim result == sum_of_middles(@roles, at)
+
+  var total: i128 = 0, step = at
+  while @link(step) is some(link) {
+    invariant step <= at and 0 <= total <= (at - step) * 7_200_000
+    invariant total + sum_of_middles(@roles, step) == sum_of_middles(@roles, at)
+    decreases step
+
+    total += link.window.middle()
+    step = link.reference
   }
 
-  var times = List<i128>()
-  for at in 0..@roles.size {
-    invariant times.size == at and every due in times { 0 <= due <= at * 7_200_000 }
+  total
+}
 
-    due = if @link(at) is some(link) { times[link.reference] + link.window.middle() } else { 0 }
-    times.push(due)
+spec fn sum_of_middles(roles: [Role], at: Size) -> Int {
+  decreases at
+
+  if roles.get(at) is some(:timed(link)) and link.reference < at {
+    sum_of_middles(roles, link.reference) + link.window.middle()
+  } else {
+    0
   }
-
-  times
 }
 
 // The step that starts an attempt.

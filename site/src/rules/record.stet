@@ -91,14 +91,13 @@ pub fn Record.best_streak(self) -> Int {
 
 // How many attempts a step was at fault in.
 pub fn Record.cost(self, step: Size) -> Size {
-  claim if step < @trick.steps.size {
-    result == @attempts.count(attempt => attempt.verdict(step) is :early(_) | :late(_) | :missed)
-  }
+  require step < @trick.steps.size
+  claim never panics
+  claim result
+    == @attempts.count(attempt => attempt.verdict(step) is :early(_) | :late(_) | :missed)
 
   // A link can't cost an attempt that landed.
-  claim if step < @trick.steps.size {
-    result <= @attempts.count(attempt => not attempt.is_landed())
-  }
+  claim result <= @attempts.count(attempt => not attempt.is_landed())
 
   @attempts.count(attempt => attempt.verdict(step).is_fault())
 }
@@ -106,12 +105,34 @@ pub fn Record.cost(self, step: Size) -> Size {
 // How many attempts would have landed but for this step.
 pub fn Record.sole_cost(self, step: Size) -> Size {
   claim if step < @trick.steps.size {
-    result == @attempts.count(attempt => every at in 0..attempt.times.size {
-      attempt.verdict(at).is_fault() == (at == step)
-    })
+    result == @attempts.count(attempt => is_only_fault(attempt, step))
+  }
+
+  prove every attempt in @attempts {
+    if step < @trick.steps.size { (attempt.faults() == [step]) == is_only_fault(attempt, step) }
+  } by {
+    if step < @trick.steps.size { one_fault_is_listed_alone(attempt, step) }
   }
 
   @attempts.count(attempt => attempt.faults() == [step])
+}
+
+spec fn is_only_fault(attempt: Attempt, step: Size) -> Bool {
+  opaque
+
+  every at in 0..attempt.times.size { attempt.verdict(at).is_fault() == (at == step) }
+}
+
+proof fn one_fault_is_listed_alone(attempt: Attempt, step: Size) {
+  require step < attempt.times.size
+  claim (attempt.faults() == [step]) == is_only_fault(attempt, step)
+
+  faults = attempt.faults()
+  if is_only_fault(attempt, step) {
+    prove faults.has(step)
+    prove every at in faults { at == step }
+    prove faults.size < 2 or faults[0] < faults[1]
+  }
 }
 
 // How far each of a step's inputs was from the middle of its window, oldest first.

@@ -32,22 +32,22 @@ pub view Coach() {
 
 view Diagnosis(step: Size) {
   live record = history.recent
-  live cost = @record.cost(step)
 
   weakest = library.trick.steps.get(step) else return
   window = (weakest.link else return).window
+  cost = @record.cost(step)
   found = @record.timing(step)
 
   <h3>{weakest.label}</h3>
   <p class="toll">
-    "It failed {@cost} of your last {@record.attempts.size} attempts, and was the only fault in {@record.sole_cost(step)}."
+    "It failed {cost} of your last {@record.attempts.size} attempts, and was the only fault in {@record.sole_cost(step)}."
   </p>
   if found is some(habits) {
-    absent = @cost - habits.lost_to_bias - habits.lost_to_scatter
+    absent = cost - habits.lost_to_bias - habits.lost_to_scatter
     <ul class="causes" aria-label="Why it failed">
-      <Cause label="Bias" count={habits.lost_to_bias} total={@cost}/>
-      <Cause label="Scatter" count={habits.lost_to_scatter} total={@cost}/>
-      if absent > 0 { <Cause label="Never came" count={absent} total={@cost}/> }
+      <Cause label="Bias" count={habits.lost_to_bias} total={cost}/>
+      <Cause label="Scatter" count={habits.lost_to_scatter} total={cost}/>
+      if absent > 0 { <Cause label="Never came" count={absent} total={cost}/> }
     </ul>
     <p class="advice">{advice(habits, absent, window)}</p>
   } else {
