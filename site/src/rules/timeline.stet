@@ -27,6 +27,13 @@ pub spec fn is_true_to(cue: Cue, attempt: Attempt) -> Bool {
     }
 }
 
+spec fn teaches_the_trick(cue: Cue, trick: Trick) -> Bool {
+  cue.step < trick.steps.size
+    and if cue.target is some(target) and trick.steps[cue.step].link is some(link) {
+      link.window.earliest * 1000 <= cue.due - target.from <= link.window.latest * 1000
+    }
+}
+
 spec fn fine_time(attempt: Attempt, step: Size) -> Fine? {
   to_fine(try attempt.times[step], attempt.plan.rate)
 }
@@ -41,11 +48,14 @@ pub fn cues(trick: Trick, attempt: Attempt) -> List<Cue> {
 
   claim every cue in result { is_true_to(cue, attempt) }
 
+  // Whatever is being practiced, an input that's made right on its cue would do for the real trick.
+  claim every cue in result { teaches_the_trick(cue, trick) }
+
   opener = attempt.plan.opener() else return []
   ideal = ideal_times(trick)
   var found = List<Cue>()
   for step in 0..trick.steps.size {
-    invariant every cue in found { is_true_to(cue, attempt) }
+    invariant every cue in found { is_true_to(cue, attempt) and teaches_the_trick(cue, trick) }
     invariant every earlier in 0..step {
       if attempt.plan.includes(earlier) {
         any cue in found { cue.step == earlier }
