@@ -20,7 +20,6 @@ pub spec fn is_true_to(cue: Cue, attempt: Attempt) -> Bool {
     and match (cue.target, attempt.plan.link(cue.step)) {
       (some(target), some(link)) => target.reference == link.reference
         and target.window == link.window
-        and cue.due == target.from + link.window.middle()
         and (fine_time(attempt, link.reference) is not some(began) or target.from == began)
       (none, none) => cue.due >= 0
       else => false
@@ -31,6 +30,7 @@ spec fn teaches_the_trick(cue: Cue, trick: Trick) -> Bool {
   cue.step < trick.steps.size
     and if cue.target is some(target) and trick.steps[cue.step].link is some(link) {
       link.window.earliest * 1000 <= cue.due - target.from <= link.window.latest * 1000
+        and cue.due == target.from + link.window.middle()
     }
 }
 
@@ -69,7 +69,9 @@ pub fn cues(trick: Trick, attempt: Attempt) -> List<Cue> {
       window: link.window,
     })
 
-    due = target.map(it => it.from + it.window.middle()) else max(ideal[step] - ideal[opener], 0)
+    // A widened window may be lopsided, so its own middle isn't the place to aim.
+    due = target.map(it => it.from + trick.window_of(step).middle())
+      else max(ideal[step] - ideal[opener], 0)
     landed = attempt.times[step].map(time => to_fine(time, attempt.plan.rate))
     found.push(Cue { step, due, target, landed })
   }
