@@ -74,6 +74,14 @@ test "Command drops the attempt, since a Mac hides the releases that follow it" 
   expect headline(tab) == "Interrupted, not counted"
 }
 
+test "opening a menu from the keyboard drops the attempt" {
+  tab = open_tab("/")
+  tab.focus("More")
+  play(tab, "0+right 30+x 42-x 45+enter 46-enter 60+c 81+x")
+  wait(2s)
+  expect headline(tab) == "Interrupted, not counted" and scores(tab)[1] == "All time – 0 of 0"
+}
+
 test "a right click on a pad isn't a press" {
   set_time_limit(120s)
   tab = open_tab("/")
