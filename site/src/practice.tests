@@ -82,6 +82,33 @@ test "opening a menu from the keyboard drops the attempt" {
   expect headline(tab) == "Interrupted, not counted" and scores(tab)[1] == "All time – 0 of 0"
 }
 
+// This key on this control keeps the trick's keys from being heard.
+table Distraction | control: Str | key: Str {
+  menu_by_enter   | "More"       | "enter"
+  menu_by_space   | "More"       | "space"
+  picker          | "Trick"      | "down"
+  editor          | "Edit"       | "enter"
+  alt             | "Sound"      | "alt"
+}
+
+test "a perfect attempt never counts as a failure, whatever takes its keys and when" {
+  inputs = ["0+right", "30+x", "12-x", "18+c", "21+x"]
+  (distraction, before) = (each(Distraction.all), each(1..5))
+  tab = open_tab("/")
+  tab.focus(distraction.control)
+  for at, input in inputs {
+    if at == before {
+      tab.key_down(distraction.key)
+      if distraction != :alt { tab.key_up(distraction.key) }
+    }
+
+    play(tab, input)
+  }
+
+  wait(2s)
+  expect headline(tab) == "Interrupted, not counted" and scores(tab)[1] == "All time – 0 of 0"
+}
+
 test "a right click on a pad isn't a press" {
   set_time_limit(120s)
   tab = open_tab("/")
