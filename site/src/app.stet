@@ -38,15 +38,15 @@ claim before history.add(kept) {
     or (any Session.time_out(_, _) returned ended { ended == kept })
 }
 
-// A dialog or an open menu has its own use for the keys.
-fn is_for_trick(code: Str) -> Bool {
-  library.trick.has_key(code) and Window.find("dialog, [role=menu], [role=listbox]", "").is_empty()
-}
+fn is_for_trick(code: Str) -> Bool { library.trick.has_key(code) and not practice.is_covered() }
 
 fn key_down(event: KeyEvent) {
   // A Mac doesn't report the keys that come up while Command is down.
   if event.key == "Meta" { practice.interrupt() }
-  if event.in_text_field or keyboard.key_of(event) is none or not is_for_trick(event.code) {
+  if not is_for_trick(event.code) { return }
+  if event.in_text_field or keyboard.key_of(event) is none {
+    // This press is left to the browser, and mustn't be blamed for never coming.
+    if not event.repeat { practice.interrupt() }
     return
   }
 

@@ -96,3 +96,15 @@ task notice_leaving {
     interrupt()
   }
 }
+
+// A dialog or an open menu has its own use for the keys.
+const covers = "dialog, [role=menu], [role=listbox]"
+
+pub fn is_covered() -> Bool { not Window.find(covers, "").is_empty() }
+
+task notice_cover {
+  run while @is_running
+
+  while not is_covered() { await Window.wait_for_match(covers) }
+  interrupt()
+}
