@@ -142,3 +142,13 @@ test "a new name or key keeps the rate and the drill, and a new window ends the 
   tab.click("Save")
   expect tab.count(css(".drill")) == 0 and results(tab).size == 4
 }
+
+test "Escape asks before it discards a recording" {
+  tab = open_tab("/")
+  tab.click("New trick")
+  tab.click("Record it instead")
+  play(tab, "0+a 5-a 10+b 15-b")
+  tab.press("escape")
+  tab.click("Keep editing")
+  expect tab.texts(css(".caps kbd")) == ["A", "B"]
+}
