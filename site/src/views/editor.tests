@@ -152,3 +152,22 @@ test "Escape asks before it discards a recording" {
   tab.click("Keep editing")
   expect tab.texts(css(".caps kbd")) == ["A", "B"]
 }
+
+type Work = nothing | typed | being_recorded | recorded
+type Exit = escape | reload
+
+test "leaving the editor asks first, just when there's work in it to lose" {
+  (work, exit) = (each(Work.all), each(Exit.all))
+  tab = open_tab("/")
+  tab.click(each("Edit", "New trick"))
+  if work == :typed { tab.type("Name", "Gap skip") }
+  if work is :being_recorded | :recorded {
+    tab.click("Record it instead")
+    play(tab, "0+a 5-a 10+b 15-b")
+    if work == :recorded { tab.click("Use these inputs") }
+  }
+
+  if exit == :escape { tab.press("escape") } else { tab.reload() }
+  has_asked = tab.is_visible("Discard your changes?") or tab.browser_messages() == ["Leave site?"]
+  expect has_asked == (work != :nothing)
+}
