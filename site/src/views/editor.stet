@@ -1,5 +1,6 @@
 // The dialog in which a trick is described.
 import icons { Icon }
+import router
 import widgets/dialog
 import ../history
 import ../library
@@ -12,12 +13,15 @@ import ./lines { Lines }
 import ./recorder { Recorder }
 import ./track { Track }
 
+const discard_question = "Discard your changes?"
+
 // `id` is none for a new trick.
 pub view Editor(id: Text?, original: Draft, on.close) {
   var draft = original
   var has_tried_to_save = false
   var is_recording = false
 
+  live has_work = @draft != original or @is_recording
   live finished = @draft.finished()
   live rate = Rate.of(@draft.rate else 0)
 
@@ -33,7 +37,13 @@ pub view Editor(id: Text?, original: Draft, on.close) {
   action cancel() {
     skip if running
 
-    if @draft == original or await confirm_discarding() { await on.close() }
+    if not @has_work or await confirm_discarding() { await on.close() }
+  }
+
+  task guard_work {
+    run while @has_work
+
+    await router.ask_before_leaving(discard_question)
   }
 
   <dialog.AlertDialog class="editor" aria-label="Describe a trick" on.close={cancel()}>
@@ -83,7 +93,7 @@ pub view Editor(id: Text?, original: Draft, on.close) {
 }
 
 fn confirm_discarding() -> Bool {
-  await dialog.confirm("Discard your changes?", accept: "Discard", decline: "Keep editing")
+  await dialog.confirm(discard_question, accept: "Discard", decline: "Keep editing")
 }
 
 view Complaint(problem: Problem, draft: Draft) {
