@@ -1,5 +1,5 @@
 import test_tabs { BrowserTab, css, open_tab, wait }
-import ../playing { Silence, headline, ledge_skip, play, results, scores }
+import ../playing { Silence, choose, headline, ledge_skip, play, results, scores }
 import ../speaker { Speaker }
 
 with test_tabs, Speaker = Silence {}
@@ -171,3 +171,15 @@ test "leaving the editor asks first, just when there's work in it to lose" {
   has_asked = tab.is_visible("Discard your changes?") or tab.browser_messages() == ["Leave site?"]
   expect has_asked == (work != :nothing)
 }
+
+test "the editor warns before it replaces an edit from another tab" {
+  (tab, other) = (open_tab("/"), open_tab("/"))
+  tab.click("Edit")
+  other.click("Edit")
+  set_window(other, 4, "20", "40")
+  other.click("Save")
+  wait(1s)
+  expect tab.texts(css("dialog .warning")) == [replaces]
+}
+
+const replaces = "This trick has been changed in another tab. Saving will replace those changes."
