@@ -183,3 +183,25 @@ test "the editor warns before it replaces an edit from another tab" {
 }
 
 const replaces = "This trick has been changed in another tab. Saving will replace those changes."
+
+type Meanwhile = nothing | opens_another | edits_another | renames_it | drills_it
+
+test "whatever another tab does, the editor's warnings are about the trick that's in it" {
+  (meanwhile, changes_timings) = (each(Meanwhile.all), each(false, true))
+  (tab, other) = (open_tab("/"), open_tab("/"))
+  play(tab, "0+right 2+x 3-x 4+c 5+x")
+  tab.click("Edit")
+  if meanwhile is :opens_another | :edits_another { choose(other, "Slide cancel") }
+  if meanwhile == :drills_it { other.click("Drill Jump") }
+  if meanwhile is :edits_another | :renames_it {
+    other.click("Edit")
+    other.type("Name", "Renamed")
+    other.click("Save")
+  }
+
+  wait(1s)
+  if changes_timings { set_window(tab, 4, "20", "40") }
+  warnings = tab.texts(css("dialog .warning"))
+  expect warnings.has(replaces) == (meanwhile == :renames_it)
+  expect warnings.any(text => text.contains("the 1 attempt that you've made")) == changes_timings
+}
