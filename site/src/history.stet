@@ -5,6 +5,7 @@ import storage
 import ./library
 import ./rules/attempt { Attempt }
 import ./rules/record { Record }
+import ./rules/shelf { Entry }
 import ./rules/timing { fewest_inputs }
 
 // The diagnosis goes by this many of the latest real attempts, since habits change with practice.
@@ -15,14 +16,21 @@ Logged is Json
 
 live log = storage.records<Logged>("attempts")
 
-live for_this_trick = @log.all.values()
-  .filter(logged => logged.trick_id == library.entry.id)
-  .sorted_by(logged => logged.at)
+live for_this_trick = logged_for(library.entry.id)
 
 pub live all_time = Record(library.trick, @for_this_trick.map(logged => logged.attempt))
 pub live recent = @all_time.latest(recent_count)
 pub live weakest = if @recent.attempts.size >= fewest_inputs { @recent.weakest() } else { none }
 pub live uncounted = @for_this_trick.size - @all_time.attempts.size
+
+fn logged_for(trick_id: Str) -> List<Logged> {
+  @log.all.values().filter(logged => logged.trick_id == trick_id).sorted_by(logged => logged.at)
+}
+
+// The record of any trick, whether or not it's the one that's open.
+pub fn record_of(entry: Entry) -> Record {
+  Record(entry.trick, logged_for(entry.id).map(logged => logged.attempt))
+}
 
 pub fn add(attempt: Attempt) {
   @log.set(page.uuid(), Logged { trick_id: library.entry.id, at: Clock.now(), attempt })

@@ -8,6 +8,7 @@ import ../rules/draft { Draft, Problem }
 import ../rules/frames { Rate }
 import ../rules/plan { is_real, real }
 import ../rules/session { blank }
+import ../rules/shelf { Entry }
 import ../rules/trick { Trick, most_steps }
 import ./lines { Lines }
 import ./recorder { Recorder }
@@ -22,6 +23,7 @@ pub view Editor(id: Text?, original: Draft, on.close) {
   var is_recording = false
 
   live has_work = @draft != original or @is_recording
+  live saved = library.entries.first_where(entry => entry.id == id)
   live finished = @draft.finished()
   live rate = Rate.of(@draft.rate else 0)
 
@@ -83,7 +85,9 @@ pub view Editor(id: Text?, original: Draft, on.close) {
         }
         <footer>
           if @problem is some(problem) { <Complaint problem={problem} draft={@draft}/> }
-          if id is not none and @finished is some(trick) { <Consequence trick={trick}/> }
+          if @saved is some(before) and @finished is some(trick) {
+            <Consequences before={before} original={original} trick={trick}/>
+          }
           <button type="button" on.click={cancel()}>"Cancel"</button>
           <button class="primary">"Save"</button>
         </footer>
@@ -104,10 +108,16 @@ view Complaint(problem: Problem, draft: Draft) {
   </p>
 }
 
-view Consequence(trick: Trick) {
-  live made = history.all_time.attempts.size
+// `before` is what's saved now, and `original` is what was when the editor opened.
+view Consequences(before: Entry, original: Draft, trick: Trick) {
+  live made = history.record_of(before).attempts.size
 
-  if @made > 0 and not is_real(real(library.trick), trick) {
+  if draft.from_trick(before.trick) != original {
+    <p class="warning">
+      "This trick has been changed in another tab. Saving will replace those changes."
+    </p>
+  }
+  if @made > 0 and not is_real(real(before.trick), trick) {
     <p class="warning">
       "With these timings, the {@made.with_noun("attempt", "attempts")} that you've made won't count. "
       "Nothing is erased, in case you change them back."

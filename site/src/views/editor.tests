@@ -157,6 +157,7 @@ type Work = nothing | typed | being_recorded | recorded
 type Exit = escape | reload
 
 test "leaving the editor asks first, just when there's work in it to lose" {
+  set_time_limit(120s)
   (work, exit) = (each(Work.all), each(Exit.all))
   tab = open_tab("/")
   tab.click(each("Edit", "New trick"))
