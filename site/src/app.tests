@@ -1,5 +1,5 @@
 import test_tabs { css, open_tab, wait }
-import ./playing { Silence, headline, ledge_skip, percent, play, results }
+import ./playing { Silence, choose, headline, ledge_skip, percent, play, results }
 import ./speaker { Speaker }
 
 with test_tabs, Speaker = Silence {}
@@ -105,6 +105,13 @@ test "the pads stand in for the keys on a touch screen" {
   expect results(tab)[..3] == ["start", "hit", "3 late"]
   tab.cancel_touch()
   expect headline(tab) == "Interrupted, not counted"
+}
+
+test "the sound can be turned off from the keyboard, though the trick uses Space" {
+  tab = open_tab("/")
+  choose(tab, "Triple hop")
+  tab.press_in("Sound", "enter")
+  expect not tab.is_checked("Sound")
 }
 
 test "the page and its editor fit a phone, and the track holds still as the words change" {
