@@ -1,4 +1,4 @@
-import test_tabs { css, open_tab, wait }
+import test_tabs { css, open_tab, role, wait }
 import ./playing { Silence, choose, headline, ledge_skip, percent, play, results }
 import ./speaker { Speaker }
 
@@ -112,6 +112,36 @@ test "the sound can be turned off from the keyboard, though the trick uses Space
   choose(tab, "Triple hop")
   tab.press_in("Sound", "enter")
   expect not tab.is_checked("Sound")
+}
+
+// A trick may take any key but Tab, Enter and Escape, so those have to be enough.
+test "every switch and tooltip on the page can be had by Tab and Enter alone" {
+  set_time_limit(120s)
+  tab = open_tab("/")
+  for _ in 0..11 { play(tab, "0+right 1+x 2-x 3+c 4+x 5-x 5-c 5-right") }
+  switches = tab.count(css("input"))
+  tips = tab.count(css("[data-tip]"))
+  expect switches > 0 and tips > 0
+
+  var switches_worked = 0, tips_shown = 0
+  for _ in 0..40 {
+    tab.press("tab")
+    if tab.count(css("input:focus")) == 1 {
+      was_on = tab.is_checked(css("input:focus"))
+      tab.press("enter")
+      switches_worked += Int(tab.is_checked(css("input:focus")) != was_on)
+    }
+
+    if tab.count(css("[data-tip]:focus")) == 1 {
+      wait(500ms)
+      tip = tab.attribute(css("[data-tip]:focus"), "data-tip") else ""
+      tips_shown += Int(tab.texts(role(:tooltip)) == [tip])
+    }
+
+    if tips_shown == tips { break }
+  }
+
+  expect (switches_worked, tips_shown) == (switches, tips)
 }
 
 test "the page and its editor fit a phone, and the track holds still as the words change" {
