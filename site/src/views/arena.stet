@@ -12,6 +12,7 @@ import ../wording
 import ./pips { Pips }
 import ./track { Track }
 
+// Enter works the switch for sound too, since a trick may have taken Space.
 pub view Arena() {
   <section id="arena" class="panel arena" aria-label="Practice" tabindex="-1">
     <Headline/>
@@ -26,7 +27,13 @@ pub view Arena() {
       </div>
       <div class="row">
         <label>
-          <input type="checkbox" role="switch" checked={sound.is_on} on.change={sound.toggle()}/>
+          <input
+            type="checkbox"
+            role="switch"
+            checked={sound.is_on}
+            on.change={sound.toggle()}
+            on.keydown.enter={sound.toggle()}
+          />
           "Sound"
         </label>
         <button class="show" disabled={practice.is_running} on.click={demo.toggle()}>

@@ -42,7 +42,7 @@ view Progress() {
     <ol class="bars">
       for at, score in history.all_time.scores_by(max(@per_bar, 1)) key at {
         words = "{score.landed} of {score.made} landed"
-        <li class.partial={score.made < @per_bar} aria-label={words} data-tip={words}>
+        <li class.partial={score.made < @per_bar} aria-label={words} data-tip={words} tabindex="0">
           <div style.height="{score.percent() else 0}%"></div>
         </li>
       }
