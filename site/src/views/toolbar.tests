@@ -85,3 +85,12 @@ test "a trick that's shortened in another tab drops the attempt in this one" {
   expect first.texts(css("#arena .name b")).size == 4
   expect first.has_text(css(".uncounted"), "That leaves out 1.")
 }
+
+test "a trick that begins with the down arrow can be played after its link is copied" {
+  tab = open_tab("/")
+  choose(tab, "Slide cancel")
+  tab.click("More")
+  tab.click("Copy a link to this trick")
+  play(tab, "0+down 18+c 27-down 32+x")
+  expect scores(tab)[1] == "All time 100% 1 of 1"
+}
