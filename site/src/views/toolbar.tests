@@ -94,3 +94,13 @@ test "a trick that begins with the down arrow can be played after its link is co
   play(tab, "0+down 18+c 27-down 32+x")
   expect scores(tab)[1] == "All time 100% 1 of 1"
 }
+
+test "every item of the menu hands the keys back to the trick" {
+  tab = open_tab("/")
+  tab.click("More")
+  items = tab.texts(role(:menuitem))
+  expect items.size == 3
+  tab.click(items[each(0..items.size)])
+  if tab.count(css("dialog")) > 0 { tab.click(css("dialog button:nth-of-type({each(1, 2)})")) }
+  expect tab.is_focused(css("#arena"))
+}
