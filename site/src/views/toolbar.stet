@@ -63,12 +63,17 @@ fn close_editor() {
 view More() {
   <menus.Menu aria-label="More" class="ghost icon">
     view label() { <Icon name={icons.ellipsis}/> }
-    <menus.MenuItem on.click={sharing.copy_link()}>"Copy a link to this trick"</menus.MenuItem>
+    <menus.MenuItem on.click={copy_link()}>"Copy a link to this trick"</menus.MenuItem>
     <menus.MenuItem on.click={erase_attempts()}>"Erase its attempts"</menus.MenuItem>
     <menus.MenuItem disabled={library.entries.size == 1} on.click={delete_trick()}>
       "Delete this trick"
     </menus.MenuItem>
   </menus.Menu>
+}
+
+fn copy_link() {
+  sharing.copy_link()
+  arena.focus()
 }
 
 action erase_attempts() {
