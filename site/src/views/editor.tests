@@ -206,3 +206,13 @@ test "whatever another tab does, the editor's warnings are about the trick that'
   expect warnings.has(replaces) == (meanwhile == :renames_it)
   expect warnings.any(text => text.contains("the 1 attempt that you've made")) == changes_timings
 }
+
+test "a frame rate with too many decimals is refused for that reason" {
+  tab = open_tab("/")
+  tab.click("Edit")
+  tab.type("Frames a second", "59.7275")
+  expect problems(tab) == ["Use from 10 to 240 frames a second, with at most two decimals."]
+  tab.type("Frames a second", "59.73")
+  tab.click("Save")
+  expect tab.texts(css(".picker small")) == ["59.73 fps"]
+}
