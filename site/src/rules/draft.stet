@@ -87,7 +87,8 @@ pub fn Draft.trick(self) -> Trick fails Problem {
   }
 
   if @name.is_blank() { fail Problem { message: "Give the trick a name." } }
-  rate = Rate.of(@rate else 0) else fail Problem { message: "Use from 10 to 240 frames a second." }
+  rate = Rate.of(@rate else 0)
+    else fail Problem { message: "Use from 10 to 240 frames a second, with at most two decimals." }
   if not (2 <= @lines.size <= most_steps) {
     fail Problem { message: "A trick has from 2 to {most_steps} inputs." }
   }

@@ -15,7 +15,8 @@ test "a trick comes back from its draft unchanged" {
 
 test "a blank name, a wild rate and a single input are refused" {
   expect problem_after(it => it.name = "  ").1 == "Give the trick a name."
-  expect problem_after(it => it.rate = 9.99).1 == "Use from 10 to 240 frames a second."
+  expect problem_after(it => it.rate = 9.99).1
+    == "Use from 10 to 240 frames a second, with at most two decimals."
   expect problem_after(it => it.lines.truncate(1)).1 == "A trick has from 2 to 24 inputs."
 }
 
