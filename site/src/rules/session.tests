@@ -3,8 +3,8 @@ import ./helpers { micros }
 import ./keys { Keys }
 import ./plan { real }
 import ./samples { ledge_skip, slide_cancel, triple_hop }
-import ./stage { plan_for }
-import ./trick { Key, Link, Step }
+import ./stage { Stage, plan_for }
+import ./trick { Edge, Key, Link, Step, has_its_press, last_use_of_key, most_steps }
 
 // Plays a script such as "0+KeyX 5-KeyX", which presses X on frame 0 and lets go on frame 5, and
 // then waits. Returns the attempts that it made.
@@ -123,4 +123,56 @@ test "an untimed input is waited for until three seconds after it's due" {
   expect session.hear(press, slide_cancel, drilled) is none
   expect session.time_out(3_450_000) is none
   expect session.time_out(3_450_001)?.times == [0, none, none, none]
+}
+
+type Few = Int where 0 <= it <= 5
+type Wait = Int where 0 <= it <= 40
+data Extra { button: Button, edge: Edge, skips: Few, earliest: Wait, spread: Few }
+
+// Leaves out a release of a key that's up, and a step that's due no later than its key's last one.
+fn steps_with(extras: [Extra]) -> List<Step> {
+  var steps: List<Step> = [Step { label: "", key: Key { code: "KeyX", name: "" }, edge: :press }]
+  for extra in extras[..min(extras.size, most_steps - 1)] {
+    at = steps.size
+    window = FrameWindow { earliest: extra.earliest, latest: extra.earliest + extra.spread }
+    link = Link { reference: max(at - 1 - extra.skips, 0), window }
+    key = Key { code: extra.button.code, name: "" }
+    steps.push(Step { label: "", key, edge: extra.edge, link })
+    if not has_its_press(steps, at) or not is_due_in_turn(steps, at) { steps.truncate(at) }
+  }
+
+  steps
+}
+
+fn is_due_in_turn(steps: [Step], at: Size) -> Bool {
+  asked = real(Trick { name: "", rate: 60, steps })
+  last_use_of_key(steps, at) is not some(before) or asked.due(before) < asked.due(at)
+}
+
+test "following the cues lands the attempt, at each stage of a drill" (
+  extras: List<Extra>,
+  rate: Rate,
+  drilled: Wait,
+  stage: Stage,
+) {
+  steps = steps_with(extras)
+  if steps.size < 2 { return }
+  trick = Trick { name: "", rate, steps }
+  asked = plan_for(trick, 1 + drilled % (steps.size - 1), stage)
+  var keys = Keys(), session = Session(), attempts = List<Attempt>()
+  for cue in timeline.cues(trick, blank(asked)).sorted_by(cue => cue.due) {
+    (step, at) = (steps[cue.step], to_micros(cue.due, rate))
+    var inputs = List<Input>()
+    if keys.up(step.key.code, at) is some(input) { inputs.push(input) }
+    if step.edge == :press and keys.down(step.key.code, at, false) is some(input) {
+      inputs.push(input)
+    }
+
+    for input in inputs {
+      if session.end_before(input) is some(ended) { attempts.push(ended) }
+      if session.hear(input, trick, asked) is some(ended) { attempts.push(ended) }
+    }
+  }
+
+  expect attempts.map(attempt => attempt.is_landed()) == [true]
 }
