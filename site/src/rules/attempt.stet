@@ -90,7 +90,7 @@ fn Attempt.time_of_mistake(self, at: Size) -> i128 {
   due + min(frame * fine_per_frame - link.window.middle(), 0)
 }
 
-// The step that went wrong first, which needn't be the one that's listed first. A tie goes to that.
+// The step that went wrong first, by time and not by the list. A tie goes to the one listed first.
 fn Attempt.first_mistake(self) -> Size? {
   claim never panics
   claim match result {
@@ -101,11 +101,6 @@ fn Attempt.first_mistake(self) -> Size? {
 
   var found: Size? = none
   for at in 0..@times.size {
-    invariant match found {
-      none => every earlier in 0..at { @is_done(earlier) }
-      some(first) => first < at and not @is_done(first) and @is_first_among(at, first)
-    }
-
     if @is_done(at) { continue }
     if found is not some(first) or @time_of_mistake(at) < @time_of_mistake(first) { found = at }
   }
@@ -148,8 +143,7 @@ pub fn Attempt.verdict(self, at: Size) -> Verdict {
 
   claim if result == :missed { @times[at] is none }
 
-  // However the steps are listed, nothing is blamed for not coming after she has had reason to
-  // stop.
+  // However they're listed, no step is blamed for not coming after one due sooner went wrong.
   claim if result == :missed {
     every other in 0..@times.size { @is_done(other) or @plan.due(other) >= @plan.due(at) }
   }

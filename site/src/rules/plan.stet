@@ -67,6 +67,7 @@ pub fn Plan.due(self, at: Size) -> i128 {
 
   var total: i128 = 0, step = at
   while @link(step) is some(link) {
+    // This walks back to an untimed step, and no link on the way adds over 7,200 frames.
     invariant step <= at and 0 <= total <= (at - step) * 7_200_000
     invariant total + sum_of_middles(@roles, step) == sum_of_middles(@roles, at)
     decreases step

@@ -110,8 +110,6 @@ pub fn Record.sole_cost(self, step: Size) -> Size {
 
   prove every attempt in @attempts {
     if step < @trick.steps.size { (attempt.faults() == [step]) == is_only_fault(attempt, step) }
-  } by {
-    if step < @trick.steps.size { one_fault_is_listed_alone(attempt, step) }
   }
 
   @attempts.count(attempt => attempt.faults() == [step])
@@ -121,18 +119,6 @@ spec fn is_only_fault(attempt: Attempt, step: Size) -> Bool {
   opaque
 
   every at in 0..attempt.times.size { attempt.verdict(at).is_fault() == (at == step) }
-}
-
-proof fn one_fault_is_listed_alone(attempt: Attempt, step: Size) {
-  require step < attempt.times.size
-  claim (attempt.faults() == [step]) == is_only_fault(attempt, step)
-
-  faults = attempt.faults()
-  if is_only_fault(attempt, step) {
-    prove faults.has(step)
-    prove every at in faults { at == step }
-    prove faults.size < 2 or faults[0] < faults[1]
-  }
 }
 
 // How far each of a step's inputs was from the middle of its window, oldest first.

@@ -178,8 +178,7 @@ pub fn Session.new() -> Session {
   Session { run: none, spare: [] }
 }
 
-// An attempt is handed over just as it was played, and only the spare presses are left for the
-// next.
+// An attempt is handed over just as it was played, and only spare presses are left for the next.
 spec fn ends_or_stays(before: Session, after: Session, ended: Attempt?) -> Bool {
   if ended is none {
     identical(after, before)

@@ -55,13 +55,6 @@ pub fn cues(trick: Trick, attempt: Attempt) -> List<Cue> {
   ideal = ideal_times(trick)
   var found = List<Cue>()
   for step in 0..trick.steps.size {
-    invariant every cue in found { is_true_to(cue, attempt) and teaches_the_trick(cue, trick) }
-    invariant every earlier in 0..step {
-      if attempt.plan.includes(earlier) {
-        any cue in found { cue.step == earlier }
-      }
-    }
-
     if not attempt.plan.includes(step) { continue }
     target = attempt.plan.link(step).map(link => Target {
       reference: link.reference,
