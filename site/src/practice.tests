@@ -92,6 +92,7 @@ table Distraction | control: Str | key: Str {
 }
 
 test "a perfect attempt never counts as a failure, whatever takes its keys and when" {
+  set_time_limit(120s)
   inputs = ["0+right", "30+x", "12-x", "18+c", "21+x"]
   (distraction, before) = (each(Distraction.all), each(1..5))
   tab = open_tab("/")

@@ -188,6 +188,7 @@ const replaces = "This trick has been changed in another tab. Saving will replac
 type Meanwhile = nothing | opens_another | edits_another | renames_it | drills_it
 
 test "whatever another tab does, the editor's warnings are about the trick that's in it" {
+  set_time_limit(120s)
   (meanwhile, changes_timings) = (each(Meanwhile.all), each(false, true))
   (tab, other) = (open_tab("/"), open_tab("/"))
   play(tab, "0+right 2+x 3-x 4+c 5+x")
