@@ -1,6 +1,18 @@
 // Helpers for the tests that play tricks on the page.
-import test_tabs { BrowserTab, css, role, wait }
+import json
+import test_tabs { BrowserTab, css, open_blank_tab, role, wait }
+import ./rules/shelf { Entry, Shelf }
+import ./rules/trick { Trick }
 import ./speaker { Note, Speaker }
+
+// Opens the page with this as its only trick.
+pub fn open_with(trick: Trick) -> BrowserTab {
+  tab = open_blank_tab()
+  only = Shelf { entries: [Entry { id: "only", trick }], open_id: "only" }
+  tab.store(:local, "shelf", json.encode(only))
+  tab.visit("/")
+  tab
+}
 
 // Plays a script such as "0+right 30+x 42-x", which presses or lets go of each key on that frame.
 pub fn play(tab: BrowserTab, script: Str) {

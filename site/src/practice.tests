@@ -1,6 +1,7 @@
 import json
 import test_tabs { BrowserTab, css, open_tab, wait }
-import ./playing { Silence, headline, ledge_skip, play, results, scores }
+import ./playing { Silence, choose, headline, ledge_skip, open_with, play, results, scores }
+import ./rules/helpers { a_then, after, press, release }
 import ./rules/samples
 import ./rules/shelf { Entry, Shelf }
 import ./speaker { Speaker }
@@ -117,4 +118,55 @@ test "a right click on a pad isn't a press" {
   expect headline(tab) == "Ready when you are"
   tab.click(css(".pad", text: "→"))
   expect headline(tab) == "Go!"
+}
+
+test "a second input that's up to three seconds late is a miss, and counts" {
+  tab = open_with(a_then([press("B", after(0, 10, 12))]))
+  play(tab, "0+a 5-a 11+b 15-b")
+  for _ in 0..4 {
+    play(tab, "0+a 5-a 57+b 60-b")
+    expect headline(tab) == "B was 45 frames late"
+  }
+
+  expect scores(tab)[1] == "All time 20% 1 of 5"
+  play(tab, "0+a 5-a 190+b 195-b")
+  expect headline(tab) == "B was 178 frames late" and scores(tab)[1] == "All time 16% 1 of 6"
+  play(tab, "0+a 5-a 212+b 215-b")
+  expect headline(tab) == "False start, not counted" and scores(tab)[1] == "All time 16% 1 of 6"
+}
+
+const three_in_turn = a_then([press("B", after(0, 20, 24)), press("C", after(1, 10, 12))])
+
+test "an attempt goes on after a bad miss, and such a miss breaks a drill's streak" {
+  tab = open_with(three_in_turn)
+  play(tab, "0+a 5-a 69+b 75-b 80+c 85-c")
+  expect results(tab) == ["start", "45 late", "hit"] and scores(tab)[1] == "All time 0% 0 of 1"
+  tab.click("Drill C")
+  for frame in [11, 11, 57, 11] { play(tab, "0+b 5-b {frame}+c 60-c") }
+  expect tab.texts(css(".mode")) == ["2 frames of slack"]
+  expect tab.name_of(css(".drill .pips")) == "1 of 3 in a row"
+}
+
+test "a stray tap is a false start, though the trick asks for that key's release later" {
+  tab = open_tab("/")
+  choose(tab, "Slide cancel")
+  play(tab, "0+down 5-down")
+  wait(4s)
+  expect headline(tab) == "False start, not counted" and scores(tab)[1] == "All time – 0 of 0"
+}
+
+test "a tap is a real try if its release is the next input due" {
+  tab = open_with(a_then([release("A", after(0, 30, 32)), press("B", after(1, 10, 12))]))
+  play(tab, "0+a 20-a")
+  wait(1s)
+  expect headline(tab) == "Release A was 10 frames early" and scores(tab)[1] == "All time 0% 0 of 1"
+  play(tab, "0+a 77-a 88+b")
+  expect results(tab) == ["start", "45 late", "hit"] and scores(tab)[1] == "All time 0% 0 of 2"
+}
+
+test "the first key starts afresh after half a second, though a step is waiting for it" {
+  tab = open_with(a_then([press("A", after(0, 28, 32)), press("A", after(1, 35, 37))]))
+  play(tab, "0+a 5-a 90+a 95-a 120+a 125-a 156+a 160-a")
+  wait(4s)
+  expect headline(tab) == "Landed!" and scores(tab)[1] == "All time 100% 1 of 1"
 }

@@ -1,7 +1,8 @@
 import ./attempt { Attempt }
-import ./frames { Micros }
+import ./frames { FrameWindow, Micros }
 import ./plan { Plan, real }
 import ./samples { ledge_skip }
+import ./trick { Key, Link, Step, Trick }
 
 // The time of a frame, at 60 frames a second.
 pub fn micros(frame: Int) -> Micros { frame * 1_000_000 / 60 }
@@ -13,3 +14,21 @@ pub fn played(asked: Plan, frames: [Int?]) -> Attempt {
 
 // An attempt at the real Ledge skip. A perfect one is 0, 30, 42, 60, 81.
 pub fn ledge(frames: [Int?]) -> Attempt { played(real(ledge_skip), frames) }
+
+// A press of a letter's key, which goes by that letter.
+pub fn press(letter: Str, link: Link? = none) -> Step {
+  Step { label: letter, key: Key { code: "Key{letter}", name: letter }, edge: :press, link }
+}
+
+pub fn release(letter: Str, link: Link) -> Step {
+  Step { ..press(letter, link), label: "Release {letter}", edge: :release }
+}
+
+pub fn after(reference: Size, earliest: Int, latest: Int) -> Link {
+  Link { reference, window: FrameWindow { earliest, latest } }
+}
+
+// A trick at 60 frames a second, in which these steps follow a press of A.
+pub fn a_then(steps: List<Step>) -> Trick {
+  Trick { name: "Test", rate: 60, steps: [press("A")] + steps }
+}
