@@ -149,19 +149,20 @@ fn is_due_in_turn(steps: [Step], at: Size) -> Bool {
   last_use_of_key(steps, at) is not some(before) or asked.due(before) < asked.due(at)
 }
 
-test "following the cues lands the attempt, at each stage of a drill" (
-  extras: List<Extra>,
-  rate: Rate,
-  drilled: Wait,
-  stage: Stage,
-) {
-  steps = steps_with(extras)
-  if steps.size < 2 { return }
-  trick = Trick { name: "", rate, steps }
-  asked = plan_for(trick, 1 + drilled % (steps.size - 1), stage)
+// The cues in the order in which they're due, and otherwise as they're listed.
+fn in_turn(trick: Trick, asked: Plan) -> List<Cue> {
+  timeline.cues(trick, blank(asked)).sorted_by(cue => cue.due)
+}
+
+// Does each step at its time, and lets go of a key that's down just before pressing it again.
+fn make(
+  moves: [(Step, Micros)],
+  trick: Trick,
+  asked: Plan,
+  then_waits: Bool = false,
+) -> List<Attempt> {
   var keys = Keys(), session = Session(), attempts = List<Attempt>()
-  for cue in timeline.cues(trick, blank(asked)).sorted_by(cue => cue.due) {
-    (step, at) = (steps[cue.step], to_micros(cue.due, rate))
+  for (step, at) in moves {
     var inputs = List<Input>()
     if keys.up(step.key.code, at) is some(input) { inputs.push(input) }
     if step.edge == :press and keys.down(step.key.code, at, false) is some(input) {
@@ -174,5 +175,63 @@ test "following the cues lands the attempt, at each stage of a drill" (
     }
   }
 
-  expect attempts.map(attempt => attempt.is_landed()) == [true]
+  if then_waits and session.time_out(micros(100_000)) is some(ended) { attempts.push(ended) }
+  attempts
+}
+
+test "following the cues lands the attempt, at each stage of a drill" (
+  extras: List<Extra>,
+  rate: Rate,
+  drilled: Wait,
+  stage: Stage,
+) {
+  steps = steps_with(extras)
+  if steps.size < 2 { return }
+  trick = Trick { name: "", rate, steps }
+  asked = plan_for(trick, 1 + drilled % (steps.size - 1), stage)
+  moves = in_turn(trick, asked).map(cue => (steps[cue.step], to_micros(cue.due, rate)))
+  expect make(moves, trick, asked).map(attempt => attempt.is_landed()) == [true]
+}
+
+fn counted(moves: [(Step, Micros)], trick: Trick, asked: Plan) -> List<Attempt> {
+  make(moves, trick, asked, then_waits: true).filter(attempt => not is_false_start(attempt))
+}
+
+type Delay = Int where 0 <= it <= 3_000_000
+
+test "a try counts once, though its second input is up to three seconds late" (
+  extras: List<Extra>,
+  rate: Rate,
+  drilled: Wait,
+  stage: Stage,
+  delay: Delay,
+) {
+  steps = steps_with(extras)
+  if steps.size < 2 { return }
+  trick = Trick { name: "", rate, steps }
+  asked = plan_for(trick, 1 + drilled % (steps.size - 1), stage)
+  cues = in_turn(trick, asked)
+  (first, second) = (steps[cues[0].step], steps[cues[1].step])
+
+  // The first key has only half a second, since it then looks like a new try.
+  is_first_key = second.key == first.key and second.edge == :press
+  at = to_micros(cues[1].due, rate) + if is_first_key { delay / 6 } else { delay }
+  attempts = counted([(first, 0), (second, at)], trick, asked)
+  expect attempts.map(attempt => attempt.times[cues[1].step]) == [at]
+}
+
+test "a lone tap counts just when its release is the next input due" (
+  extras: List<Extra>,
+  drilled: Wait,
+  stage: Stage,
+  held_for: Delay,
+) {
+  steps = steps_with(extras)
+  if steps.size < 2 { return }
+  trick = Trick { name: "", rate: 60, steps }
+  asked = plan_for(trick, 1 + drilled % (steps.size - 1), stage)
+  cues = in_turn(trick, asked)
+  (first, second) = (steps[cues[0].step], steps[cues[1].step])
+  attempts = counted([(first, 0), (Step { ..first, edge: :release }, held_for)], trick, asked)
+  expect attempts.size == Int(second.key == first.key and second.edge == :release)
 }
