@@ -28,7 +28,7 @@ claim never uses Shelf.remove except [library.remove]
 claim before Session.hear(_, input, _, _) { Session.end_before(_, input) called }
 
 // A false start is never kept, and a drill counts no attempt that wasn't.
-claim before history.add(kept) { is_false_start(kept) returned false }
+claim before history.add(kept) { is_false_start(kept, _) returned false }
 claim before library.count_in_drill(counted) { history.add(counted) called }
 
 // An attempt is only kept just as the session handed it over, with the plan that it was played by.

@@ -76,8 +76,9 @@ test "an input that never comes ends the attempt" {
 test "a stray touch of the first key is a false start" {
   tab = open_tab("/")
   tab.press("right")
+  wait(3500ms)
   expect headline(tab) == "Go!"
-  wait(2s)
+  wait(200ms)
   expect headline(tab) == "False start, not counted"
 }
 

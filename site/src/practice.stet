@@ -49,7 +49,7 @@ fn hear(input: Input) {
 }
 
 fn finish(attempt: Attempt) {
-  if is_false_start(attempt) {
+  if is_false_start(attempt, library.trick) {
     @outcome = :false_start
     return
   }

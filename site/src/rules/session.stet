@@ -3,6 +3,7 @@ import ./attempt { Attempt }
 import ./frames { FrameWindow, Micros, Rate, to_micros }
 import ./keys { Input }
 import ./plan { Plan }
+import ./stage { is_released_by, press_for }
 import ./timeline { Cue, is_true_to }
 import ./trick { Trick }
 
@@ -10,6 +11,9 @@ part proofs/session
 
 // How long an input is waited for after its window has closed, so that a late one can be plotted.
 const grace: Micros = 500_000
+
+// The wait is longer while an attempt would still be a false start, so that a bad miss is counted.
+const long_grace: Micros = 3_000_000
 
 // An untimed input is given longer, since it has no window to miss.
 const untimed_grace: Micros = 3_000_000
@@ -98,14 +102,14 @@ fn Run.land(edit self, input: Input) -> Bool {
   true
 }
 
-// Whether it's at most half a second past a step's window, or three seconds into the attempt if the
-// step is untimed. A window that's counted from an input which hasn't come has no end yet.
-spec fn Run.has_time_for(self, at: Size, now: Int) -> Bool {
+// Whether it's at most `wait` past a step's window, or three seconds into the attempt if the step
+// is untimed. A window that's counted from an input which hasn't come has no end yet.
+spec fn Run.has_time_for(self, at: Size, now: Int, wait: Micros) -> Bool {
   match @attempt.plan.roles[at] {
     :left_out => false
     :untimed => now - @began <= 3_000_000
     :timed(link) => @attempt.times[link.reference] is some(from)
-      and is_by_end_of(link.window, now - @began - from - 500_000, @attempt.plan.rate)
+      and is_by_end_of(link.window, now - @began - from - wait, @attempt.plan.rate)
   }
 }
 
@@ -114,36 +118,44 @@ spec fn is_by_end_of(window: FrameWindow, elapsed: Int, rate: Rate) -> Bool {
   elapsed * rate.units <= window.latest * 100_000_000 + 50_000_000
 }
 
-spec fn Run.is_worth_waiting(self, now: Micros) -> Bool {
-  any at in 0..@trick.steps.size { is_to_come(@attempt, at) and @has_time_for(at, now) }
+spec fn Run.is_worth_waiting(self, now: Micros, wait: Micros) -> Bool {
+  any at in 0..@trick.steps.size { is_to_come(@attempt, at) and @has_time_for(at, now, wait) }
+}
+
+fn Run.wait(self) -> Micros {
+  claim result == if is_false_start(@attempt, @trick) { 3_000_000 } else { 500_000 }
+
+  if is_false_start(@attempt, @trick) { long_grace } else { grace }
 }
 
 // The time at which to give up on the steps that are still to come.
-fn Run.deadline(self) -> Micros {
+fn Run.deadline(self) -> Micros { @deadline_with(@wait()) }
+
+fn Run.deadline_with(self, wait: Micros) -> Micros {
   claim every now: Micros {
-    if @is_worth_waiting(now) { now <= result }
+    if @is_worth_waiting(now, wait) { now <= result }
   }
 
   // Only an untimed step is waited for any longer than that.
-  claim result == @began or @is_worth_waiting(result) or any at in 0..@trick.steps.size {
+  claim result == @began or @is_worth_waiting(result, wait) or any at in 0..@trick.steps.size {
     is_to_come(@attempt, at) and @attempt.plan.roles[at] == :untimed
   }
 
   waiting = timeline.cues(@trick, @attempt).filter(cue => cue.landed is none)
   prove every cue in waiting { is_true_to(cue, @attempt) and is_to_come(@attempt, cue.step) }
 
-  @began + (waiting.filter_map(cue => @last_chance(cue)).max() else 0)
+  @began + (waiting.filter_map(cue => @last_chance(cue, wait)).max() else 0)
 }
 
 // A step whose reference hasn't landed has no time of its own yet.
-fn Run.last_chance(self, cue: Cue) -> Micros? {
-  claim if is_true_to(cue, @attempt) and cue.target is not none and result is some(wait) {
-    @has_time_for(cue.step, @began + wait)
+fn Run.last_chance(self, cue: Cue, wait: Micros) -> Micros? {
+  claim if is_true_to(cue, @attempt) and cue.target is not none and result is some(last) {
+    @has_time_for(cue.step, @began + last, wait)
   }
 
   rate = @attempt.plan.rate
   target = cue.target else return to_micros(cue.due, rate) + untimed_grace
-  (try @attempt.times[target.reference]) + to_micros(target.window.closes(), rate) + grace
+  (try @attempt.times[target.reference]) + to_micros(target.window.closes(), rate) + wait
 }
 
 fn Run.is_complete(self) -> Bool {
@@ -154,15 +166,40 @@ fn is_opener(input: Input, trick: Trick, plan: Plan) -> Bool {
   input.edge == :press and trick.steps[plan.opener() else return false].key.code == input.code
 }
 
-// Only the first key was pressed, which is more likely a stray touch than a try at the trick.
-pub fn is_false_start(attempt: Attempt) -> Bool {
-  claim result == every later in 0..attempt.times.size {
-    every earlier in 0..later {
-      attempt.times[earlier] is none or attempt.times[later] is none
+// Only the first key was tapped, which is more likely a stray touch than a try at the trick. But if
+// letting go of it is the very next thing to do, a tap is a try.
+pub fn is_false_start(attempt: Attempt, trick: Trick) -> Bool {
+  require attempt.times.size == trick.steps.size
+  claim if attempt.plan.opener() is some(first) {
+    result == not any at in 0..attempt.times.size {
+      at != first
+        and attempt.times[at] is not none
+        and (not is_released_by(trick, first, at) or next_due(trick, attempt.plan) == at)
     }
   }
 
-  attempt.times.count(time => time is not none) < 2
+  first = attempt.plan.opener() else return true
+  every at in 0..attempt.times.size {
+    at == first
+      or attempt.times[at] is none
+      or (press_for(trick, at) == first and next_due(trick, attempt.plan) != at)
+  }
+}
+
+// The step whose cue comes next after the first press. A tie goes to the one that's listed first.
+fn next_due(trick: Trick, plan: Plan) -> Size? {
+  spec rest = timeline.cues(trick, blank(plan)).filter(cue => cue.step != plan.opener())
+  claim match result {
+    none => rest.is_empty()
+    some(next) => any cue in rest {
+      cue.step == next and every other in rest {
+        cue.due < other.due or (cue.due == other.due and next <= other.step)
+      }
+    }
+  }
+
+  later = timeline.cues(trick, blank(plan)).filter(cue => cue.step != plan.opener())
+  later.min_by(cue => (cue.due, cue.step))?.step
 }
 
 // `spare` holds the presses that no step has taken, of keys that are still down.
@@ -193,15 +230,21 @@ pub fn Session.time_out(edit self, now: Micros) -> Attempt? {
   claim if old @run is some(run) { (result is none) == (now <= run.deadline()) }
 
   // No attempt is cut short while one of its inputs still has time to come.
-  claim if old @run is some(run) and run.is_worth_waiting(now) { result is none }
+  claim if old @run is some(run) and run.is_worth_waiting(now, run.wait()) { result is none }
 
   if now <= (try @run).deadline() { return none }
   @finish()
 }
 
-spec fn Run.is_restarted_by(self, input: Input) -> Bool {
-  opens(input, @trick, @attempt.plan)
-    and every at in 0..@trick.steps.size { not is_wanted(input, at, @trick, @attempt) }
+// Whether this is the first key being pressed afresh. That key never gets the longer wait, since it
+// couldn't be told from a new try.
+fn Run.is_restarted_by(self, input: Input) -> Bool {
+  claim result
+    == (opens(input, @trick, @attempt.plan)
+      and (not @wants(input) or input.at > @deadline_with(500_000)))
+
+  is_opener(input, @trick, @attempt.plan)
+    and (@step_for(input) is none or input.at > @deadline_with(grace))
 }
 
 // Ends the attempt if this input is too late for it, or is the first key being pressed afresh.
@@ -214,16 +257,15 @@ pub fn Session.end_before(edit self, input: Input) -> Attempt? {
 
   // An input that a step is waiting for, and that comes in time, is left for `hear` to land.
   claim if old @run is some(run) {
+    wait = if opens(input, run.trick, run.attempt.plan) { 500_000 } else { run.wait() }
     every at in 0..run.trick.steps.size {
-      if is_wanted(input, at, run.trick, run.attempt) and run.has_time_for(at, input.at) {
+      if is_wanted(input, at, run.trick, run.attempt) and run.has_time_for(at, input.at, wait) {
         result is none
       }
     }
   }
 
-  run = try @run
-  starts_over = is_opener(input, run.trick, run.attempt.plan) and run.step_for(input) is none
-  if starts_over { @finish() } else { @time_out(input.at) }
+  if (try @run).is_restarted_by(input) { @finish() } else { @time_out(input.at) }
 }
 
 // The attempt that was just handed over, or else the one that's under way.

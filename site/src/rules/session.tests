@@ -1,5 +1,5 @@
 import ./frames { FrameWindow }
-import ./helpers { micros }
+import ./helpers { a_then, after, micros, press, release }
 import ./keys { Keys }
 import ./plan { real }
 import ./samples { ledge_skip, slide_cancel, triple_hop }
@@ -37,7 +37,7 @@ test "an attempt begins with the first key, and ends with the last input" {
 
 test "holding the key doesn't make the second and third hops" {
   attempts = perform(triple_hop, "0+Space 30+Space 66+Space")
-  expect attempts.size == 1 and is_false_start(attempts[0])
+  expect attempts.size == 1 and is_false_start(attempts[0], triple_hop)
   expect frames_of(triple_hop, "0+Space 5-Space 30+Space 35-Space 66+Space") == [[15, 18]]
 }
 
@@ -50,6 +50,29 @@ test "an input is waited for until half a second after its own window" {
   late_jump = "0+ArrowRight 63+KeyX 75-KeyX 93+KeyC"
   expect frames_of(ledge_skip, "{late_jump} 146+KeyX") == [[63, 12, 30, 53]]
   expect frames_of(ledge_skip, "{late_jump} 147+KeyX") == [[63, 12, 30, none]]
+}
+
+test "the wait is three seconds just until the attempt is a real try" {
+  trick = a_then([press("B", after(0, 10, 12)), press("C", after(0, 10, 12))])
+  expect frames_of(trick, "0+KeyA 192+KeyB") == [[192, none]]
+  expect frames_of(trick, "0+KeyA 193+KeyB") == [[none, none]]
+  expect frames_of(trick, "0+KeyA 57+KeyB 58+KeyC") == [[57, none]]
+
+  // A release that isn't due next leaves it at three seconds.
+  expect frames_of(slide_cancel, "0+ArrowDown 5-ArrowDown 202+KeyC") == [[202, -197, none]]
+}
+
+test "the first key is only waited for half a second" {
+  trick = a_then([press("A", after(0, 28, 32))])
+  expect frames_of(trick, "0+KeyA 5-KeyA 62+KeyA") == [[62]]
+  expect frames_of(trick, "0+KeyA 5-KeyA 63+KeyA") == [[none], [none]]
+}
+
+test "a release that's due together with another input is next only if it's listed first" {
+  (let_go, other) = (release("A", after(0, 9, 13)), press("B", after(0, 10, 12)))
+  for (trick, is_stray) in [(a_then([let_go, other]), false), (a_then([other, let_go]), true)] {
+    expect is_false_start(perform(trick, "0+KeyA 5-KeyA")[0], trick) == is_stray
+  }
 }
 
 test "pressing the first key afresh ends one attempt and begins the next" {
@@ -119,8 +142,8 @@ test "an untimed input is waited for until three seconds after it's due" {
   // The hop's drill begins by holding down, which is due to be let go on frame 27.
   drilled = plan_for(slide_cancel, 3, :alone(0))
   var keys = Keys(), session = Session()
-  press = keys.down("ArrowDown", 0, false) else panic("the key was up")
-  expect session.hear(press, slide_cancel, drilled) is none
+  crouch = keys.down("ArrowDown", 0, false) else panic("the key was up")
+  expect session.hear(crouch, slide_cancel, drilled) is none
   expect session.time_out(3_450_000) is none
   expect session.time_out(3_450_001)?.times == [0, none, none, none]
 }
@@ -194,7 +217,7 @@ test "following the cues lands the attempt, at each stage of a drill" (
 }
 
 fn counted(moves: [(Step, Micros)], trick: Trick, asked: Plan) -> List<Attempt> {
-  make(moves, trick, asked, then_waits: true).filter(attempt => not is_false_start(attempt))
+  make(moves, trick, asked, then_waits: true).filter(attempt => not is_false_start(attempt, trick))
 }
 
 type Delay = Int where 0 <= it <= 3_000_000

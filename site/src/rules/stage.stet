@@ -73,7 +73,7 @@ pub fn plan_for(trick: Trick, step: Size, stage: Stage) -> Plan {
 }
 
 // Whether the second of these steps lets go of the key that the first presses.
-spec fn is_released_by(trick: Trick, press: Size, release: Size) -> Bool {
+pub spec fn is_released_by(trick: Trick, press: Size, release: Size) -> Bool {
   code = trick.steps[release].key.code
   press < release
     and trick.steps[release].edge == :release
@@ -104,7 +104,7 @@ fn alone(trick: Trick, step: Size, slack: Slack) -> Plan {
   Plan { rate: trick.rate, roles }
 }
 
-fn press_for(trick: Trick, step: Size) -> Size? {
+pub fn press_for(trick: Trick, step: Size) -> Size? {
   claim match result {
     some(press) => is_released_by(trick, press, step)
     none => trick.steps[step].edge == :press
