@@ -170,3 +170,34 @@ test "the first key starts afresh after half a second, though a step is waiting 
   wait(4s)
   expect headline(tab) == "Landed!" and scores(tab)[1] == "All time 100% 1 of 1"
 }
+
+const chord = a_then([press("B", after(0, 0, 1))])
+const chord_and_more = a_then([press("B", after(0, 0, 1)), press("C", after(1, 20, 22))])
+
+// A is down from 0 to 80 ms, and B goes down at 400 ms.
+fn tap_a_then_hold_b(tab: BrowserTab) {
+  tab.key_down("a")
+  wait(80ms)
+  tab.key_up("a")
+  wait(320ms)
+  tab.key_down("b")
+}
+
+test "a clean chord after a lone tap is one attempt, landed" {
+  tab = open_with(each(chord_and_more, chord))
+  tap_a_then_hold_b(tab)
+  wait(5ms)
+  tab.key_down("a")
+  wait(345ms)
+  tab.key_down("c")
+  wait(4s)
+  expect headline(tab) == "Landed!" and scores(tab)[1] == "All time 100% 1 of 1"
+}
+
+test "a chord's second key is late if the first isn't pressed again" {
+  tab = open_with(each(chord_and_more, chord))
+  tap_a_then_hold_b(tab)
+  wait(350ms)
+  tab.key_down("c")
+  expect headline(tab) == "B was 23 frames late" and scores(tab)[1] == "All time 0% 0 of 1"
+}
