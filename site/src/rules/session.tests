@@ -258,3 +258,32 @@ test "a lone tap counts just when its release is the next input due" (
   attempts = counted([(first, 0), (Step { ..first, edge: :release }, held_for)], trick, asked)
   expect attempts.size == Int(second.key == first.key and second.edge == :release)
 }
+
+type Lead = Int where 0 <= it <= 120_000
+
+test "a lone tap changes nothing about the chord that's played after it" (
+  spread: Few,
+  extras: List<Extra>,
+  stage: Stage,
+  pause: Delay,
+  lead: Lead,
+) {
+  steps = steps_with([Extra { button: :c, edge: :press, skips: 0, earliest: 0, spread }] + extras)
+  trick = Trick { name: "", rate: 60, steps }
+  asked = plan_for(trick, 1, stage)
+  cues = in_turn(trick, asked)
+
+  // The second key has to be late for the tap, and the first mustn't pass for another of its
+  // inputs.
+  repeats =
+    cues[1..].any(cue => steps[cue.step].key == steps[0].key and steps[cue.step].edge == :press)
+  last_due = to_micros(cues[cues.size - 1].due, 60)
+  start = (if repeats { last_due + micros(40) } else { micros(12) }) + pause + lead
+
+  tap: List<(Step, Micros)> = [(steps[0], 0), (Step { ..steps[0], edge: :release }, micros(5))]
+  rest = cues.filter(cue => cue.step != 1)
+  clean =
+    [(steps[1], start - lead)] + rest.map(cue => (steps[cue.step], start + to_micros(cue.due, 60)))
+  expect counted(tap + clean, trick, asked)
+    == counted(tap, trick, asked) + counted(clean, trick, asked)
+}
