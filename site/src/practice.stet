@@ -66,6 +66,10 @@ fn finish(attempt: Attempt) {
 
 // Drops the attempt without counting it, and forgets which keys are down.
 pub fn interrupt() {
+  // An attempt that's over does count, though its verdict was still waiting.
+  @current.forget_presses()
+  if @current.time_out(@now) is some(attempt) { finish(attempt) }
+
   if @is_running { @outcome = :interrupted }
   @current = Session()
   @held = Keys()

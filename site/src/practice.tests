@@ -201,3 +201,12 @@ test "a chord's second key is late if the first isn't pressed again" {
   tab.key_down("c")
   expect headline(tab) == "B was 23 frames late" and scores(tab)[1] == "All time 0% 0 of 1"
 }
+
+test "a try that's over still counts if she leaves while its verdict is waiting" {
+  tab = open_with(chord)
+  tap_a_then_hold_b(tab)
+  expect headline(tab) == "Go!"
+  tab.hide()
+  tab.show()
+  expect headline(tab) == "B was 23 frames late" and scores(tab)[1] == "All time 0% 0 of 1"
+}

@@ -1,6 +1,6 @@
 // Sorts a stream of inputs into attempts. An attempt begins when its plan's first key is pressed.
 import ./attempt { Attempt }
-import ./frames { FrameWindow, Micros, Rate, to_micros }
+import ./frames { FrameWindow, Micros, Rate, to_micros, whole_frames }
 import ./keys { Input }
 import ./plan { Plan }
 import ./stage { is_released_by, press_for }
@@ -97,6 +97,11 @@ fn Run.land(edit self, input: Input) -> Bool {
     }
   }
 
+  // It makes no difference to which other keys' presses may be given up.
+  claim every other: Input {
+    other.code == input.code or @may_give_up(other) == old @may_give_up(other)
+  }
+
   step = @step_for(input) else return false
   @attempt.times[step] = input.at - @began
   true
@@ -120,6 +125,12 @@ spec fn is_by_end_of(window: FrameWindow, elapsed: Int, rate: Rate) -> Bool {
 
 spec fn Run.is_worth_waiting(self, now: Micros, wait: Micros) -> Bool {
   any at in 0..@trick.steps.size { is_to_come(@attempt, at) and @has_time_for(at, now, wait) }
+}
+
+spec fn Run.is_ready_for(self, input: Input, wait: Micros) -> Bool {
+  any at in 0..@trick.steps.size {
+    is_wanted(input, at, @trick, @attempt) and @has_time_for(at, input.at, wait)
+  }
 }
 
 fn Run.wait(self) -> Micros {
@@ -202,7 +213,43 @@ fn next_due(trick: Trick, plan: Plan) -> Size? {
   later.min_by(cue => (cue.due, cue.step))?.step
 }
 
-// `spare` holds the presses that no step has taken, of keys that are still down.
+// Whether this press landed late, on a step whose window opens together with the first input. It
+// may then really be half of the next attempt's chord.
+fn Run.is_late_in_chord(self, press: Input, at: Size) -> Bool {
+  @attempt.plan.link(at) is some(link)
+    and link.reference == @attempt.plan.opener()
+    and link.window.earliest == 0
+    and @trick.steps[at].key.code == press.code
+    and @trick.steps[at].edge == :press
+    and @attempt.times[at] == press.at - @began
+    and whole_frames(press.at - @began, @attempt.plan.rate) > link.window.latest
+}
+
+fn Run.may_give_up(self, press: Input) -> Bool {
+  any at in 0..@trick.steps.size { @is_late_in_chord(press, at) }
+}
+
+// What would be left of this attempt if another began now, and took its share of these presses.
+fn Run.without(self, presses: [Input], now: Micros) -> Run {
+  claim result.trick == @trick and result.began == @began and result.attempt.plan == @attempt.plan
+  claim every at in 0..@trick.steps.size {
+    is_given_up = any press in presses {
+      now - press.at <= 120_000 and @is_late_in_chord(press, at)
+    }
+
+    result.attempt.times[at] == if is_given_up { none } else { @attempt.times[at] }
+  }
+
+  times = List.filled_by(@trick.steps.size, at => {
+    is_taken = presses.any(press => now - press.at <= head_start and @is_late_in_chord(press, at))
+    if is_taken { none } else { @attempt.times[at] }
+  })
+
+  Run { ..self, attempt: Attempt { plan: @attempt.plan, times } }
+}
+
+// `spare` holds the presses that the next attempt may take, of keys that are still down. They're
+// the ones that no step has taken, and those that this attempt may give up.
 pub type Session { pub readonly run: Run?, spare: List<Input> }
   claim every input in @spare { input.edge == :press }
   claim every later in 0..@spare.size {
@@ -215,24 +262,49 @@ pub fn Session.new() -> Session {
   Session { run: none, spare: [] }
 }
 
-// An attempt is handed over just as it was played, and only spare presses are left for the next.
+// A run's attempt is handed over just as it stands, and the presses in it are no longer spare.
+spec fn hands_over(run: Run, before: Session, after: Session, ended: Attempt?) -> Bool {
+  ended == run.attempt and after.run is none and every press: Input {
+    after.spare.has(press) == (before.spare.has(press) and not run.may_give_up(press))
+  }
+}
+
 spec fn ends_or_stays(before: Session, after: Session, ended: Attempt?) -> Bool {
   if ended is none {
     identical(after, before)
   } else {
-    ended == before.run?.attempt and after.run is none and after.spare == before.spare
+    before.run is some(run) and hands_over(run, before, after, ended)
   }
+}
+
+// Whether the attempt has a press that the next could still take, so that its verdict has to wait.
+fn Session.is_in_doubt(self, now: Micros) -> Bool {
+  claim result
+    == (@run is some(run)
+      and any press in @spare { now - press.at <= 120_000 and run.may_give_up(press) })
+
+  run = @run else return false
+  @spare.any(press => now - press.at <= head_start and run.may_give_up(press))
+}
+
+// Call this when it's no longer known which keys are down. No verdict waits on one after that.
+pub fn Session.forget_presses(edit self) {
+  claim @run == old @run and @spare.is_empty()
+
+  @spare.clear()
 }
 
 // Ends the attempt if its time has run out, and returns it.
 pub fn Session.time_out(edit self, now: Micros) -> Attempt? {
   claim ends_or_stays(old self, self, result)
-  claim if old @run is some(run) { (result is none) == (now <= run.deadline()) }
+  claim if old @run is some(run) {
+    (result is none) == (now <= run.deadline() or old @is_in_doubt(now))
+  }
 
   // No attempt is cut short while one of its inputs still has time to come.
   claim if old @run is some(run) and run.is_worth_waiting(now, run.wait()) { result is none }
 
-  if now <= (try @run).deadline() { return none }
+  if now <= (try @run).deadline() or @is_in_doubt(now) { return none }
   @finish()
 }
 
@@ -247,25 +319,50 @@ fn Run.is_restarted_by(self, input: Input) -> Bool {
     and (@step_for(input) is none or input.at > @deadline_with(grace))
 }
 
+// A press that would go to the next attempt can't keep this one waiting for the first key.
+fn Session.is_restarted_by(self, input: Input) -> Bool {
+  run = @run else return false
+  run.is_restarted_by(input) or run.without(@spare, input.at).is_restarted_by(input)
+}
+
 // Ends the attempt if this input is too late for it, or is the first key being pressed afresh.
 // Call this before `hear`, since an attempt's end can change the plan for the next.
 pub fn Session.end_before(edit self, input: Input) -> Attempt? {
-  claim ends_or_stays(old self, self, result)
+  spec restarts = old @is_restarted_by(input)
+  claim if restarts and old @run is some(run) {
+    hands_over(run.without(old @spare, input.at), old self, self, result)
+  } else {
+    ends_or_stays(old self, self, result)
+  }
+
   claim if old @run is some(run) {
-    (result is none) == (input.at <= run.deadline() and not run.is_restarted_by(input))
+    (result is none)
+      == (not restarts and (input.at <= run.deadline() or old @is_in_doubt(input.at)))
+  }
+
+  // Starting afresh never costs the new attempt a spare press from just before it.
+  claim if restarts {
+    every press in old @spare { input.at - press.at > 120_000 or @spare.has(press) }
+  }
+
+  // No press of the first key is swallowed. If it doesn't end this attempt, it's part of it.
+  claim if @run is some(run) and opens(input, run.trick, run.attempt.plan) {
+    run.wants(input) and input.at <= run.deadline()
   }
 
   // An input that a step is waiting for, and that comes in time, is left for `hear` to land.
   claim if old @run is some(run) {
-    wait = if opens(input, run.trick, run.attempt.plan) { 500_000 } else { run.wait() }
-    every at in 0..run.trick.steps.size {
-      if is_wanted(input, at, run.trick, run.attempt) and run.has_time_for(at, input.at, wait) {
-        result is none
-      }
+    if opens(input, run.trick, run.attempt.plan) {
+      rest = run.without(old @spare, input.at)
+      if run.is_ready_for(input, 500_000) and rest.is_ready_for(input, 500_000) { result is none }
+    } else {
+      if run.is_ready_for(input, run.wait()) { result is none }
     }
   }
 
-  if (try @run).is_restarted_by(input) { @finish() } else { @time_out(input.at) }
+  if not @is_restarted_by(input) { return @time_out(input.at) }
+  @run = (try @run).without(@spare, input.at)
+  @finish()
 }
 
 // The attempt that was just handed over, or else the one that's under way.
@@ -273,14 +370,26 @@ spec fn Session.latest(self, ended: Attempt?) -> Attempt? {
   if ended is none { @run?.attempt } else { ended }
 }
 
+spec fn is_taken_for_good(press: Input, before: Run?, after: Run?) -> Bool {
+  before is some(run)
+    and run.wants(press)
+    and press.at <= run.deadline()
+    and not (after is some(going_on) and going_on.may_give_up(press))
+}
+
 // Returns the attempt if this input completes it.
 pub fn Session.hear(edit self, input: Input, trick: Trick, plan: Plan) -> Attempt? {
   require plan.roles.size == trick.steps.size
 
-  // An input that a step is waiting for does land. The attempt keeps the plan that it began with,
-  // whatever is asked for now.
+  // An input that a step is waiting for does land, unless the attempt is out of time. The attempt
+  // keeps the plan that it began with, whatever is asked for now.
   claim if old @run is some(before) {
-    @latest(result) is some(after) and has_landed(input, before, after)
+    @latest(result) is some(after)
+      and if input.at <= before.deadline() {
+        has_landed(input, before, after)
+      } else {
+        after == before.attempt
+      }
   }
 
   claim if old @run is some(before) and @run is some(after) {
@@ -297,41 +406,43 @@ pub fn Session.hear(edit self, input: Input, trick: Trick, plan: Plan) -> Attemp
     begun.trick == trick and begun.began == input.at
   }
 
-  // No press is thrown away. One that this attempt has no step for is kept for the next.
-  claim if input.edge == :press and old @run is some(before) {
-    @spare.has(input) != before.wants(input)
+  // No press is thrown away. One that this attempt doesn't take for good is kept for the next.
+  claim if input.edge == :press and old @run is not none {
+    @spare.has(input) != is_taken_for_good(input, old @run, @run)
   }
 
-  // A press is kept until its key is heard from again, or an attempt begins.
+  // A press is kept until its key is heard from again, or an attempt begins or ends with it.
   spec begins = old @run is none and opens(input, trick, plan)
-  spec is_taken = old @run is some(before) and before.wants(input)
   claim every other: Input {
     @spare.has(other)
       == (not begins
         and if other.code == input.code {
-          other == input and input.edge == :press and not is_taken
+          other == input and input.edge == :press and not is_taken_for_good(input, old @run, @run)
         } else {
           old @spare.has(other)
+            and not (result is not none and old @run is some(before) and before.may_give_up(other))
         })
   }
 
-  // An attempt is handed over as soon as it has all its inputs, and none is left behind.
+  // An attempt is handed over as soon as it's sure of all its inputs, and none is left behind.
   claim if @latest(result) is some(attempt) {
-    (result is none) == any at in 0..attempt.times.size { is_to_come(attempt, at) }
+    (result is none)
+      == (@is_in_doubt(input.at) or any at in 0..attempt.times.size { is_to_come(attempt, at) })
   }
 
   claim if result is not none { @run is none }
 
   @spare.retain(other => other.code != input.code)
   if edit @run is some(run) {
-    if not run.land(input) and input.edge == :press { @spare.push(input) }
+    lands = input.at <= run.deadline() and run.land(input)
+    if input.edge == :press and (not lands or run.may_give_up(input)) { @spare.push(input) }
   } else if is_opener(input, trick, plan) {
     @begin(input, trick, plan)
   } else if input.edge == :press {
     @spare.push(input)
   }
 
-  if (try @run).is_complete() { @finish() } else { none }
+  if (try @run).is_complete() and not @is_in_doubt(input.at) { @finish() } else { none }
 }
 
 spec fn opens(input: Input, trick: Trick, plan: Plan) -> Bool {
@@ -389,4 +500,10 @@ fn Session.begin(edit self, input: Input, trick: Trick, plan: Plan) {
   @run = run
 }
 
-fn Session.finish(edit self) -> Attempt? { (try @run.take()).attempt }
+fn Session.finish(edit self) -> Attempt? {
+  claim if old @run is some(run) { hands_over(run, old self, self, result) }
+
+  run = try @run.take()
+  @spare.retain(press => not run.may_give_up(press))
+  run.attempt
+}

@@ -116,6 +116,41 @@ test "a press just before a fresh start is judged, though the attempt before was
   expect frames_of(trick, "{given_up} 96+B 99+A 156+C") == [[5, none], [-3, 60]]
 }
 
+const chord_and_more = a_then([press("B", after(0, 0, 1)), press("C", after(1, 20, 22))])
+
+test "a late press stays with the old attempt if it's let go, or is over 120 ms too soon" {
+  tap = "0+KeyA 5-KeyA"
+  expect frames_of(chord_and_more, "{tap} 24+KeyB 31+KeyA") == [[none, none], [-7, none]]
+  expect frames_of(chord_and_more, "{tap} 24+KeyB 32+KeyA") == [[24, none], [none, none]]
+  expect frames_of(chord_and_more, "{tap} 24+KeyB 25-KeyB 26+KeyA") == [[24, none], [none, none]]
+  expect frames_of(chord, "0+A 5-A 24+B 25-B 26+B 26+A") == [[24], [0]]
+}
+
+test "a late press stays with the old attempt unless its window opens with the first input" {
+  almost = a_then([press("B", after(0, 1, 2))])
+  expect frames_of(almost, "0+KeyA 5-KeyA 24+KeyB 24+KeyA") == [[24], [none]]
+  later = a_then([press("B", after(0, 10, 12)), press("C", after(1, 0, 1))])
+  expect frames_of(later, "0+KeyA 5-KeyA 11+KeyB 24+KeyC 24+KeyA") == [[11, 13], [none, none]]
+}
+
+test "each of a chord's keys goes to the new attempt, and a real try before it still counts" {
+  triad = a_then([press("B", after(0, 0, 1)), press("C", after(0, 0, 1))])
+  start = each(24, 90)
+  expect frames_of(triad, "0+KeyA 5-KeyA {start}+KeyB {start}+KeyC {start}+KeyA")
+    == [[none, none], [0, 0]]
+  expect frames_of(triad, "0+KeyA 0+KeyC 5-KeyA 5-KeyC 24+KeyB 24+KeyA 24+KeyC")
+    == [[none, 0], [0, 0]]
+
+  // The wait for a verdict gives the other inputs no more time.
+  expect frames_of(triad, "0+KeyA 5-KeyA 90+KeyB 91+KeyC") == [[90, none]]
+}
+
+test "a chord after a lone tap starts afresh, though the trick has the first key again" {
+  trick = a_then([press("B", after(0, 0, 1)), press("A", after(1, 20, 22))])
+  expect frames_of(trick, "0+KeyA 5-KeyA 60+KeyB 60+KeyA 65-KeyA 81+KeyA")
+    == [[none, none], [0, 21]]
+}
+
 table Button | code: Str {
   right      | "ArrowRight"
   x          | "KeyX"

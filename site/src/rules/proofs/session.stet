@@ -2,20 +2,29 @@
 part of session
 
 // The calls that can be made, in any order. The trick and the plan may change at any moment.
-pub type Call = hear(Input, Trick, Plan) | end_before(Input) | time_out(Micros)
+pub type Call = hear(Input, Trick, Plan) | end_before(Input) | time_out(Micros) | forget_presses
 
-// Whether some step of an attempt has this input's key, edge and moment.
+// Whether a step of an attempt has this input's key, edge and moment.
+spec fn is_used_at(at: Size, input: Input, trick: Trick, began: Int, attempt: Attempt) -> Bool {
+  trick.steps[at].key.code == input.code
+    and trick.steps[at].edge == input.edge
+    and attempt.times[at] == input.at - began
+}
+
 spec fn is_used_in(input: Input, trick: Trick, began: Int, attempt: Attempt) -> Bool {
   any at in 0..min(trick.steps.size, attempt.times.size) {
-    trick.steps[at].key.code == input.code
-      and trick.steps[at].edge == input.edge
-      and attempt.times[at] == input.at - began
+    is_used_at(at, input, trick, began, attempt)
   }
 }
 
+// A spare press that the attempt may give up is in both places, but only one will keep it.
 spec fn Session.copies_of(self, input: Input) -> Int {
-  Int(@spare.has(input))
-    + Int(@run is some(run) and is_used_in(input, run.trick, run.began, run.attempt))
+  Int(@spare.has(input)) + Int(
+    @run is some(run) and any at in 0..run.trick.steps.size {
+      is_used_at(at, input, run.trick, run.began, run.attempt)
+        and not (@spare.has(input) and run.is_late_in_chord(input, at))
+    }
+  )
 }
 
 // An input that's heard once is in one attempt at most, and one that's never heard is in none.
@@ -44,6 +53,7 @@ pub fn no_input_is_used_twice(watched: Input, calls: [Call]) -> ProofOnly<Bool> 
       :time_out(now) => if session.time_out(now) is some(ended) and before is some(run) {
         spec attempts_using_it += Int(is_used_in(watched, run.trick, run.began, ended))
       }
+      :forget_presses => session.forget_presses()
     }
   }
 
