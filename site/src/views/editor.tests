@@ -1,5 +1,6 @@
 import test_tabs { BrowserTab, css, open_tab, wait }
-import ../playing { Silence, choose, headline, ledge_skip, play, results, scores }
+import ../playing { Silence, choose, headline, ledge_skip, open_with, play, results, scores }
+import ../rules/helpers { a_then, after, press }
 import ../speaker { Speaker }
 
 with test_tabs, Speaker = Silence {}
@@ -12,6 +13,24 @@ fn set_key(tab: BrowserTab, input: Int, key: Str) {
 fn set_window(tab: BrowserTab, input: Int, earliest: Str, latest: Str) {
   tab.type("First frame for input {input}", earliest)
   tab.type("Last frame for input {input}", latest)
+}
+
+fn move_down(tab: BrowserTab, input: Int) {
+  tab.press_in(css("dialog li:nth-child({input}) > button"), "space")
+  tab.press("down")
+  tab.press("space")
+}
+
+fn warnings(tab: BrowserTab) -> List<Text> { tab.texts(css("dialog .warning")) }
+
+// Makes an edit and saves it. Returns what the editor warned of.
+fn save_edit(tab: BrowserTab, change: fn()) -> List<Text> {
+  tab.click("Edit")
+  change()
+  warned = warnings(tab)
+  tab.click("Save")
+  expect tab.count(css("dialog")) == 0
+  warned
 }
 
 fn problems(tab: BrowserTab) -> List<Text> { tab.texts(css("dialog [role=alert]")) }
@@ -100,9 +119,7 @@ test "removing an input leaves the right fields in the others" {
 test "inputs can be put in another order" {
   tab = open_tab("/")
   tab.click("Edit")
-  tab.press_in(css("dialog li:nth-child(3) > button"), "space")
-  tab.press("down")
-  tab.press("space")
+  move_down(tab, 3)
   tab.click("Save")
   expect tab.texts(css(".link-name"))[1..] == [
     "Air dash 29–31 after Jump",
@@ -203,9 +220,9 @@ test "whatever another tab does, the editor's warnings are about the trick that'
 
   wait(1s)
   if changes_timings { set_window(tab, 4, "20", "40") }
-  warnings = tab.texts(css("dialog .warning"))
-  expect warnings.has(replaces) == (meanwhile == :renames_it)
-  expect warnings.any(text => text.contains("the 1 attempt that you've made")) == changes_timings
+  expect warnings(tab).has(replaces) == (meanwhile == :renames_it)
+  expect warnings(tab).any(text => text.contains("the 1 attempt that you've made"))
+    == changes_timings
 }
 
 test "a frame rate with too many decimals is refused for that reason" {
@@ -216,4 +233,64 @@ test "a frame rate with too many decimals is refused for that reason" {
   tab.type("Frames a second", "59.73")
   tab.click("Save")
   expect tab.texts(css(".picker small")) == ["59.73 fps"]
+}
+
+const twins = a_then([press("B", after(0, 10, 12)), press("C", after(0, 10, 12))])
+
+fn sets_aside(attempts: Str) -> List<Text> {
+  [
+    "With these inputs, the {attempts} that you've made won't count. "
+      + "Nothing is erased, in case you change them back.",
+  ]
+}
+
+test "a new order sets the attempts aside and ends the drill, until it's changed back" {
+  set_time_limit(120s)
+  tab = open_with(twins)
+  for _ in 0..5 { play(tab, "0+a 11+b 16+c 20-a 20-b 20-c") }
+  tab.click("Drill C")
+  expect save_edit(tab, () => move_down(tab, 2)) == sets_aside("5 attempts")
+  for _ in 0..2 {
+    expect tab.count(css(".drill")) == 0 and tab.texts(css(".coach h3")) == ["5 attempts to go"]
+    expect scores(tab)[1] == "All time – 0 of 0"
+    wait(1s)
+    tab.reload()
+  }
+
+  expect save_edit(tab, () => move_down(tab, 2)) == []
+  expect scores(tab)[1] == "All time 0% 0 of 5" and tab.texts(css(".coach h3")) == ["C"]
+  warned = save_edit(tab, () => {
+    tab.type("Name of input 3", "Dodge")
+    set_key(tab, 3, "d")
+  })
+
+  expect warned == []
+  expect scores(tab)[1] == "All time 0% 0 of 5" and tab.texts(css(".coach h3")) == ["Dodge"]
+}
+
+// A landed Ledge skip, as it was saved before attempts said which inputs they were for.
+const unmarked_attempt = `{"trick_id":"ledge-skip","at":"2027-01-01T00:00:00Z","attempt":{"plan":`
+  + `{"rate":60.00,"roles":["untimed",`
+  + `{"timed":{"reference":0,"window":{"earliest":26,"latest":34}}},`
+  + `{"timed":{"reference":1,"window":{"earliest":9,"latest":15}}},`
+  + `{"timed":{"reference":1,"window":{"earliest":29,"latest":31}}},`
+  + `{"timed":{"reference":3,"window":{"earliest":19,"latest":23}}}]},`
+  + `"times":[0,500000,700000,1000000,1350000]}}`
+
+test "making a release a press sets the attempts aside, until it's changed back" {
+  tab = open_tab("/")
+  if each(false, true) {
+    tab.store_file("attempts/old", unmarked_attempt.bytes)
+    tab.reload()
+  } else {
+    ledge_skip(tab)
+  }
+
+  expect scores(tab)[1] == "All time 100% 1 of 1"
+  warned = save_edit(tab, () => tab.type("Press or release for input 3", "press"))
+  wait(1s)
+  tab.reload()
+  expect scores(tab)[1] == "All time – 0 of 0" and warned == sets_aside("1 attempt")
+  expect save_edit(tab, () => tab.type("Press or release for input 3", "release")) == []
+  expect scores(tab)[1] == "All time 100% 1 of 1"
 }
