@@ -294,3 +294,43 @@ test "making a release a press sets the attempts aside, until it's changed back"
   expect save_edit(tab, () => tab.type("Press or release for input 3", "release")) == []
   expect scores(tab)[1] == "All time 100% 1 of 1"
 }
+
+type Edit = move | flip | rename | rekey
+
+test "after any two edits, a trick has just the attempts that were made with its inputs" {
+  set_time_limit(5m)
+  edits = [each(Edit.all), each(Edit.all)]
+  tab = open_with(a_then(twins.steps[1..].list() + [press("A", after(0, 20, 22))]))
+  var is_moved = false, is_flipped = false, made_with = List<(Bool, Bool)>()
+  for change in edits {
+    play(tab, "0+a 1+b 1+c 1+d 2-a 2-b 2-c 2-d 3+a 4-a")
+    made_with.push((is_moved, is_flipped))
+    if change == :move { is_moved = not is_moved }
+    if change == :flip { is_flipped = not is_flipped }
+    warned = save_edit(tab, () => match change {
+      :move => move_down(tab, 2)
+      :flip =>
+        tab.type("Press or release for input 4", if is_flipped { "release" } else { "press" })
+      :rename => tab.type("Name of input 2", "C")
+      :rekey => set_key(tab, 2, "d")
+    })
+
+    own = made_with.count(inputs => inputs == (is_moved, is_flipped))
+    expect scores(tab)[1].ends_with(" 0 of {own}")
+    expect warned.size == Int(change is :move | :flip)
+  }
+}
+
+test "recording a trick again keeps its attempts, unless the order is new" {
+  tab = open_with(a_then([press("B", after(0, 8, 12)), press("C", after(1, 8, 12))]))
+  play(tab, "0+a 10+b 20+c 25-a 25-b 25-c")
+  for (second, third, own) in [("b", "c", 1), ("c", "b", 0), ("d", "e", 0), ("e", "d", 1)] {
+    _ = save_edit(tab, () => {
+      tab.click("Record it instead")
+      play(tab, "0+a 10+{second} 20+{third} 25-a 25-{second} 25-{third}")
+      tab.click("Use these inputs")
+    })
+
+    expect scores(tab)[1].ends_with(" {own} of {own}")
+  }
+}
