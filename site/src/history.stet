@@ -1,24 +1,26 @@
-// Keeps every attempt in the browser, each with the plan that it was judged by.
+// Keeps every attempt in the browser, each with its trick's inputs and the plan it was judged by.
 import json { Json }
 import page
 import storage
 import ./library
 import ./rules/attempt { Attempt }
+import ./rules/plan { is_real }
 import ./rules/record { Record }
-import ./rules/shelf { Entry }
+import ./rules/shelf { Entry, Lineup }
 import ./rules/timing { fewest_inputs }
 
 // The diagnosis goes by this many of the latest real attempts, since habits change with practice.
 pub const recent_count = 30
 
-data Logged { trick_id: Text, at: Moment, attempt: Attempt }
+// An earlier version of the page saved no lineup.
+data Logged { trick_id: Text, at: Moment, attempt: Attempt, lineup: Lineup? = none }
 Logged is Json
 
 live log = storage.records<Logged>("attempts")
 
 live for_this_trick = logged_for(library.entry.id)
 
-pub live all_time = Record(library.trick, @for_this_trick.map(logged => logged.attempt))
+pub live all_time = record_from(library.entry, @for_this_trick)
 pub live recent = @all_time.latest(recent_count)
 pub live weakest = if @recent.attempts.size >= fewest_inputs { @recent.weakest() } else { none }
 pub live uncounted = @for_this_trick.size - @all_time.attempts.size
@@ -28,12 +30,29 @@ fn logged_for(trick_id: Str) -> List<Logged> {
 }
 
 // The record of any trick, whether or not it's the one that's open.
-pub fn record_of(entry: Entry) -> Record {
-  Record(entry.trick, logged_for(entry.id).map(logged => logged.attempt))
+pub fn record_of(entry: Entry) -> Record { record_from(entry, logged_for(entry.id)) }
+
+fn record_from(entry: Entry, all: [Logged]) -> Record {
+  claim result.attempts
+    == all.filter(it => entry.counts(it.attempt.plan, it.lineup)).map(it => it.attempt)
+
+  proof filters_in_turn(entry, all)
+  Record(entry.trick, all.filter(it => entry.has_inputs(it.lineup)).map(it => it.attempt))
+}
+
+proof fn filters_in_turn(entry: Entry, all: [Logged]) {
+  claim all
+      .filter(it => entry.has_inputs(it.lineup))
+      .map(it => it.attempt)
+      .filter(attempt => is_real(attempt.plan, entry.trick))
+    == all.filter(it => entry.counts(it.attempt.plan, it.lineup)).map(it => it.attempt)
+
+  if all.size > 0 { filters_in_turn(entry, all[..all.size - 1]) }
 }
 
 pub fn add(attempt: Attempt) {
-  @log.set(page.uuid(), Logged { trick_id: library.entry.id, at: Clock.now(), attempt })
+  lineup = library.entry.lineup()
+  @log.set(page.uuid(), Logged { trick_id: library.entry.id, at: Clock.now(), attempt, lineup })
 }
 
 // Every attempt at this trick from that moment on, whether or not it was a real one.

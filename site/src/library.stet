@@ -16,9 +16,9 @@ pub live drill = @entry.drilling?.drill
 pub fn open(id: Str) { @saved.change(it => it.open_id = id) }
 
 // `id` is none for a new trick.
-pub fn put(id: Text?, described: Trick) {
+pub fn put(id: Text?, described: Trick, input_ids: [Int] = []) {
   chosen_id = id else page.uuid()
-  @saved.change(it => it.put(chosen_id, described))
+  @saved.change(it => it.put(chosen_id, described, input_ids))
 }
 
 pub fn start_drill(drill: Drill) { set_drilling(Drilling { drill, began: Clock.now() }) }

@@ -77,7 +77,7 @@ pub fn interrupt() {
 
 // Another tab can change the trick too, so this watches for it.
 task start_afresh {
-  restart on library.entry.id, library.trick, library.entry.drilling?.began
+  restart on library.entry.id, library.trick, library.entry.lineup(), library.entry.drilling?.began
 
   @current = Session()
   @outcome = none

@@ -1,9 +1,11 @@
 // A trick that's being written. It may be incomplete or wrong, and can say how.
 import ./frames { Fps, Frame, FrameWindow, Rate, longest_wait }
+import ./shelf { Entry }
 import ./trick { Edge, Key, Link, Step, Trick, has_its_press, last_use_of_key, most_steps }
 
 // `reference` is another line's id, so that it survives lines being moved. The first line's
-// reference and frames aren't used.
+// reference and frames aren't used. `input_id` says which of a saved trick's inputs this is, and is
+// none for a line that's been added or recorded.
 pub data Line {
   key id: Int,
   label: Text = "",
@@ -12,6 +14,7 @@ pub data Line {
   reference: Int? = none,
   earliest: Int? = 10,
   latest: Int? = 14,
+  input_id: Int? = none,
 }
 
 pub data Draft { name: Text, rate: Fps?, lines: List<Line> }
@@ -25,18 +28,21 @@ pub const empty = Draft {
   lines: [Line { id: 0 }, Line { id: 1, reference: 0 }],
 }
 
-pub fn from_trick(trick: Trick) -> Draft {
-  claim result.rate == trick.rate and result.lines.size == trick.steps.size
-  claim every at, step in trick.steps {
-    result.lines[at].id == at and is_as_written(step, at, result.lines)
+pub fn from_entry(entry: Entry) -> Draft {
+  claim result.rate == entry.trick.rate and result.lines.size == entry.trick.steps.size
+  claim every at, step in entry.trick.steps {
+    result.lines[at].id == at
+      and result.lines[at].input_id == entry.input(at).id
+      and is_as_written(step, at, result.lines)
   }
 
-  lines = List.filled_by(trick.steps.size, id => line_for(trick.steps[id], id))
+  trick = entry.trick
+  lines = List.filled_by(trick.steps.size, id => line_for(trick.steps[id], id, entry.input(id).id))
   Draft { name: trick.name, rate: trick.rate, lines }
 }
 
-fn line_for(step: Step, id: Int) -> Line {
-  line = Line { id, label: step.label, button: step.key, edge: step.edge }
+fn line_for(step: Step, id: Int, input_id: Int) -> Line {
+  line = Line { id, label: step.label, button: step.key, edge: step.edge, input_id }
   link = step.link else return line
   Line {
     ..line,
@@ -65,6 +71,43 @@ pub fn Draft.remove_line(edit self, id: Int) {
   for edit line in @lines {
     if line.reference == id { line.reference = none }
   }
+}
+
+// Says which input each line is. A new line stands in for an input that has gone, if possible one
+// with its key and edge, so that typing or recording an input again doesn't make it another.
+pub fn Draft.input_ids(self, original: Draft) -> List<Int> {
+  claim result.size == @lines.size
+  claim every at, line in @lines { line.input_id is none or result[at] == line.input_id }
+
+  var ids = @lines.map(line => line.input_id)
+  for at, line in @lines {
+    invariant keeps_ids(@lines, ids)
+
+    alike =
+      original.lines.filter(it => it.button?.code == line.button?.code and it.edge == line.edge)
+    if ids[at] is none {
+      ids[at] = first_unused(alike.filter_map(it => it.input_id), ids)
+    }
+  }
+
+  choices =
+    original.lines.filter_map(it => it.input_id) + List.filled_by(@lines.size, id => Int(id))
+  for at in 0..@lines.size {
+    invariant keeps_ids(@lines, ids)
+
+    if ids[at] is none { ids[at] = first_unused(choices, ids) }
+  }
+
+  ids.map(id => id else panic("there are as many choices as lines"))
+}
+
+spec fn keeps_ids(lines: [Line], ids: [Int?]) -> Bool {
+  ids.size == lines.size
+    and every at, line in lines { line.input_id is none or ids[at] == line.input_id }
+}
+
+fn first_unused(choices: [Int], used: [Int?]) -> Int? {
+  choices.first_where(id => not used.has(id))
 }
 
 spec fn is_as_written(step: Step, at: Size, lines: [Line]) -> Bool {

@@ -1,5 +1,7 @@
 import ./samples { ledge_skip, slide_cancel, triple_hop }
 
+fn from_trick(trick: Trick) -> Draft { from_entry(Entry { id: "", trick }) }
+
 fn problem_after(change: fn(edit Draft)) -> (Int?, Text) {
   var draft = from_trick(ledge_skip)
   change(edit draft)
@@ -41,6 +43,27 @@ test "a reference follows its line when lines are moved" {
   expect draft.problem()?.line == 3
 }
 
+test "an input that's removed and typed in again is the same one, even after a save" {
+  var original = from_trick(ledge_skip), draft = from_trick(ledge_skip)
+  draft.remove_line(2)
+  if each(false, true) {
+    original =
+      from_entry(Entry { id: "", trick: draft.trick(), input_ids: draft.input_ids(original) })
+    draft = copy original
+  }
+
+  draft.add_line()
+  expect draft.input_ids(original) == [0, 1, 3, 4, 2]
+}
+
+test "two inputs that trade names and keys haven't changed places" {
+  var draft = from_trick(ledge_skip)
+  (dash, kick) = (draft.lines[3], draft.lines[4])
+  draft.lines[3] = Line { ..dash, label: kick.label, button: kick.button }
+  draft.lines[4] = Line { ..kick, label: dash.label, button: dash.button }
+  expect draft.input_ids(from_trick(ledge_skip)) == [0, 1, 2, 3, 4]
+}
+
 test "a key can't be released unless it's down" {
   expect problem_after(it => it.lines[3].edge = :release)
     == (3, "C isn't down at that point, so it can't be released.")
@@ -79,6 +102,7 @@ test "however it's changed, a draft gives a whole trick or says what's wrong" (
       else => draft.add_line()
     }
 
+    expect Set.of(draft.input_ids(from_trick(ledge_skip))).size == draft.lines.size
     if draft.problem() is none {
       expect draft.trick().steps.map(step => step.label) == draft.lines.map(line => line.title())
     }

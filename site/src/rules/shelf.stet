@@ -5,14 +5,30 @@ import ./drill { Drill }
 import ./plan { Plan, is_real, real }
 import ./samples
 import ./stage { can_be_played, plan_for }
-import ./trick { Trick }
+import ./trick { Edge, Trick }
 
 // `began` tells this drill's attempts from earlier ones.
 pub data Drilling { drill: Drill, began: Moment }
 Drilling is Json
 
-pub data Entry { key id: Text, trick: Trick, drilling: Drilling? = none }
+// Which input a step is. Its id stays with it when it's moved, or given a new name or key.
+pub data Identity { id: Int, edge: Edge }
+Identity is Json
+
+// A trick's inputs, in their order.
+pub type Lineup = List<Identity>
+
+pub data Entry {
+  key id: Text,
+  trick: Trick,
+  drilling: Drilling? = none,
+  // An id for each step. Until the trick has been through the editor, they go by their positions.
+  input_ids: List<Int> = [],
+  // The first input that each position had, which is recorded as an edit replaces the trick.
+  first_lineup: Lineup = [],
+}
   where (drilling?.drill.step else 0) < trick.steps.size
+    and (input_ids.is_empty() or input_ids.size == trick.steps.size)
 
 Entry is Json
 
@@ -85,18 +101,58 @@ fn counted(drill: Drill, attempt: Attempt, trick: Trick) -> Drill {
   after
 }
 
+pub fn Entry.input(self, at: Size) -> Identity {
+  claim result.edge == @trick.steps[at].edge and result.id == (@input_ids.get(at) else at)
+
+  Identity {
+    id: if @input_ids.is_empty() { at } else { @input_ids[at] },
+    edge: @trick.steps[at].edge,
+  }
+}
+
+pub fn Entry.lineup(self) -> Lineup { List.filled_by(@trick.steps.size, at => @input(at)) }
+
+// Whether an attempt was made with the inputs that the trick has now. One that was saved without
+// its lineup is taken as made with the first.
+pub fn Entry.has_inputs(self, made_with: Lineup?) -> Bool {
+  claim if made_with is some(lineup) { result == (lineup == @lineup()) }
+  claim if made_with is none and @first_lineup.is_empty() { result }
+
+  lineup = made_with else return @agrees_with(@first_lineup)
+  lineup.size == @trick.steps.size and @agrees_with(lineup)
+}
+
+fn Entry.agrees_with(self, lineup: Lineup) -> Bool {
+  every at in 0..min(lineup.size, @trick.steps.size) { lineup[at] == @input(at) }
+}
+
 spec fn have_same_timings(a: Trick, b: Trick) -> Bool {
   a.rate == b.rate
     and a.steps.size == b.steps.size
     and every at in 0..a.steps.size { a.steps[at].link == b.steps[at].link }
 }
 
-// Adds or replaces a trick, and opens it. Its drill is kept only if its timings are the same.
-pub fn Shelf.put(edit self, id: Str, trick: Trick) {
-  claim @open_entry().id == id and @open_entry().trick == trick
-  claim @open_entry().drilling == match (old @entries).first_where(entry => entry.id == id) {
-    some(before) if have_same_timings(before.trick, trick) => before.drilling
-    else => none
+spec fn are_one_trick(a: Entry, b: Entry) -> Bool {
+  have_same_timings(a.trick, b.trick)
+    and every at in 0..a.trick.steps.size { a.input(at) == b.input(at) }
+}
+
+// The drill is kept only if the inputs, their order and their timings are the same.
+pub fn Entry.edited(self, trick: Trick, input_ids: [Int]) -> Entry {
+  claim result.id == @id and result.trick == trick and result.input_ids == input_ids
+  claim result.drilling == if are_one_trick(self, result) { @drilling } else { none }
+
+  first_lineup = @first_lineup + @lineup()[min(@first_lineup.size, @trick.steps.size)..].list()
+  after = Entry { id: @id, trick, drilling: none, input_ids, first_lineup }
+  is_same = is_real(real(@trick), trick) and after.has_inputs(@lineup())
+  if is_same { Entry { ..after, drilling: @drilling } } else { after }
+}
+
+// Adds or replaces a trick, and opens it.
+pub fn Shelf.put(edit self, id: Str, trick: Trick, input_ids: [Int]) {
+  claim @open_entry() == match (old @entries).first_where(entry => entry.id == id) {
+    some(before) => before.edited(trick, input_ids)
+    none => Entry { id, trick, input_ids }
   }
 
   // The other tricks and their drills are left alone.
@@ -106,10 +162,9 @@ pub fn Shelf.put(edit self, id: Str, trick: Trick) {
   }
 
   @open_id = id
-  at = @entries.find_where(entry => entry.id == id) else return @entries.push(Entry { id, trick })
-  before = @entries[at]
-  drilling = if is_real(real(before.trick), trick) { before.drilling } else { none }
-  @entries[at] = Entry { id, trick, drilling }
+  at = @entries.find_where(entry => entry.id == id)
+    else return @entries.push(Entry { id, trick, input_ids })
+  @entries[at] = @entries[at].edited(trick, input_ids)
 }
 
 // The last trick can't be removed.
@@ -124,9 +179,24 @@ pub fn Shelf.remove(edit self, id: Str) {
   if not rest.is_empty() { @entries = rest }
 }
 
-// An edit sets every old attempt aside if it changes the timings, and none if it doesn't.
-pub proof fn only_new_timings_set_attempts_aside(before: Trick, after: Trick, played: Plan) {
-  require is_real(played, before)
+// Whether an attempt belongs in a trick's rates and diagnosis.
+pub spec fn Entry.counts(self, played: Plan, made_with: Lineup?) -> Bool {
+  @has_inputs(made_with) and is_real(played, @trick)
+}
 
-  claim is_real(played, after) == have_same_timings(before, after)
+// An edit sets every old attempt aside if it makes a different trick, and none if it doesn't. They
+// count again just if the next edit changes it back.
+pub proof fn only_a_different_trick_sets_attempts_aside(
+  before: Entry,
+  first_edit: Entry,
+  second_edit: Entry,
+  played: Plan,
+  made_with: Lineup?,
+) {
+  require before.counts(played, made_with)
+
+  spec once = before.edited(first_edit.trick, first_edit.input_ids)
+  spec twice = once.edited(second_edit.trick, second_edit.input_ids)
+  claim once.counts(played, made_with) == are_one_trick(before, once)
+  claim twice.counts(played, made_with) == are_one_trick(before, twice)
 }

@@ -6,7 +6,7 @@ fn drill_after(edit_trick: fn(edit Trick)) -> Drilling? {
   var shelf = copy starter, edited = copy ledge_skip
   shelf.change("ledge-skip", entry => entry.drilling = copy drilling)
   edit_trick(edit edited)
-  shelf.put("ledge-skip", edited)
+  shelf.put("ledge-skip", edited, [0, 1, 2, 3, 4])
   shelf.open_entry().drilling
 }
 
@@ -23,4 +23,12 @@ test "a change goes to the trick that it names, and nowhere if that has gone" {
   expect shelf == starter
   shelf.change("slide-cancel", entry => entry.drilling = copy drilling)
   expect shelf.entries.map(entry => entry.drilling) == [none, drilling, none]
+}
+
+test "an attempt with no lineup goes by the first input that each position had" {
+  four = Trick { ..ledge_skip, steps: ledge_skip.steps[..4].list() }
+  restored = Entry { id: "", trick: four }.edited(ledge_skip, [0, 1, 2, 3, 4])
+  expect restored.has_inputs(none)
+  expect restored.edited(four, [0, 1, 2, 3]).has_inputs(none)
+  expect not restored.edited(ledge_skip, [0, 1, 2, 3, 5]).has_inputs(none)
 }

@@ -9,7 +9,7 @@ import ../rules/frames { Rate }
 import ../rules/plan { is_real, real }
 import ../rules/session { blank }
 import ../rules/shelf { Entry }
-import ../rules/trick { Trick, most_steps }
+import ../rules/trick { most_steps }
 import ./lines { Lines }
 import ./recorder { Recorder }
 import ./track { Track }
@@ -25,6 +25,7 @@ pub view Editor(id: Text?, original: Draft, on.close) {
   live has_work = @draft != original or @is_recording
   live saved = library.entries.first_where(entry => entry.id == id)
   live finished = @draft.finished()
+  live input_ids = @draft.input_ids(original)
   live rate = Rate.of(@draft.rate else 0)
 
   // A new trick is bound to be incomplete at first, so it isn't criticized until Save is pressed.
@@ -32,7 +33,7 @@ pub view Editor(id: Text?, original: Draft, on.close) {
 
   fn save() {
     @has_tried_to_save = true
-    library.put(id, @finished else return)
+    library.put(id, @finished else return, input_ids: @input_ids)
     on.close()
   }
 
@@ -86,7 +87,11 @@ pub view Editor(id: Text?, original: Draft, on.close) {
         <footer>
           if @problem is some(problem) { <Complaint problem={problem} draft={@draft}/> }
           if @saved is some(before) and @finished is some(trick) {
-            <Consequences before={before} original={original} trick={trick}/>
+            <Consequences
+              before={before}
+              original={original}
+              after={before.edited(trick, @input_ids)}
+            />
           }
           <button type="button" on.click={cancel()}>"Cancel"</button>
           <button class="primary">"Save"</button>
@@ -109,17 +114,19 @@ view Complaint(problem: Problem, draft: Draft) {
 }
 
 // `before` is what's saved now, and `original` is what was when the editor opened.
-view Consequences(before: Entry, original: Draft, trick: Trick) {
+view Consequences(before: Entry, original: Draft, after: Entry) {
   live made = history.record_of(before).attempts.size
+  live has_new_inputs = after.lineup() != before.lineup()
 
-  if draft.from_trick(before.trick) != original {
+  if draft.from_entry(before) != original {
     <p class="warning">
       "This trick has been changed in another tab. Saving will replace those changes."
     </p>
   }
-  if @made > 0 and not is_real(real(before.trick), trick) {
+  if @made > 0 and (@has_new_inputs or not is_real(real(before.trick), after.trick)) {
     <p class="warning">
-      "With these timings, the {@made.with_noun("attempt", "attempts")} that you've made won't count. "
+      "With these {if @has_new_inputs { "inputs" } else { "timings" }}, "
+      "the {@made.with_noun("attempt", "attempts")} that you've made won't count. "
       "Nothing is erased, in case you change them back."
     </p>
   }

@@ -32,7 +32,7 @@ pub view Toolbar() {
         </menus.Option>
       }
     </menus.Select>
-    <button class="ghost" on.click={edit_trick(library.entry.id, draft.from_trick(library.trick))}>
+    <button class="ghost" on.click={edit_trick(library.entry.id, draft.from_entry(library.entry))}>
       <Icon name={icons.pencil}/><span class="wordy">"Edit"</span>
     </button>
     <button class="ghost" on.click={edit_trick(none, draft.empty)}>
