@@ -2,7 +2,8 @@
 // with the inputs that they're timed from, they always show what will be judged.
 import ./attempt { Attempt }
 import ./frames { Fine, FrameWindow, to_fine }
-import ./trick { Trick }
+import ./plan { real }
+import ./trick { Trick, last_use_of_key }
 
 // A window, with the step that it's counted from and the time at which that landed or is due.
 pub data Target { reference: Size, from: Fine, window: FrameWindow }
@@ -85,4 +86,22 @@ fn ideal_times(trick: Trick) -> List<Fine> {
   }
 
   times
+}
+
+// The step before this one on its key, if this one is due no later than that. The windows may still
+// allow both, but their cues can't be followed.
+pub fn clash_with(trick: Trick, step: Size) -> Size? {
+  require step < trick.steps.size
+  spec code = trick.steps[step].key.code
+  claim result is not some(before) or before < step
+  claim every before in 0..step {
+    (result == before)
+      == (trick.steps[before].key.code == code
+        and real(trick).due(step) <= real(trick).due(before)
+        and every between in before + 1..step { trick.steps[between].key.code != code })
+  }
+
+  before = try last_use_of_key(trick.steps, step)
+  whole = real(trick)
+  if whole.due(step) <= whole.due(before) { before } else { none }
 }

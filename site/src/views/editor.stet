@@ -9,7 +9,8 @@ import ../rules/frames { Rate }
 import ../rules/plan { is_real, real }
 import ../rules/session { blank }
 import ../rules/shelf { Entry }
-import ../rules/trick { most_steps }
+import ../rules/timeline { clash_with }
+import ../rules/trick { Trick, most_steps }
 import ./lines { Lines }
 import ./recorder { Recorder }
 import ./track { Track }
@@ -86,6 +87,7 @@ pub view Editor(id: Text?, original: Draft, on.close) {
         }
         <footer>
           if @problem is some(problem) { <Complaint problem={problem} draft={@draft}/> }
+          if @finished is some(trick) { <Clashes trick={trick}/> }
           if @saved is some(before) and @finished is some(trick) {
             <Consequences
               before={before}
@@ -111,6 +113,23 @@ view Complaint(problem: Problem, draft: Draft) {
   <p class="danger" role="alert">
     "{@at.map(found => "Input {found + 1}: ") else ""}{problem.message}"
   </p>
+}
+
+view Clashes(trick: Trick) {
+  live clashes = List.filled_by(trick.steps.size, at => clash_with(trick, at))
+
+  if @clashes.any(clash => clash is not none) {
+    <div class="clashes">
+      for at, clash in @clashes key at {
+        before = clash else continue
+        <p class="warning">
+          "{trick.steps[at].label} (input {at + 1}) is due no later than "
+          "{trick.steps[before].label} (input {before + 1}) on the same key, "
+          "so their cues can't be followed."
+        </p>
+      }
+    </div>
+  }
 }
 
 // `before` is what's saved now, and `original` is what was when the editor opened.

@@ -1,6 +1,6 @@
 import test_tabs { BrowserTab, css, open_tab, wait }
 import ../playing { Silence, choose, headline, ledge_skip, open_with, play, results, scores }
-import ../rules/helpers { a_then, after, press }
+import ../rules/helpers { a_then, after, press, release }
 import ../speaker { Speaker }
 
 with test_tabs, Speaker = Silence {}
@@ -333,4 +333,53 @@ test "recording a trick again keeps its attempts, unless the order is new" {
 
     expect scores(tab)[1].ends_with(" {own} of {own}")
   }
+}
+
+test "the editor warns of cues that can't be followed, and still saves the trick" {
+  tab = open_tab("/")
+  tab.click("New trick")
+  tab.type("Name", "Double tap")
+  tab.click("Add an input")
+  for input in 1..=3 { set_key(tab, input, "a") }
+  tab.type("Press or release for input 2", "release")
+  set_window(tab, 2, "9", "15")
+  tab.type("Reference for input 3", "1. Press A")
+  clash = "Press A (input 3) is due no later than Release A (input 2) on the same key, "
+    + "so their cues can't be followed."
+
+  // The release is due on frame 12.
+  for (earliest, latest) in [("13", "14"), ("12", "13")] {
+    set_window(tab, 3, earliest, latest)
+    expect warnings(tab) == []
+  }
+
+  for (earliest, latest) in [("12", "12"), ("9", "10")] {
+    set_window(tab, 3, earliest, latest)
+    expect warnings(tab) == [clash]
+  }
+
+  tab.click("Save")
+  expect results(tab) == ["start", "9–15 f", "9–10 f"]
+  play(tab, "0+a 9-a 10+a")
+  expect headline(tab) == "Landed!"
+}
+
+test "each clash of cues has its own warning" {
+  tab = open_with(a_then([
+    release("A", after(0, 9, 15)), press("B", after(0, 1, 1)), press("A", after(2, 8, 10)),
+    release("A", after(0, 0, 12)),
+  ]))
+  tab.click("Edit")
+  expect warnings(tab).map(text => Text(text.cut_text(" on the same").0)) == [
+    "A (input 4) is due no later than Release A (input 2)",
+    "Release A (input 5) is due no later than A (input 4)",
+  ]
+  tab.click("Remove input 5")
+  expect warnings(tab).size == 1
+}
+
+test "no sample trick has a warning" {
+  tab = open_tab("/")
+  choose(tab, each("Ledge skip", "Slide cancel", "Triple hop"))
+  expect save_edit(tab, () => {}) == []
 }
