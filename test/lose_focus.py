@@ -112,8 +112,8 @@ class Chromium:
         return json.loads(message)
 
     def run(self, script):
-        reply = self.call("Runtime.evaluate", expression=script, awaitPromise=True, returnByValue=True)
-        return reply["result"].get("value")
+        options = {"awaitPromise": True, "returnByValue": True}
+        return self.call("Runtime.evaluate", expression=script, **options)["result"].get("value")
 
     def close(self):
         self.process.terminate()

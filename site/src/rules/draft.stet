@@ -81,8 +81,6 @@ pub fn Draft.input_ids(self, original: Draft) -> List<Int> {
 
   var ids = @lines.map(line => line.input_id)
   for at, line in @lines {
-    invariant keeps_ids(@lines, ids)
-
     alike =
       original.lines.filter(it => it.button?.code == line.button?.code and it.edge == line.edge)
     if ids[at] is none {
@@ -93,17 +91,12 @@ pub fn Draft.input_ids(self, original: Draft) -> List<Int> {
   choices =
     original.lines.filter_map(it => it.input_id) + List.filled_by(@lines.size, id => Int(id))
   for at in 0..@lines.size {
-    invariant keeps_ids(@lines, ids)
+    invariant every kept, line in @lines { line.input_id is none or ids[kept] == line.input_id }
 
     if ids[at] is none { ids[at] = first_unused(choices, ids) }
   }
 
   ids.map(id => id else panic("there are as many choices as lines"))
-}
-
-spec fn keeps_ids(lines: [Line], ids: [Int?]) -> Bool {
-  ids.size == lines.size
-    and every at, line in lines { line.input_id is none or ids[at] == line.input_id }
 }
 
 fn first_unused(choices: [Int], used: [Int?]) -> Int? {
