@@ -145,6 +145,18 @@ test "each of a chord's keys goes to the new attempt, and a real try before it s
   expect frames_of(triad, "0+KeyA 5-KeyA 90+KeyB 91+KeyC") == [[90, none]]
 }
 
+test "a chord of three lands after a lone tap in any order, whichever key its third is timed from" {
+  triad = a_then([press("B", after(0, 0, 2)), press("C", after(each(0, 1), 0, 2))])
+  start = each(12, 24, 60, 180, 240)
+  var script = "0+KeyA 5-KeyA"
+  for letter in each("ABC", "ACB", "BAC", "BCA", "CAB", "CBA").chars {
+    script.add(" {start}+Key{letter}")
+  }
+
+  tries = perform(triad, script).filter(attempt => not is_false_start(attempt, triad))
+  expect tries.map(attempt => attempt.is_landed()) == [true]
+}
+
 test "a chord after a lone tap starts afresh, though the trick has the first key again" {
   trick = a_then([press("B", after(0, 0, 1)), press("A", after(1, 20, 22))])
   expect frames_of(trick, "0+KeyA 5-KeyA 60+KeyB 60+KeyA 65-KeyA 81+KeyA")
