@@ -100,3 +100,22 @@ pub fn Plan.opener(self) -> Size? {
 
   @roles.find_where(role => role != :left_out)
 }
+
+// A step is in the opening chord if its window opens 0 frames after the first input, or after
+// another step of that chord. This is its last chance of a hit, counting from the first input.
+pub fn Plan.last_frame_in_chord(self, at: Size) -> i128? {
+  require at < @roles.size
+  decreases at
+  claim never panics except ["deep recursion"]
+  claim result is not some(frame) or 0 <= frame <= at * 7200
+
+  link = try @link(at)
+  if link.window.earliest > 0 { return none }
+  before: i128 = if link.reference == @opener() {
+    0
+  } else {
+    try @last_frame_in_chord(link.reference)
+  }
+
+  before + link.window.latest
+}

@@ -216,13 +216,11 @@ fn next_due(trick: Trick, plan: Plan) -> Size? {
 // Whether this press landed late, on a step whose window opens together with the first input. It
 // may then really be half of the next attempt's chord.
 fn Run.is_late_in_chord(self, press: Input, at: Size) -> Bool {
-  @attempt.plan.link(at) is some(link)
-    and link.reference == @attempt.plan.opener()
-    and link.window.earliest == 0
+  @attempt.plan.last_frame_in_chord(at) is some(last_frame)
     and @trick.steps[at].key.code == press.code
     and @trick.steps[at].edge == :press
     and @attempt.times[at] == press.at - @began
-    and whole_frames(press.at - @began, @attempt.plan.rate) > link.window.latest
+    and whole_frames(press.at - @began, @attempt.plan.rate) > last_frame
 }
 
 fn Run.may_give_up(self, press: Input) -> Bool {
