@@ -5,9 +5,9 @@ import storage
 import ./library
 import ./rules/attempt { Attempt }
 import ./rules/plan { is_real }
+import ./rules/ranking
 import ./rules/record { Record }
 import ./rules/shelf { Entry, Lineup }
-import ./rules/timing { fewest_inputs }
 
 // The diagnosis goes by this many of the latest real attempts, since habits change with practice.
 pub const recent_count = 30
@@ -22,7 +22,8 @@ live for_this_trick = logged_for(library.entry.id)
 
 pub live all_time = record_from(library.entry, @for_this_trick)
 pub live recent = @all_time.latest(recent_count)
-pub live weakest = if @recent.attempts.size >= fewest_inputs { @recent.weakest() } else { none }
+pub live tallies = List.filled_by(library.trick.steps.size, step => @recent.tally(step))
+pub live weakest = ranking.weakest(@tallies)
 pub live uncounted = @for_this_trick.size - @all_time.attempts.size
 
 fn logged_for(trick_id: Str) -> List<Logged> {

@@ -2,6 +2,7 @@
 import ./attempt { Attempt }
 import ./frames { Fine, FrameWindow }
 import ./plan { is_real }
+import ./ranking { Tally, weakest }
 import ./timing { Timing, analyze, misses_without }
 import ./trick { Trick }
 
@@ -163,44 +164,30 @@ proof fn plots_agree_with_verdicts(attempts: [Attempt], step: Size, window: Fram
   }
 }
 
-// The step that costs the most attempts. A tie goes to the one that more often fails by itself, and
-// then to the earlier one.
-pub fn Record.weakest(self) -> Size? {
-  claim match result {
-    some(worst) => worst < @trick.steps.size
-      and @cost(worst) > 0
-      and every step in 0..@trick.steps.size { @cost(step) <= @cost(worst) }
-    none => every step in 0..@trick.steps.size { @cost(step) == 0 }
-  }
+pub fn Record.tally(self, step: Size) -> Tally {
+  require step < @trick.steps.size
+  claim result.made == @attempts.size and result.failed == @cost(step)
+  claim result.failed_alone == @sole_cost(step)
 
-  claim if result is some(worst) {
-    every step in 0..@trick.steps.size {
-      if @cost(step) == @cost(worst) {
-        @sole_cost(step) < @sole_cost(worst)
-          or (@sole_cost(step) == @sole_cost(worst) and worst <= step)
-      }
+  Tally { made: @attempts.size, failed: @cost(step), failed_alone: @sole_cost(step) }
+}
+
+// While every link goes by the same five or more attempts, the weakest is the one that costs most.
+pub proof fn the_same_attempts_are_ranked_by_cost(record: Record, tallies: [Tally]) {
+  require record.attempts.size >= 5 and tallies.size == record.trick.steps.size
+  require every step, tally in tallies { tally == record.tally(step) }
+
+  claim if weakest(tallies) is some(worst) {
+    every step in 0..tallies.size {
+      (record.cost(step), record.sole_cost(step), worst)
+        <= (record.cost(worst), record.sole_cost(worst), step)
     }
   }
 
   // Nobody who has failed an attempt is told that there's no weak link.
-  claim (result is none) == every attempt in @attempts { attempt.is_landed() }
+  claim (weakest(tallies) is none) == every attempt in record.attempts { attempt.is_landed() }
 
-  var worst: Size = 0
-  for step in 0..@trick.steps.size {
-    invariant worst < @trick.steps.size and every other in 0..step { @cost(other) <= @cost(worst) }
-    invariant worst <= step and every other in 0..step {
-      if @cost(other) == @cost(worst) {
-        @sole_cost(other) < @sole_cost(worst)
-          or (@sole_cost(other) == @sole_cost(worst) and worst <= other)
-      }
-    }
-
-    if (@cost(step), @sole_cost(step)) > (@cost(worst), @sole_cost(worst)) { worst = step }
+  prove every attempt in record.attempts {
+    if attempt.faults().first() is some(step) { step < tallies.size and record.cost(step) > 0 }
   }
-
-  prove every attempt in @attempts {
-    if attempt.faults().first() is some(step) { step < @trick.steps.size and @cost(step) > 0 }
-  }
-
-  if @cost(worst) > 0 { worst } else { none }
 }

@@ -7,6 +7,12 @@ const late_jump = ledge([0, 40, 52, 70, 91])
 const late_dash = ledge([0, 30, 42, 64, 85])
 const bad_dash_and_kick = ledge([0, 30, 42, 64, 70])
 
+// Five clean attempts come first, since a link needs that many.
+fn weakest_after(attempts: List<Attempt>) -> Size? {
+  record = Record(ledge_skip, List.filled(5, clean) + attempts)
+  weakest([0, 1, 2, 3, 4].map(step => record.tally(step)))
+}
+
 test "an attempt with a wider window isn't counted, even if it would have landed anyway" {
   var wider = real(ledge_skip)
   if edit wider.roles[3] is :timed(link) { link.window.latest += 4 }
@@ -36,16 +42,16 @@ test "streaks, runs and the latest attempts follow the order of play" {
 test "the weakest link is the one that's at fault most often, and not the first to fail" {
   record = Record(ledge_skip, [late_jump, late_dash, bad_dash_and_kick, clean])
   expect [1, 2, 3, 4].map(step => record.cost(step)) == [1, 0, 2, 1]
-  expect record.weakest() == 3 and record.sole_cost(3) == 1
+  expect weakest_after(record.attempts) == 3 and record.sole_cost(3) == 1
 }
 
 test "a tie goes to the link that fails by itself, and then to the earlier" {
   bad_jump_and_cut = ledge([0, 40, 70, 70, 91])
-  expect Record(ledge_skip, [bad_jump_and_cut, late_dash]).weakest() == 3
-  expect Record(ledge_skip, [late_dash, late_jump]).weakest() == 1
+  expect weakest_after([bad_jump_and_cut, late_dash]) == 3
+  expect weakest_after([late_dash, late_jump]) == 1
 }
 
 test "there's no weakest link until something fails" {
-  expect Record(ledge_skip, []).weakest() is none
-  expect Record(ledge_skip, [clean]).weakest() is none
+  expect weakest_after([]) is none
+  expect weakest_after([clean]) is none
 }
