@@ -1,30 +1,61 @@
 // Keeps every attempt in the browser, each with its trick's inputs and the plan it was judged by.
+// It also keeps when each drill was begun and passed, which is all that's needed to tell its
+// effect.
 import json { Json }
 import page
 import storage
 import ./library
 import ./rules/attempt { Attempt }
-import ./rules/plan { is_real }
+import ./rules/fresh_start { Span, made_by, moment_after, own_attempts, recent_count }
+import ./rules/plan { Plan, is_real, real }
 import ./rules/ranking
 import ./rules/record { Record }
-import ./rules/shelf { Entry, Lineup }
-
-// The diagnosis goes by this many of the latest real attempts, since habits change with practice.
-pub const recent_count = 30
+import ./rules/shelf { Drilling, Entry, Lineup }
 
 // An earlier version of the page saved no lineup.
 data Logged { trick_id: Text, at: Moment, attempt: Attempt, lineup: Lineup? = none }
 Logged is Json
 
+data Pass { at: Moment }
+Pass is Json
+
+// `lineup` and `plan` are the whole trick's, so that a drill is set aside with its attempts.
+data Drilled { trick_id: Text, lineup: Lineup, plan: Plan, step: Size, began: Moment, pass: Pass? }
+  where 0 < step < plan.roles.size and began <= (pass?.at else began)
+
+Drilled is Json
+
 live log = storage.records<Logged>("attempts")
+live drill_log = storage.records<Drilled>("drills")
 
 live for_this_trick = logged_for(library.entry.id)
 
 pub live all_time = record_from(library.entry, @for_this_trick)
 pub live recent = @all_time.latest(recent_count)
-pub live tallies = List.filled_by(library.trick.steps.size, step => @recent.tally(step))
-pub live weakest = ranking.weakest(@tallies)
 pub live uncounted = @for_this_trick.size - @all_time.attempts.size
+
+live made_at = moments_from(library.entry, @for_this_trick)
+live drills = drills_of(library.entry)
+
+live spans = @drills.map(drill => Span {
+  step: drill.step,
+  began: made_by(drill.began, @made_at),
+  passed: drill.pass.map(pass => made_by(pass.at, @made_at)),
+})
+
+// For each step, the attempts that its link's figures go by.
+pub live own = List.filled_by(
+  library.trick.steps.size,
+  step => own_attempts(step, @spans, @all_time, @all_time.attempts.size),
+)
+
+pub live tallies = List.filled_by(@own.size, step => @own[step].tally(step))
+pub live weakest = ranking.weakest(@tallies)
+
+// The links whose fresh starts still leave out some of the recent attempts.
+pub live restarted = List
+  .filled_by(@own.size, step => Size(step))
+  .filter(step => @own[step].attempts.size < @recent.attempts.size)
 
 fn logged_for(trick_id: Str) -> List<Logged> {
   @log.all.values().filter(logged => logged.trick_id == trick_id).sorted_by(logged => logged.at)
@@ -51,9 +82,54 @@ proof fn filters_in_turn(entry: Entry, all: [Logged]) {
   if all.size > 0 { filters_in_turn(entry, all[..all.size - 1]) }
 }
 
+// When each of the record's attempts was made.
+fn moments_from(entry: Entry, all: [Logged]) -> List<Moment> {
+  claim result == all.filter(it => entry.counts(it.attempt.plan, it.lineup)).map(it => it.at)
+
+  var moments = List<Moment>()
+  for it in all {
+    if entry.has_inputs(it.lineup) and is_real(it.attempt.plan, entry.trick) { moments.push(it.at) }
+  }
+
+  moments
+}
+
+// The drills of the trick as it is now, in the order in which they began.
+fn drills_of(entry: Entry) -> List<Drilled> {
+  @drill_log.all.values()
+    .filter(
+      it => it.trick_id == entry.id
+        and entry.has_inputs(it.lineup)
+        and is_real(it.plan, entry.trick)
+    )
+    .sorted_by(it => it.began)
+}
+
+// Attempts and drills are put in order by their moments, so each has to be later than the last.
+pub fn next_moment() -> Moment {
+  latest = [
+    @for_this_trick.last()?.at,
+    @drills.last().map(drill => drill.pass?.at else drill.began),
+    library.entry.drilling?.began,
+  ]
+  moment_after(latest.filter_map(moment => moment), Clock.now())
+}
+
 pub fn add(attempt: Attempt) {
   lineup = library.entry.lineup()
-  @log.set(page.uuid(), Logged { trick_id: library.entry.id, at: Clock.now(), attempt, lineup })
+  @log.set(page.uuid(), Logged { trick_id: library.entry.id, at: next_moment(), attempt, lineup })
+}
+
+pub fn note_start(drilling: Drilling) { save_drill(drilling, none) }
+
+pub fn note_pass(drilling: Drilling) { save_drill(drilling, Pass { at: next_moment() }) }
+
+// This doesn't need the drill's start to have been noted, which an earlier version didn't do.
+fn save_drill(drilling: Drilling, pass: Pass?) {
+  (trick_id, began) = (library.entry.id, drilling.began)
+  (lineup, plan) = (library.entry.lineup(), real(library.trick))
+  drilled = Drilled { trick_id, lineup, plan, step: drilling.drill.step, began, pass }
+  @drill_log.set("{trick_id}-{began.ms()}", drilled)
 }
 
 // Every attempt at this trick from that moment on, whether or not it was a real one.
@@ -64,5 +140,9 @@ pub fn since(began: Moment) -> List<Attempt> {
 pub fn erase(trick_id: Str) {
   for key in @log.all.keys() {
     if @log.all.get(key)?.trick_id == trick_id { @log.remove(key) }
+  }
+
+  for key in @drill_log.all.keys() {
+    if @drill_log.all.get(key)?.trick_id == trick_id { @drill_log.remove(key) }
   }
 }

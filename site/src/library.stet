@@ -2,7 +2,6 @@
 import page
 import storage
 import ./rules/attempt { Attempt }
-import ./rules/drill { Drill }
 import ./rules/shelf { Drilling }
 import ./rules/trick { Trick }
 
@@ -21,7 +20,7 @@ pub fn put(id: Text?, described: Trick, input_ids: [Int] = []) {
   @saved.change(it => it.put(chosen_id, described, input_ids))
 }
 
-pub fn start_drill(drill: Drill) { set_drilling(Drilling { drill, began: Clock.now() }) }
+pub fn start_drill(drilling: Drilling) { set_drilling(drilling) }
 
 pub fn end_drill() { set_drilling(none) }
 

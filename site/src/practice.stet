@@ -62,6 +62,10 @@ fn finish(attempt: Attempt) {
     some(stage) if stage != stage_before => :new_stage(attempt, stage)
     else => :judged(attempt)
   }
+
+  if @outcome is some(:new_stage(_, :passed)) and library.entry.drilling is some(drilling) {
+    history.note_pass(drilling)
+  }
 }
 
 // Drops the attempt without counting it, and forgets which keys are down.

@@ -7,7 +7,7 @@ import ./timing { Timing, analyze, misses_without }
 import ./trick { Trick }
 
 // The attempts are in the order in which they were made.
-pub type Record { trick: Trick, pub readonly attempts: List<Attempt> }
+pub type Record { pub readonly trick: Trick, pub readonly attempts: List<Attempt> }
   claim every attempt in @attempts { is_real(attempt.plan, @trick) }
 
 pub data Score { landed: Size, made: Size } where landed <= made
@@ -25,6 +25,13 @@ pub fn Record.latest(self, count: Size) -> Record {
   claim result.attempts == @attempts[@attempts.size - result.attempts.size..]
 
   Record { trick: @trick, attempts: @attempts[max(@attempts.size - count, 0)..].list() }
+}
+
+pub fn Record.between(self, from: Size, to: Size) -> Record {
+  require from <= to <= @attempts.size
+  claim result.trick == @trick and result.attempts == @attempts[from..to]
+
+  Record { trick: @trick, attempts: @attempts[from..to].list() }
 }
 
 pub fn Record.score(self) -> Score {

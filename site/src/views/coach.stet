@@ -1,4 +1,4 @@
-// Names the link that costs the most attempts, and says why it fails.
+// Names the link that fails most often, and says why it fails.
 import ../history
 import ../library
 import ../rules/frames { FrameWindow }
@@ -13,6 +13,8 @@ pub view Coach() {
     <h2 class="eyebrow">"Weakest link"</h2>
     if history.weakest is some(step) {
       <Diagnosis step={step}/>
+    } else if not history.restarted.is_empty() {
+      <NoneSinceDrills/>
     } else if @made < fewest_inputs {
       <h3>"{(fewest_inputs - @made).with_noun("attempt", "attempts")} to go"</h3>
       <ol class="how">
@@ -30,17 +32,46 @@ pub view Coach() {
   </section>
 }
 
-view Diagnosis(step: Size) {
-  live record = history.recent
+// Some recent attempts may have failed, on a link that has had a fresh start since.
+view NoneSinceDrills() {
+  live waiting = history.restarted.filter(step => not history.tallies[step].has_enough())
 
+  if @waiting.is_empty() {
+    <h3>"There isn't one"</h3>
+    <p>"No link has failed lately, if each is only judged on what came after its drill."</p>
+  } else {
+    <h3>"None yet"</h3>
+    if history.tallies[1..].any(tally => tally.has_enough()) {
+      <p>"No link that has {fewest_inputs} or more attempts has failed in them."</p>
+    } else {
+      <p>"No link has {fewest_inputs} attempts to go by."</p>
+    }
+    for step in @waiting {
+      label = (library.trick.steps.get(step) else continue).label
+      made = (history.tallies.get(step) else continue).made
+      <p class="toll">
+        "{label} has had {made.with_noun("attempt", "attempts")} since its drill, and needs {fewest_inputs}."
+      </p>
+    }
+  }
+}
+
+view Diagnosis(step: Size) {
+  record = history.own.get(step) else return
   weakest = library.trick.steps.get(step) else return
   window = (weakest.link else return).window
-  cost = @record.cost(step)
-  found = @record.timing(step)
+  cost = record.cost(step)
+  found = record.timing(step)
+  made = record.attempts.size
+  among = if history.restarted.has(step) {
+    "{made} attempts since its drill"
+  } else {
+    "last {made} attempts"
+  }
 
   <h3>{weakest.label}</h3>
   <p class="toll">
-    "It failed {cost} of your last {@record.attempts.size} attempts, and was the only fault in {@record.sole_cost(step)}."
+    "It failed {cost} of your {among}, and was the only fault in {record.sole_cost(step)}."
   </p>
   if found is some(habits) {
     absent = cost - habits.lost_to_bias - habits.lost_to_scatter

@@ -11,7 +11,10 @@ import ./funnel { Funnel }
 import ./pips { Pips }
 
 pub fn start_drill(step: Size) {
-  library.start_drill(Drill(step, history.recent.attempts))
+  drill = Drill(step, history.own[step].attempts)
+  drilling = Drilling { drill, began: history.next_moment() }
+  library.start_drill(drilling)
+  history.note_start(drilling)
   arena.focus()
 }
 

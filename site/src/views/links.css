@@ -12,4 +12,5 @@
 .link-name small { display: block; color: var(--muted-foreground); font-size: .75rem }
 
 .amount { color: var(--tone, inherit); font: .85rem var(--mono); white-space: nowrap }
+.amount small { display: block; color: var(--muted-foreground); font: .75rem var(--font-sans) }
 .weakest b, .amount.weakest { color: var(--missed); font-weight: 700 }

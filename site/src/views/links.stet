@@ -4,8 +4,8 @@ import extra/data_table
 import ../history
 import ../library
 import ../rules/frames { Fine }
+import ../rules/fresh_start { recent_count }
 import ../rules/record { Record }
-import ../rules/trick { Trick }
 import ../wording
 import ./ladder { start_drill }
 import ./spread { Spread, axis_for }
@@ -14,9 +14,11 @@ import ./spread { Spread, axis_for }
 data Row { step: Int, order: Text, bias: Fine?, scatter: Fine?, cost: Int }
 Row is fields.Fields
 
-fn rows_of(trick: Trick, record: Record) -> List<Row> {
-  List.filled_by(trick.steps.size - 1, before => {
+// `own` has the attempts that each step's link goes by.
+fn rows_of(own: [Record]) -> List<Row> {
+  List.filled_by(own.size - 1, before => {
     step = before + 1
+    record = own[step]
     found = record.timing(step)
     Row {
       step,
@@ -43,7 +45,7 @@ pub view Links() {
     data_table.column("cost", "Cost", numeric: true),
     data_table.actions_column("Practice", width: 72),
   ]
-  live rows = rows_of(library.trick, history.recent)
+  live rows = rows_of(history.own)
   live table = data_table.table(@rows, row => "{row.step}", @columns, default_sort: "order")
   live axis = axis_for(library.trick.steps.filter_map(step => step.link?.window))
   live weakest = history.weakest
@@ -53,6 +55,7 @@ pub view Links() {
       view cell(row, field) {
         step = library.trick.steps.get(row.step) else return
         link = step.link else return
+        record = history.own.get(row.step) else return
         match field {
           "order" => <div class="link-name" class.weakest={@weakest == row.step}>
             <b>{step.label}</b>
@@ -60,7 +63,7 @@ pub view Links() {
             <small>{wording.link(library.trick, link)}</small>
           </div>
           "plot" => <Spread
-            offsets={history.recent.offsets(row.step)}
+            offsets={record.offsets(row.step)}
             window={link.window}
             bias={row.bias}
             axis={@axis}
@@ -72,7 +75,8 @@ pub view Links() {
             {row.scatter.map(scatter => "±{wording.tenths(scatter)}") else "–"}
           </span>
           "cost" => <span class="amount" class.weakest={@weakest == row.step}>
-            "{row.cost} of {history.recent.attempts.size}"
+            "{row.cost} of {record.attempts.size}"
+            if history.restarted.has(row.step) { " " <small>"since its drill"</small> }
           </span>
           else => <button
             class="small"
@@ -85,7 +89,7 @@ pub view Links() {
       }
     </data_table.Table>
     <p class="note">
-      "Your last {history.recent_count} real attempts, in frames, with the newest dot lowest. "
+      "Your last {recent_count} real attempts, in frames, with the newest dot lowest. "
       <b>"Bias"</b> " is how far your typical input is from the middle of its window. "
       <b>"Scatter"</b> " is how close to that four in five land. "
       <b>"Cost"</b> " is the attempts that the link failed."

@@ -1,5 +1,6 @@
 // The success rates for the real trick.
 import ../history
+import ../rules/fresh_start { recent_count }
 import ../rules/record { Score }
 
 const attempts_per_bar = 10
@@ -9,7 +10,7 @@ pub view Scoreboard() {
   <section class="panel" aria-label="The real trick">
     <h2 class="eyebrow">"The real trick"</h2>
     <dl>
-      <Rate label="Last {history.recent_count}" score={history.recent.score()}/>
+      <Rate label="Last {recent_count}" score={history.recent.score()}/>
       <Rate label="All time" score={history.all_time.score()}/>
       <div>
         <dt>"Best streak"</dt>
