@@ -96,12 +96,9 @@ fn moments_from(entry: Entry, all: [Logged]) -> List<Moment> {
 
 // The drills of the trick as it is now, in the order in which they began.
 fn drills_of(entry: Entry) -> List<Drilled> {
+  lineup = entry.lineup()
   @drill_log.all.values()
-    .filter(
-      it => it.trick_id == entry.id
-        and entry.has_inputs(it.lineup)
-        and is_real(it.plan, entry.trick)
-    )
+    .filter(it => it.trick_id == entry.id and it.lineup == lineup and is_real(it.plan, entry.trick))
     .sorted_by(it => it.began)
 }
 

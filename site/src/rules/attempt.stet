@@ -169,6 +169,14 @@ pub fn Attempt.verdict(self, at: Size) -> Verdict {
   :hit
 }
 
+// Whether an attempt got as far as a step, and so says something about its link.
+pub fn Attempt.reaches(self, at: Size) -> Bool {
+  require at < @times.size
+  claim result == (@verdict(at) == :hit or @verdict(at).is_fault())
+
+  @verdict(at) != :unjudged
+}
+
 pub fn Attempt.is_landed(self) -> Bool {
   claim never panics
   claim result == every at in 0..@times.size { not @plan.includes(at) or @verdict(at) == :hit }

@@ -34,6 +34,21 @@ pub fn Record.between(self, from: Size, to: Size) -> Record {
   Record { trick: @trick, attempts: @attempts[from..to].list() }
 }
 
+// The first attempts between these positions that reach a step.
+pub fn Record.first_reaching(self, step: Size, from: Size, to: Size, most: Size) -> Record {
+  require step < @trick.steps.size and from <= to <= @attempts.size
+  spec all = @attempts[from..to].filter(attempt => attempt.reaches(step))
+  claim result.trick == @trick and result.attempts == all[..min(all.size, most)]
+
+  var found = List<Attempt>()
+  for attempt in @attempts[from..to] {
+    if found.size == most { break }
+    if attempt.reaches(step) { found.push(attempt) }
+  }
+
+  Record { trick: @trick, attempts: found }
+}
+
 pub fn Record.score(self) -> Score {
   claim result.made == @attempts.size
   claim result.landed == @attempts.count(attempt => attempt.is_landed())
