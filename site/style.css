@@ -41,7 +41,7 @@ main { display: grid; grid-template-columns: minmax(0, 1fr) 21rem; gap: .9rem; a
 @media (max-width: 66rem) {
   main { grid-template-columns: minmax(0, 1fr) }
   .column { display: contents }
-  .links { order: 1 }
+  .links, .drill-results { order: 1 }
 }
 
 .eyebrow { margin: 0; color: var(--muted-foreground); font-size: .75rem; font-weight: 650; letter-spacing: .08em; text-transform: uppercase }

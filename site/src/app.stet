@@ -13,6 +13,7 @@ import ./views/arena { Arena }
 import ./views/coach { Coach }
 import ./views/ladder { Ladder }
 import ./views/links { Links }
+import ./views/results { Results }
 import ./views/scoreboard { Scoreboard }
 import ./views/toolbar { Toolbar }
 
@@ -68,7 +69,13 @@ view Page() {
   <div class="app dark" on.keydown={key_down(event)} on.keyup={key_up(event)}>
     <Toolbar/>
     <main>
-      <div class="column"><Arena/><Links/></div>
+      <div class="column">
+        <Arena/>
+        <Links/>
+        if not history.results.is_empty() {
+          <Results results={history.results} trick={library.trick}/>
+        }
+      </div>
       <div class="column">
         if library.entry.drilling is some(drilling) {
           <Ladder drilling={drilling} trick={library.trick}/>

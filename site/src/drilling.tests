@@ -46,3 +46,8 @@ pub fn figures(tab: BrowserTab) -> List<Text> {
 }
 
 pub fn finding(tab: BrowserTab) -> List<Text> { tab.texts(css(".coach :is(h3, p)")) }
+
+// Each result's cells, newest first.
+pub fn drill_results(tab: BrowserTab) -> List<List<Text>> {
+  tab.texts(css(".drill-results tbody td")).chunks(4).map(cells => cells.list()).list()
+}

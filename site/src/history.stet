@@ -10,13 +10,15 @@ import ./rules/fresh_start { Span, made_by, moment_after, own_attempts, recent_c
 import ./rules/plan { Plan, is_real, real }
 import ./rules/ranking
 import ./rules/record { Record }
+import ./rules/retest { Comparison, compare }
 import ./rules/shelf { Drilling, Entry, Lineup }
 
 // An earlier version of the page saved no lineup.
 data Logged { trick_id: Text, at: Moment, attempt: Attempt, lineup: Lineup? = none }
 Logged is Json
 
-data Pass { at: Moment }
+// `at` puts it in order, and `date` is what the clock said.
+data Pass { at: Moment, date: Moment }
 Pass is Json
 
 // `lineup` and `plan` are the whole trick's, so that a drill is set aside with its attempts.
@@ -24,6 +26,9 @@ data Drilled { trick_id: Text, lineup: Lineup, plan: Plan, step: Size, began: Mo
   where 0 < step < plan.roles.size and began <= (pass?.at else began)
 
 Drilled is Json
+
+// `attempts` is how many the drill took.
+pub data DrillResult { step: Size, date: Moment, attempts: Size, comparison: Comparison }
 
 live log = storage.records<Logged>("attempts")
 live drill_log = storage.records<Drilled>("drills")
@@ -56,6 +61,22 @@ pub live weakest = ranking.weakest(@tallies)
 pub live restarted = List
   .filled_by(@own.size, step => Size(step))
   .filter(step => @own[step].attempts.size < @recent.attempts.size)
+
+// These are newest first. They'd be wrong without the attempts, so they wait for those.
+pub live results: List<DrillResult> = if @log.is_loading { [] } else { all_results() }
+
+fn all_results() -> List<DrillResult> {
+  logged_at = @for_this_trick.map(logged => logged.at)
+  var found = List<DrillResult>()
+  for at, drill in reverse @drills {
+    pass = drill.pass else continue
+    attempts = made_by(pass.at, logged_at) - made_by(drill.began, logged_at)
+    comparison = compare(at, @spans, @all_time)
+    found.push(DrillResult { step: drill.step, date: pass.date, attempts, comparison })
+  }
+
+  found
+}
 
 fn logged_for(trick_id: Str) -> List<Logged> {
   @log.all.values().filter(logged => logged.trick_id == trick_id).sorted_by(logged => logged.at)
@@ -119,7 +140,9 @@ pub fn add(attempt: Attempt) {
 
 pub fn note_start(drilling: Drilling) { save_drill(drilling, none) }
 
-pub fn note_pass(drilling: Drilling) { save_drill(drilling, Pass { at: next_moment() }) }
+pub fn note_pass(drilling: Drilling) {
+  save_drill(drilling, Pass { at: next_moment(), date: Clock.now() })
+}
 
 // This doesn't need the drill's start to have been noted, which an earlier version didn't do.
 fn save_drill(drilling: Drilling, pass: Pass?) {
