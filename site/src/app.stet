@@ -14,6 +14,7 @@ import ./views/coach { Coach }
 import ./views/ladder { Ladder }
 import ./views/links { Links }
 import ./views/results { Results }
+import ./views/retests { Retests }
 import ./views/scoreboard { Scoreboard }
 import ./views/toolbar { Toolbar }
 
@@ -77,6 +78,9 @@ view Page() {
         }
       </div>
       <div class="column">
+        if not history.results.is_empty() {
+          <Retests results={history.results} trick={library.trick}/>
+        }
         if library.entry.drilling is some(drilling) {
           <Ladder drilling={drilling} trick={library.trick}/>
         } else {

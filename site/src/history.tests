@@ -1,7 +1,8 @@
 import json
 import test_tabs { BrowserTab, css, open_tab, wait }
-import ./playing { Silence, ledge_skip, scores }
-import ./rules/helpers { ledge }
+import ./playing { Silence, ledge_skip, open_with, scores }
+import ./rules/helpers { ledge, played }
+import ./rules/trick { Trick }
 import ./speaker { Speaker }
 
 with test_tabs, Speaker = Silence {}
@@ -14,6 +15,29 @@ fn open_after(dashes: [Int]) -> BrowserTab {
     attempt = ledge([0, 30, 42, 60 + late, 81 + late])
     logged = Logged { trick_id: "ledge-skip", at: Moment.from_ms(order), attempt }
     tab.store_file("attempts/{dashes.size - order}", json.encode(logged).bytes)
+  }
+
+  tab.reload()
+  tab
+}
+
+// Opens the page after this many passed drills, of each link in turn from the last. Every input of
+// the trick is due 10 frames after the one before. Five attempts with a late last input come first,
+// and the drills take a day each and end with one clean attempt.
+pub fn open_after_drills(trick: Trick, drills: Int) -> BrowserTab {
+  tab = open_with(trick)
+  (plan, links) = (real(trick), trick.steps.size - 1)
+  lineup = Entry { id: "only", trick }.lineup()
+  for order in 0..drills + 5 {
+    at = Moment.from_seconds(1_790_000_000) + 24h * order
+    frames =
+      List.filled_by(links + 1, step => some(10 * step + 3 * Int(order < 5 and step == links)))
+    logged = Logged { trick_id: "only", at, attempt: played(plan, frames), lineup }
+    tab.store_file("attempts/{order}", json.encode(logged).bytes)
+    if order < 5 { continue }
+    (step, pass) = (links - (order - 5) % links, Pass { at, date: at })
+    drilled = Drilled { trick_id: "only", lineup, plan, step, began: at - 1h, pass }
+    tab.store_file("drills/{order}", json.encode(drilled).bytes)
   }
 
   tab.reload()

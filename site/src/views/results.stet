@@ -46,7 +46,7 @@ pub view Results(results: List<DrillResult>, trick: Trick) {
     <p class="note">
       <b>"Before"</b> " is what the link's figures went by when its drill began. "
       <b>"After"</b> " is the retest, your next {retest_size} real attempts. "
-      "Both leave out attempts that didn't get as far as the link. "
+      "Each gives its failures, bias and scatter, in the attempts that got as far as the link. "
       <b>"Better"</b> " means that its share of failures has at least halved."
     </p>
   </section>
