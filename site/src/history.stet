@@ -17,8 +17,8 @@ import ./rules/shelf { Drilling, Entry, Lineup }
 data Logged { trick_id: Text, at: Moment, attempt: Attempt, lineup: Lineup? = none }
 Logged is Json
 
-// `at` puts it in order, and `date` is what the clock said.
-data Pass { at: Moment, date: Moment }
+// `at` puts it in order, and `date` is what the clock said. `erased` is the Drilling's.
+data Pass { at: Moment, date: Moment, erased: Size = 0 }
 Pass is Json
 
 // `lineup` and `plan` are the whole trick's, so that a drill is set aside with its attempts.
@@ -70,7 +70,7 @@ fn all_results() -> List<DrillResult> {
   var found = List<DrillResult>()
   for at, drill in reverse @drills {
     pass = drill.pass else continue
-    attempts = made_by(pass.at, logged_at) - made_by(drill.began, logged_at)
+    attempts = made_by(pass.at, logged_at) - made_by(drill.began, logged_at) + pass.erased
     comparison = compare(at, @spans, @all_time)
     found.push(DrillResult { step: drill.step, date: pass.date, attempts, comparison })
   }
@@ -141,7 +141,7 @@ pub fn add(attempt: Attempt) {
 pub fn note_start(drilling: Drilling) { save_drill(drilling, none) }
 
 pub fn note_pass(drilling: Drilling) {
-  save_drill(drilling, Pass { at: next_moment(), date: Clock.now() })
+  save_drill(drilling, Pass { at: next_moment(), date: Clock.now(), erased: drilling.erased })
 }
 
 // This doesn't need the drill's start to have been noted, which an earlier version didn't do.
@@ -158,6 +158,10 @@ pub fn since(began: Moment) -> List<Attempt> {
 }
 
 pub fn erase(trick_id: Str) {
+  if library.entries.first_where(entry => entry.id == trick_id)?.drilling is some(drilling) {
+    library.count_erased(trick_id, logged_for(trick_id).count(logged => logged.at > drilling.began))
+  }
+
   for key in @log.all.keys() {
     if @log.all.get(key)?.trick_id == trick_id { @log.remove(key) }
   }

@@ -35,4 +35,10 @@ pub fn count_in_drill(attempt: Attempt) {
   @saved.change(it => it.change(id, entry => entry.count(attempt)))
 }
 
+pub fn count_erased(id: Str, count: Size) {
+  @saved.change(it => it.change(id, entry => if edit entry.drilling is some(drilling) {
+    drilling.erased += count
+  }))
+}
+
 pub fn remove(id: Str) { @saved.change(it => it.remove(id)) }

@@ -7,8 +7,9 @@ import ./samples
 import ./stage { can_be_played, plan_for }
 import ./trick { Edge, Trick }
 
-// `began` tells this drill's attempts from earlier ones.
-pub data Drilling { drill: Drill, began: Moment }
+// `began` tells this drill's attempts from earlier ones. `erased` counts those that have been
+// erased since, so that its result still says how many it took.
+pub data Drilling { drill: Drill, began: Moment, erased: Size = 0 }
 Drilling is Json
 
 // Which input a step is. Its id stays with it when it's moved, or given a new name or key.
@@ -86,6 +87,7 @@ pub fn Entry.count(edit self, attempt: Attempt) {
     none => @drilling is none
     some(before) => @drilling is some(after)
       and after.began == before.began
+      and after.erased == before.erased
       and after.drill == counted(before.drill, attempt, @trick)
   }
 

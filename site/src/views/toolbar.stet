@@ -81,7 +81,12 @@ action erase_attempts() {
 
   id = library.entry.id
   question = "Erase every attempt at “{library.trick.name}”?"
-  if await dialog.confirm(question, accept: "Erase", is_destructive: true) { history.erase(id) }
+  detail = "That also erases its drill results, retests and fresh starts, "
+    + "and the “before” of a drill that's under way."
+  if await dialog.confirm(question, detail: detail, accept: "Erase", is_destructive: true) {
+    history.erase(id)
+  }
+
   arena.focus()
 }
 
