@@ -1,6 +1,5 @@
 // Keeps every attempt in the browser, each with its trick's inputs and the plan it was judged by.
-// It also keeps when each drill was begun and passed, which is all that's needed to tell its
-// effect.
+// It also keeps when each drill was begun and passed. Results are worked out from the two.
 import json { Json }
 import page
 import storage
@@ -115,19 +114,22 @@ fn moments_from(entry: Entry, all: [Logged]) -> List<Moment> {
   moments
 }
 
+fn drilled_for(trick_id: Str) -> List<Drilled> {
+  @drill_log.all.values().filter(it => it.trick_id == trick_id).sorted_by(it => it.began)
+}
+
 // The drills of the trick as it is now, in the order in which they began.
 fn drills_of(entry: Entry) -> List<Drilled> {
   lineup = entry.lineup()
-  @drill_log.all.values()
-    .filter(it => it.trick_id == entry.id and it.lineup == lineup and is_real(it.plan, entry.trick))
-    .sorted_by(it => it.began)
+  drilled_for(entry.id).filter(it => it.lineup == lineup and is_real(it.plan, entry.trick))
 }
 
-// Attempts and drills are put in order by their moments, so each has to be later than the last.
+// Attempts and drills are put in order by their moments, so each has to be later than the last,
+// even if that has been set aside.
 pub fn next_moment() -> Moment {
   latest = [
     @for_this_trick.last()?.at,
-    @drills.last().map(drill => drill.pass?.at else drill.began),
+    drilled_for(library.entry.id).last().map(drill => drill.pass?.at else drill.began),
     library.entry.drilling?.began,
   ]
   moment_after(latest.filter_map(moment => moment), Clock.now())

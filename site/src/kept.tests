@@ -216,3 +216,14 @@ test "a drill that an earlier version saw passed gets neither" {
   expect tab.count(css(".drill-results, .retests")) == 0
     and figures(tab)[1] == "3.0 late ±0.0 26 of 30"
 }
+
+test "with the clock put back, a drill of the edited trick doesn't undo a retest's cut" {
+  set_time_limit(120s)
+  tab = open_old_drill("whole", year: "2031")
+  clean(tab, 4)
+  tab.click("Drill C")
+  edit_field(tab, "Last frame for input 3", "13")
+  tab.click("Drill C")
+  edit_field(tab, "Last frame for input 3", "12")
+  expect drill_results(tab).map(cells => cells[3]) == ["Cut short"]
+}
