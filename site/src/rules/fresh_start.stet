@@ -10,6 +10,7 @@ pub data Span { step: Size, began: Size, passed: Size? } where began <= (passed 
 
 // When to say that something happened. It's after all that's known, even if the clock was put back.
 pub fn moment_after(known: [Moment], now: Moment) -> Moment {
+  // Nothing is later than the last moment that there is.
   claim every moment in known { moment < result or moment == moment + 1ms }
   claim if every moment in known { moment + 1ms <= now } { result == now }
 

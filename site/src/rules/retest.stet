@@ -128,3 +128,64 @@ pub fn compare(at: Size, drills: [Span], record: Record) -> Comparison {
     standing: standing(then, now, next_start(at, drills) is not none),
   }
 }
+
+// Before goes only by what was played before the drill began, and after only by what was played
+// since its pass. So no attempt counts as both, and none from during the drill counts as either.
+pub proof fn a_drill_parts_before_from_after(at: Size, drills: [Span], one: Record, other: Record) {
+  require is_passed(at, drills, one) and is_passed(at, drills, other) and one.trick == other.trick
+
+  spec began = drills[at].began
+  spec passed = drills[at].passed else began
+  claim began <= passed
+  claim if one.attempts[..began] == other.attempts[..began] {
+    before(at, drills, one) == before(at, drills, other)
+  }
+
+  claim if one.attempts[passed..] == other.attempts[passed..] {
+    retest(at, drills, one) == retest(at, drills, other)
+  }
+}
+
+// Whatever is played or drilled next, a result that's complete or cut short stays as it is. That
+// includes passing a later drill that had only been begun.
+pub proof fn later_play_changes_no_settled_result(
+  at: Size,
+  drills: [Span],
+  record: Record,
+  later_drills: [Span],
+  later: Record,
+) {
+  require is_passed(at, drills, record) and is_passed(at, later_drills, later)
+  require later.trick == record.trick and later.attempts.size >= record.attempts.size
+  require later.attempts[..record.attempts.size] == record.attempts
+  require later_drills.size >= drills.size and later_drills[..at + 1] == drills[..at + 1]
+  require every order, drill in later_drills {
+    if order < drills.size {
+      drill.step == drills[order].step and drill.began == drills[order].began
+    } else {
+      drill.began >= record.attempts.size
+    }
+  }
+
+  claim if compare(at, drills, record).standing != :under_way {
+    compare(at, later_drills, later) == compare(at, drills, record)
+  }
+
+  (step, began, made) = (drills[at].step, drills[at].began, record.attempts.size)
+  passed = drills[at].passed else began
+  prove later_drills[..at] == drills[..at] and later_drills[at] == drills[at]
+  prove later.attempts[..began] == record.attempts[..began]
+  prove before(at, later_drills, later) == before(at, drills, record)
+  if next_start(at, drills) is some(cut) {
+    prove next_start(at, later_drills) == cut
+    prove later.attempts[passed..max(passed, cut)] == record.attempts[passed..max(passed, cut)]
+    prove retest(at, later_drills, later) == retest(at, drills, record)
+  } else if retest(at, drills, record).attempts.size >= 20 {
+    end = max(passed, next_start(at, later_drills) else later.attempts.size)
+    prove made <= end <= later.attempts.size
+    prove later.attempts[passed..end] == record.attempts[passed..] + later.attempts[made..end]
+    prove reaching(step, later.attempts[passed..end])
+      == reaching(step, record.attempts[passed..]) + reaching(step, later.attempts[made..end])
+    prove retest(at, later_drills, later) == retest(at, drills, record)
+  }
+}
