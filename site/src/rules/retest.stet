@@ -171,14 +171,13 @@ pub proof fn later_play_changes_no_settled_result(
     compare(at, later_drills, later) == compare(at, drills, record)
   }
 
-  (step, began, made) = (drills[at].step, drills[at].began, record.attempts.size)
-  passed = drills[at].passed else began
+  // New attempts come after the cut if there's one, and otherwise after a full retest.
+  (step, made) = (drills[at].step, record.attempts.size)
+  passed = drills[at].passed else drills[at].began
   prove later_drills[..at] == drills[..at] and later_drills[at] == drills[at]
-  prove later.attempts[..began] == record.attempts[..began]
   prove before(at, later_drills, later) == before(at, drills, record)
   if next_start(at, drills) is some(cut) {
     prove next_start(at, later_drills) == cut
-    prove later.attempts[passed..max(passed, cut)] == record.attempts[passed..max(passed, cut)]
     prove retest(at, later_drills, later) == retest(at, drills, record)
   } else if retest(at, drills, record).attempts.size >= 20 {
     end = max(passed, next_start(at, later_drills) else later.attempts.size)
