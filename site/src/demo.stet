@@ -23,11 +23,11 @@ live due_times: List<Micros?> = {
     library.trick.steps.size,
     step => cues
       .first_where(cue => cue.step == step)
-      .map(cue => to_micros(cue.due, library.trick.rate)),
+      .map(cue => to_micros(cue.due, practice.asked.pace())),
   )
 }
 
-pub live playhead: Fine = to_fine(@elapsed, library.trick.rate)
+pub live playhead: Fine = to_fine(@elapsed, practice.asked.pace())
 
 pub live shown = Attempt {
   plan: practice.asked,

@@ -3,7 +3,7 @@ import json { Json }
 import ./frames { Fine, Micros, fine_per_frame, to_fine, whole_frames }
 import ./plan { Plan }
 
-// The time since an attempt began. The longest trick that can be described takes under three hours.
+// The time since an attempt began. The longest trick takes under five hours, even at half speed.
 const day: Micros = 86_400_000_000
 pub type Elapsed = Int where -day <= it <= day
 
@@ -28,20 +28,20 @@ pub fn Attempt.gap(self, at: Size) -> Micros? {
 }
 
 // The frame on which a step landed, counting from its reference input.
-pub fn Attempt.frame(self, at: Size) -> Int? { whole_frames(try @gap(at), @plan.rate) }
+pub fn Attempt.frame(self, at: Size) -> Int? { whole_frames(try @gap(at), @plan.pace()) }
 
 // How far a step landed from the middle of its window. It's negative if that was early.
 pub fn Attempt.offset(self, at: Size) -> Fine? {
   require at < @times.size
   claim never panics
 
-  // It's right to a thousandth of a frame. The unit here is a frame over 100 million.
+  // It's right to a thousandth of a frame. The unit here is a frame over 10 billion.
   claim if @plan.roles[at] is :timed(link)
       and @times[at] is some(landed)
       and @times[link.reference] is some(began) {
-    middle = (link.window.earliest + link.window.latest) * 50_000_000
+    middle = (link.window.earliest + link.window.latest) * 5_000_000_000
     result is some(offset)
-      and 0 <= (landed - began) * @plan.rate.units - middle - offset * 100_000 < 100_000
+      and 0 <= (landed - began) * @plan.pace().units - middle - offset * 10_000_000 < 10_000_000
   } else {
     result is none
   }
@@ -57,7 +57,7 @@ pub fn Attempt.offset(self, at: Size) -> Fine? {
     }
   }
 
-  to_fine(try @gap(at), @plan.rate) - (try @plan.link(at)).window.middle()
+  to_fine(try @gap(at), @plan.pace()) - (try @plan.link(at)).window.middle()
 }
 
 // Whether a step was done as the plan asks.
@@ -126,7 +126,7 @@ pub fn Attempt.verdict(self, at: Size) -> Verdict {
   claim if @plan.roles[at] is :timed(link)
       and @times[at] is some(landed)
       and @times[link.reference] is some(began) {
-    frame = whole_frames(landed - began, @plan.rate)
+    frame = whole_frames(landed - began, @plan.pace())
     match result {
       :hit => link.window.earliest <= frame <= link.window.latest
       :early(frames) => frames > 0 and frame + frames == link.window.earliest

@@ -5,6 +5,30 @@ import json { Json }
 pub type Fps = Decimal(2)
 pub type Rate = Fps where 10 <= it <= 240, "Use from 10 to 240 frames a second."
 
+// How fast a trick is played.
+pub table Speed  | percent: Int {
+  half           | 50
+  three_quarters | 75
+  full           | 100
+}
+
+Speed is Json
+
+// The frames that go by in a second of real time. It has the places to hold 75% of any rate
+// exactly.
+pub type Pace = Decimal(4) where 5 <= it <= 240
+
+pub fn pace_at(rate: Rate, speed: Speed) -> Pace {
+  // A frame lasts twice as long at 50%, and a third longer at 75%.
+  claim match speed {
+    :half => 2 * result.units == 100 * rate.units
+    :three_quarters => 4 * result.units == 3 * 100 * rate.units
+    :full => result.units == 100 * rate.units
+  }
+
+  Pace.units(rate.units * speed.percent)
+}
+
 // A time in microseconds.
 pub type Micros = Int
 
@@ -27,19 +51,19 @@ FrameWindow is Json
 // A browser gives its times in milliseconds, with a fraction.
 pub fn from_milliseconds(time: F64) -> Micros { (time * 1000.0).round().to_int_clamped() }
 
-pub fn to_fine(elapsed: Micros, rate: Rate) -> Fine { (elapsed * rate.units).floor_div(100_000) }
+pub fn to_fine(elapsed: Micros, pace: Pace) -> Fine { (elapsed * pace.units).floor_div(10_000_000) }
 
-pub fn to_micros(fine: Fine, rate: Rate) -> Micros { (fine * 100_000).floor_div(rate.units) }
+pub fn to_micros(fine: Fine, pace: Pace) -> Micros { (fine * 10_000_000).floor_div(pace.units) }
 
 // Half a frame rounds up.
 pub fn nearest_frame(fine: Fine) -> Int { (fine + half_frame).floor_div(fine_per_frame) }
 
-pub fn whole_frames(elapsed: Micros, rate: Rate) -> Int {
-  // The answer is within half a frame of the exact one. The unit here is a frame over 100 million.
-  spec error = elapsed * rate.units - result * 100_000_000
-  claim -50_000_000 <= error < 50_000_000
+pub fn whole_frames(elapsed: Micros, pace: Pace) -> Int {
+  // The answer is within half a frame of the exact one. The unit here is a frame over 10 billion.
+  spec error = elapsed * pace.units - result * 10_000_000_000
+  claim -5_000_000_000 <= error < 5_000_000_000
 
-  nearest_frame(to_fine(elapsed, rate))
+  nearest_frame(to_fine(elapsed, pace))
 }
 
 pub fn FrameWindow.allows(self, frame: Int) -> Bool { @earliest <= frame <= @latest }

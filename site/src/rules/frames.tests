@@ -23,8 +23,16 @@ test "a window's middle may be between two frames" {
   expect window.width() == 2
 }
 
-test "a frame's time converts back to that frame" (frame: Frame, rate: Rate) {
-  expect whole_frames(to_micros(frame * fine_per_frame, rate), rate) == frame
+test "a frame's time converts back to that frame" (frame: Frame, rate: Rate, speed: Speed) {
+  pace = pace_at(rate, speed)
+  expect whole_frames(to_micros(frame * fine_per_frame, pace), pace) == frame
+}
+
+test "a slowed rate is exact, though the editor wouldn't allow it" {
+  expect [pace_at(10, :half), pace_at(10.01, :three_quarters), pace_at(240, :full)]
+    == [5, 7.5075, 240]
+  expect whole_frames(80_080_080, pace_at(59.94, :three_quarters)) == 3600
+  expect to_fine(80_080_081, pace_at(59.94, :three_quarters)) == 3_600_000
 }
 
 test "a browser's time keeps its fraction of a millisecond, which can decide a frame" {

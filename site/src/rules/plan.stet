@@ -1,14 +1,15 @@
 // A plan says what one attempt asks for: the whole trick, or a part of it for practice.
 import json { Json }
-import ./frames { Rate }
+import ./frames { Pace, Rate, Speed, pace_at }
 import ./trick { Link, Trick }
 
 // An untimed step has to be done, but may come at any time.
 pub type Role = left_out | untimed | timed(Link)
 Role is Json
 
-// There's a role for each of the trick's steps, at the same position.
-pub data Plan { rate: Rate, roles: List<Role> } where links_point_back(roles)
+// There's a role for each of the trick's steps, at the same position. The rate is always the
+// trick's own, so that a slowed attempt can't pass for one at a trick with a lower rate.
+pub data Plan { rate: Rate, roles: List<Role>, speed: Speed = :full } where links_point_back(roles)
 Plan is Json
 
 // A timed step's reference comes before it, and is part of the plan.
@@ -36,14 +37,22 @@ pub fn true_role(link: Link?) -> Role {
 pub fn is_real(plan: Plan, trick: Trick) -> Bool {
   claim result
     == (plan.rate == trick.rate
+      and plan.speed == :full
       and plan.roles.size == trick.steps.size
       and every at in 0..trick.steps.size {
         plan.roles[at] != :left_out and plan.link(at) == trick.steps[at].link
       })
 
   plan.rate == trick.rate
+    and plan.speed == :full
     and plan.roles.size == trick.steps.size
     and every at in 0..trick.steps.size { plan.roles[at] == true_role(trick.steps[at].link) }
+}
+
+pub fn Plan.pace(self) -> Pace {
+  claim result == pace_at(@rate, @speed)
+
+  pace_at(@rate, @speed)
 }
 
 pub fn Plan.link(self, at: Size) -> Link? {

@@ -1,9 +1,12 @@
 import ./samples { ledge_skip }
 
-test "a plan is only real with the trick's own rate, steps and windows" {
+test "a plan is only real with the trick's own rate, speed, steps and windows" {
   whole = real(ledge_skip)
   expect is_real(whole, ledge_skip)
   expect not is_real(Plan { ..whole, rate: 30 }, ledge_skip)
+
+  slowed = Plan { ..whole, speed: :half }
+  expect not is_real(slowed, ledge_skip) and not is_real(slowed, Trick { ..ledge_skip, rate: 30 })
 
   var partial = copy whole
   partial.roles[4] = :left_out

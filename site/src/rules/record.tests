@@ -1,5 +1,5 @@
 import ./helpers { ledge, played }
-import ./plan { real }
+import ./plan { Plan, real }
 import ./samples { ledge_skip }
 
 const clean = ledge([0, 30, 42, 60, 81])
@@ -18,6 +18,13 @@ test "an attempt with a wider window isn't counted, even if it would have landed
   if edit wider.roles[3] is :timed(link) { link.window.latest += 4 }
   log = [clean, played(wider, [0, 30, 42, 60, 81]), late_dash, played(wider, [0, 30, 42, 70, 91])]
   expect Record(ledge_skip, log).score() == Score { landed: 1, made: 2 }
+}
+
+test "a slowed attempt isn't counted, whether it landed or not" {
+  slowed = Plan { ..real(ledge_skip), speed: :half }
+  log = [played(slowed, [0, 60, 84, 120, 162]), late_dash, played(slowed, [0, 30, 42, 60, 81])]
+  expect log.map(attempt => attempt.is_landed()) == [true, false, false]
+  expect Record(ledge_skip, log).attempts == [late_dash]
 }
 
 test "attempts from before a window was edited aren't counted" {

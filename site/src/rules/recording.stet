@@ -1,6 +1,6 @@
 // Drafts a trick from one performance of it.
 import ./draft { Line }
-import ./frames { Micros, Rate, whole_frames }
+import ./frames { Micros, Rate, pace_at, whole_frames }
 import ./trick { Edge, Key, most_steps }
 
 // Each window reaches this many frames to either side of what was played.
@@ -19,7 +19,7 @@ pub fn lines_for(played: [Played], rate: Rate, with_releases: Bool) -> List<Line
 
     var line = Line { id: lines.size, button: input.button, edge: input.edge, reference }
     if reference is some(at) {
-      frame = whole_frames(input.at - kept[at].at, rate)
+      frame = whole_frames(input.at - kept[at].at, pace_at(rate, :full))
       (line.earliest, line.latest) = (max(frame - margin, 0), frame + margin)
     }
 

@@ -1,6 +1,6 @@
 // Sorts a stream of inputs into attempts. An attempt begins when its plan's first key is pressed.
 import ./attempt { Attempt }
-import ./frames { FrameWindow, Micros, Rate, to_micros, whole_frames }
+import ./frames { FrameWindow, Micros, Pace, to_micros, whole_frames }
 import ./keys { Input }
 import ./plan { Plan }
 import ./stage { is_released_by, press_for }
@@ -114,13 +114,13 @@ spec fn Run.has_time_for(self, at: Size, now: Int, wait: Micros) -> Bool {
     :left_out => false
     :untimed => now - @began <= 3_000_000
     :timed(link) => @attempt.times[link.reference] is some(from)
-      and is_by_end_of(link.window, now - @began - from - wait, @attempt.plan.rate)
+      and is_by_end_of(link.window, now - @began - from - wait, @attempt.plan.pace())
   }
 }
 
-// A window ends half a frame after its last frame. The unit here is a frame over 100 million.
-spec fn is_by_end_of(window: FrameWindow, elapsed: Int, rate: Rate) -> Bool {
-  elapsed * rate.units <= window.latest * 100_000_000 + 50_000_000
+// A window ends half a frame after its last frame. The unit here is a frame over 10 billion.
+spec fn is_by_end_of(window: FrameWindow, elapsed: Int, pace: Pace) -> Bool {
+  elapsed * pace.units <= window.latest * 10_000_000_000 + 5_000_000_000
 }
 
 spec fn Run.is_worth_waiting(self, now: Micros, wait: Micros) -> Bool {
@@ -164,9 +164,9 @@ fn Run.last_chance(self, cue: Cue, wait: Micros) -> Micros? {
     @has_time_for(cue.step, @began + last, wait)
   }
 
-  rate = @attempt.plan.rate
-  target = cue.target else return to_micros(cue.due, rate) + untimed_grace
-  (try @attempt.times[target.reference]) + to_micros(target.window.closes(), rate) + wait
+  pace = @attempt.plan.pace()
+  target = cue.target else return to_micros(cue.due, pace) + untimed_grace
+  (try @attempt.times[target.reference]) + to_micros(target.window.closes(), pace) + wait
 }
 
 fn Run.is_complete(self) -> Bool {
@@ -220,7 +220,7 @@ fn Run.is_late_in_chord(self, press: Input, at: Size) -> Bool {
     and @trick.steps[at].key.code == press.code
     and @trick.steps[at].edge == :press
     and @attempt.times[at] == press.at - @began
-    and whole_frames(press.at - @began, @attempt.plan.rate) > last_frame
+    and whole_frames(press.at - @began, @attempt.plan.pace()) > last_frame
 }
 
 fn Run.may_give_up(self, press: Input) -> Bool {

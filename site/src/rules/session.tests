@@ -1,4 +1,4 @@
-import ./frames { FrameWindow }
+import ./frames { FrameWindow, Rate, Speed }
 import ./helpers { a_then, after, micros, press, release }
 import ./keys { Keys }
 import ./plan { real }
@@ -249,17 +249,18 @@ fn make(
   attempts
 }
 
-test "following the cues lands the attempt, at each stage of a drill" (
+test "following the cues lands the attempt, at each speed and each stage of a drill" (
   extras: List<Extra>,
   rate: Rate,
+  speed: Speed,
   drilled: Wait,
   stage: Stage,
 ) {
   steps = steps_with(extras)
   if steps.size < 2 { return }
   trick = Trick { name: "", rate, steps }
-  asked = plan_for(trick, 1 + drilled % (steps.size - 1), stage)
-  moves = in_turn(trick, asked).map(cue => (steps[cue.step], to_micros(cue.due, rate)))
+  asked = Plan { ..plan_for(trick, 1 + drilled % (steps.size - 1), stage), speed }
+  moves = in_turn(trick, asked).map(cue => (steps[cue.step], to_micros(cue.due, asked.pace())))
   expect make(moves, trick, asked).map(attempt => attempt.is_landed()) == [true]
 }
 
@@ -272,6 +273,7 @@ type Delay = Int where 0 <= it <= 3_000_000
 test "a try counts once, though its second input is up to three seconds late" (
   extras: List<Extra>,
   rate: Rate,
+  speed: Speed,
   drilled: Wait,
   stage: Stage,
   delay: Delay,
@@ -279,13 +281,13 @@ test "a try counts once, though its second input is up to three seconds late" (
   steps = steps_with(extras)
   if steps.size < 2 { return }
   trick = Trick { name: "", rate, steps }
-  asked = plan_for(trick, 1 + drilled % (steps.size - 1), stage)
+  asked = Plan { ..plan_for(trick, 1 + drilled % (steps.size - 1), stage), speed }
   cues = in_turn(trick, asked)
   (first, second) = (steps[cues[0].step], steps[cues[1].step])
 
   // The first key has only half a second, since it then looks like a new try.
   is_first_key = second.key == first.key and second.edge == :press
-  at = to_micros(cues[1].due, rate) + if is_first_key { delay / 6 } else { delay }
+  at = to_micros(cues[1].due, asked.pace()) + if is_first_key { delay / 6 } else { delay }
   attempts = counted([(first, 0), (second, at)], trick, asked)
   expect attempts.map(attempt => attempt.times[cues[1].step]) == [at]
 }
@@ -333,4 +335,36 @@ test "a lone tap changes nothing about the chord that's played after it" (
     [(steps[1], start - lead)] + rest.map(cue => (steps[cue.step], start + to_micros(cue.due, 60)))
   expect counted(tap + clean, trick, asked)
     == counted(tap, trick, asked) + counted(clean, trick, asked)
+}
+
+// Presses each of these steps' keys this many microseconds in, and gives each attempt's times.
+fn times_at(speed: Speed, trick: Trick, presses: [(Int, Micros)]) -> List<List<Int?>> {
+  moves = presses.map(((step, at)) => (trick.steps[step], at))
+  counted(moves, trick, Plan { ..real(trick), speed })
+    .map(attempt => attempt.times.map(time => time.map(found => Int(found))))
+}
+
+// These windows close 12.5 frames after their references.
+test "the waits of three seconds and half a second stay in real time" {
+  (speed, closes) =
+    each((Speed.half, 416_666), (Speed.three_quarters, 277_777), (Speed.full, 208_333))
+  trick = a_then([press("B", after(0, 10, 12)), press("C", after(1, 10, 12))])
+  b = closes + 3_000_000
+  c = b + closes + 500_000
+  expect times_at(speed, trick, [(0, 0), (1, b), (2, c)]) == [[0, b, c]]
+  expect times_at(speed, trick, [(0, 0), (1, b), (2, c + 1)]) == [[0, b, none]]
+  expect times_at(speed, trick, [(0, 0), (1, b + 1)]) == []
+}
+
+test "a chord's 120 ms stay in real time" {
+  (speed, trick) = (each(Speed.all), a_then([press("B", after(0, 0, 1))]))
+  expect times_at(speed, trick, [(1, 0), (0, 120_000)]) == [[0, -120_000]]
+  expect times_at(speed, trick, [(1, 0), (0, 120_001)]) == []
+}
+
+test "a chord's second key is only given up if it's late at the attempt's speed" {
+  trick = a_then([press("B", after(0, 0, 5))])
+  presses = [(0, 0), (1, 150_000), (0, 160_000)]
+  expect times_at(:full, trick, presses) == [[0, -10_000]]
+  expect times_at(:half, trick, presses) == [[0, 150_000]]
 }

@@ -36,7 +36,7 @@ spec fn teaches_the_trick(cue: Cue, trick: Trick) -> Bool {
 }
 
 spec fn fine_time(attempt: Attempt, step: Size) -> Fine? {
-  to_fine(try attempt.times[step], attempt.plan.rate)
+  to_fine(try attempt.times[step], attempt.plan.pace())
 }
 
 // There's a cue for each step that the attempt's plan includes.
@@ -66,7 +66,7 @@ pub fn cues(trick: Trick, attempt: Attempt) -> List<Cue> {
     // A widened window may be lopsided, so its own middle isn't the place to aim.
     due = target.map(it => it.from + trick.window_of(step).middle())
       else max(ideal[step] - ideal[opener], 0)
-    landed = attempt.times[step].map(time => to_fine(time, attempt.plan.rate))
+    landed = attempt.times[step].map(time => to_fine(time, attempt.plan.pace()))
     found.push(Cue { step, due, target, landed })
   }
 
