@@ -2,7 +2,7 @@
 // when it's the true one is the rest of the trick joined back on.
 import json { Json }
 import ./attempt { Attempt }
-import ./plan { Plan }
+import ./plan { Plan, is_real }
 import ./stage { Slack, Stage, has_lead_in, most_slack, plan_for }
 import ./timing
 import ./trick { Trick }
@@ -110,9 +110,12 @@ fn easier(stage: Stage, with_lead_in: Bool, widest: Slack) -> Stage {
   }
 }
 
-// Takes account of an attempt, unless it was made at some other stage.
+// Takes account of an attempt, unless it was made at some other stage. A slowed one counts until
+// the last stage, which is the test of the real trick.
 pub fn Drill.count(edit self, attempt: Attempt, trick: Trick) {
-  spec counts = attempt.plan == old @plan(trick) and old @stage != :passed
+  spec counts = attempt.plan == Plan { ..old @plan(trick), speed: attempt.plan.speed }
+    and old @stage != :passed
+    and (old @stage != :whole or attempt.plan.speed == :full)
   spec advances = counts and attempt.is_landed() and old @hits == 2
   spec eases = counts and not attempt.is_landed() and old @misses == 4
 
@@ -158,7 +161,15 @@ pub fn Drill.count(edit self, attempt: Attempt, trick: Trick) {
   // A drill is only passed by landing the whole trick.
   claim if @stage == :passed and old @stage != :passed { old @stage == :whole and advances }
 
-  if attempt.plan != @plan(trick) or @stage == :passed { return }
+  // Each of the hits that pass it is at the real trick, whatever was slowed on the way there.
+  claim if @stage == :passed and old @stage != :passed or @stage == :whole and @hits > old @hits {
+    is_real(attempt.plan, trick) and attempt.is_landed()
+  }
+
+  claim if @stage == :whole and old @stage != :whole { @hits == 0 }
+
+  if Plan { ..attempt.plan, speed: :full } != @plan(trick) or @stage == :passed { return }
+  if @stage == :whole and attempt.plan.speed != :full { return }
   with_lead_in = has_lead_in(trick, @step)
   (hits, misses) = if attempt.is_landed() { (@hits + 1, 0) } else { (0, @misses + 1) }
   if hits == hits_to_advance {

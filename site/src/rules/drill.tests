@@ -1,12 +1,16 @@
+import ./frames { Speed }
 import ./helpers { ledge, played }
 import ./samples { ledge_skip }
 
 // Plays the air dash's drill. Each "o" is a perfect attempt, and each "x" has a very late dash.
+// "O" and "X" are the same at half speed.
 fn after(results: Str) -> Drill {
   var drill = Drill(3, [])
   for result in results.chars {
-    dash = if result == 'o' { 60 } else { 75 }
-    drill.count(played(drill.plan(ledge_skip), [0, 30, 42, dash, dash + 21]), ledge_skip)
+    dash = if result is 'o' | 'O' { 60 } else { 75 }
+    (speed, stretch) = if result is 'O' | 'X' { (Speed.half, 2) } else { (Speed.full, 1) }
+    frames = [0, 30, 42, dash, dash + 21].map(frame => some(stretch * frame))
+    drill.count(played(Plan { ..drill.plan(ledge_skip), speed }, frames), ledge_skip)
   }
 
   drill
@@ -28,6 +32,19 @@ test "five misses in a row go back a stage, but no further than the first" {
   expect after("xxxxx").stage == :alone(2)
   expect after("ooo".repeat(3) + "xxxxx").stage == :alone(0)
   expect after("ooo".repeat(4) + "xxxxx").stage == :lead_in
+}
+
+test "slowed attempts move a drill up and down, as far as its last stage" {
+  expect after("OoO").stage == :alone(1) and after("ooXo").stage == :alone(2)
+  expect after("OOOXXxXX").stage == :alone(2)
+  expect after("OOO".repeat(4)).stage == :whole
+}
+
+test "at the last stage, a slowed attempt is neither a hit nor a miss" {
+  climb = "OOO".repeat(4)
+  expect after(climb + "OOOXXXXX") == after(climb)
+  expect after(climb + "OOo").stage == :whole and after(climb + "ooO").stage == :whole
+  expect after(climb + "ooXo").stage == :passed
 }
 
 test "an attempt that was made at another stage isn't counted" {

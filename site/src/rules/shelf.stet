@@ -2,6 +2,7 @@
 import json { Json }
 import ./attempt { Attempt }
 import ./drill { Drill }
+import ./frames { Speed }
 import ./plan { Plan, is_real, real }
 import ./samples
 import ./stage { can_be_played, plan_for }
@@ -27,6 +28,8 @@ pub data Entry {
   input_ids: List<Int> = [],
   // The first input that each position had, which is recorded as an edit replaces the trick.
   first_lineup: Lineup = [],
+  // It's kept beside the trick and not in it, so that a shared link doesn't carry it.
+  speed: Speed = :full,
 }
   where (drilling?.drill.step else 0) < trick.steps.size
     and (input_ids.is_empty() or input_ids.size == trick.steps.size)
@@ -60,9 +63,11 @@ pub fn Shelf.change(edit self, id: Str, make_change: fn(edit Entry)) {
 
 // What the next attempt asks for.
 pub fn Entry.plan(self) -> Plan {
+  spec unslowed = Plan { ..result, speed: :full }
+  claim result.speed == @speed
   claim match @drilling {
-    none => is_real(result, @trick)
-    some(drilling) => result == plan_for(@trick, drilling.drill.step, drilling.drill.stage)
+    none => is_real(unslowed, @trick)
+    some(drilling) => unslowed == plan_for(@trick, drilling.drill.step, drilling.drill.stage)
   }
 
   claim result.rate == @trick.rate and can_be_played(result, @trick)
@@ -75,14 +80,20 @@ pub fn Entry.plan(self) -> Plan {
     not is_real(result, @trick)
   }
 
-  // With the whole trick joined back on, or the drill over, it always does.
-  claim if @drilling?.drill.stage is some(:whole | :passed) { is_real(result, @trick) }
+  // Nor does one that's slowed.
+  claim if @speed != :full { not is_real(result, @trick) }
 
-  @drilling.map(it => it.drill.plan(@trick)) else real(@trick)
+  // At full speed it always does, with no drill or with the whole trick joined back on.
+  claim if @speed == :full and @drilling?.drill.stage is none | some(:whole | :passed) {
+    is_real(result, @trick)
+  }
+
+  asked = @drilling.map(it => it.drill.plan(@trick)) else real(@trick)
+  Plan { ..asked, speed: @speed }
 }
 
 pub fn Entry.count(edit self, attempt: Attempt) {
-  claim @id == old @id and @trick == old @trick
+  claim @id == old @id and @trick == old @trick and @speed == old @speed
   claim match old @drilling {
     none => @drilling is none
     some(before) => @drilling is some(after)
@@ -142,10 +153,11 @@ spec fn are_one_trick(a: Entry, b: Entry) -> Bool {
 // The drill is kept only if the inputs, their order and their timings are the same.
 pub fn Entry.edited(self, trick: Trick, input_ids: [Int]) -> Entry {
   claim result.id == @id and result.trick == trick and result.input_ids == input_ids
+  claim result.speed == @speed
   claim result.drilling == if are_one_trick(self, result) { @drilling } else { none }
 
   first_lineup = @first_lineup + @lineup()[min(@first_lineup.size, @trick.steps.size)..].list()
-  after = Entry { id: @id, trick, drilling: none, input_ids, first_lineup }
+  after = Entry { id: @id, trick, drilling: none, input_ids, first_lineup, speed: @speed }
   is_same = is_real(real(@trick), trick) and after.has_inputs(@lineup())
   if is_same { Entry { ..after, drilling: @drilling } } else { after }
 }
@@ -154,7 +166,7 @@ pub fn Entry.edited(self, trick: Trick, input_ids: [Int]) -> Entry {
 pub fn Shelf.put(edit self, id: Str, trick: Trick, input_ids: [Int]) {
   claim @open_entry() == match (old @entries).first_where(entry => entry.id == id) {
     some(before) => before.edited(trick, input_ids)
-    none => Entry { id, trick, input_ids }
+    none => Entry { id, trick, input_ids, speed: :full }
   }
 
   // The other tricks and their drills are left alone.
@@ -167,6 +179,19 @@ pub fn Shelf.put(edit self, id: Str, trick: Trick, input_ids: [Int]) {
   at = @entries.find_where(entry => entry.id == id)
     else return @entries.push(Entry { id, trick, input_ids })
   @entries[at] = @entries[at].edited(trick, input_ids)
+}
+
+// Does nothing if the trick has gone.
+pub fn Shelf.set_speed(edit self, id: Str, speed: Speed) {
+  spec chosen = (old @entries).find_where(entry => entry.id == id)
+
+  // No trick, drill or input changes, and no other trick's speed.
+  claim @open_id == old @open_id and @entries.size == old @entries.size
+  claim every at, entry in old @entries {
+    @entries[at] == if at == chosen { Entry { ..entry, speed } } else { entry }
+  }
+
+  @change(id, entry => entry.speed = speed)
 }
 
 // The last trick can't be removed.

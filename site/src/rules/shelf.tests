@@ -32,3 +32,13 @@ test "an attempt with no lineup goes by the first input that each position had" 
   expect restored.edited(four, [0, 1, 2, 3]).has_inputs(none)
   expect not restored.edited(ledge_skip, [0, 1, 2, 3, 5]).has_inputs(none)
 }
+
+test "a speed is one trick's own, and outlasts an edit that makes it a different trick" {
+  var shelf = copy starter
+  shelf.set_speed("gone", :half)
+  expect shelf == starter
+  shelf.set_speed("ledge-skip", :half)
+  shelf.put("ledge-skip", Trick { ..ledge_skip, rate: 30 }, [])
+  shelf.put("new", ledge_skip, [])
+  expect shelf.entries.map(entry => entry.plan().speed) == [:half, :full, :full, :full]
+}
