@@ -63,7 +63,7 @@ fn schedule_ticks(from: Micros, to: Micros) {
   }
 }
 
-// A real attempt takes over at once, as does a change of trick or stage.
+// A real attempt takes over at once, as does a change of trick, stage or speed.
 task give_way {
   restart on practice.is_running, practice.asked, library.entry.id
 

@@ -2,6 +2,7 @@
 import page
 import storage
 import ./rules/attempt { Attempt }
+import ./rules/frames { Speed }
 import ./rules/shelf { Drilling }
 import ./rules/trick { Trick }
 
@@ -18,6 +19,11 @@ pub fn open(id: Str) { @saved.change(it => it.open_id = id) }
 pub fn put(id: Text?, described: Trick, input_ids: [Int] = []) {
   chosen_id = id else page.uuid()
   @saved.change(it => it.put(chosen_id, described, input_ids))
+}
+
+pub fn set_speed(speed: Speed) {
+  id = @entry.id
+  @saved.change(it => it.set_speed(id, speed))
 }
 
 pub fn start_drill(drilling: Drilling) { set_drilling(drilling) }

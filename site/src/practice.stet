@@ -2,7 +2,7 @@
 import ./history
 import ./library
 import ./rules/attempt { Attempt }
-import ./rules/frames { Fine, Micros, from_milliseconds, to_fine }
+import ./rules/frames { Fine, Micros, Speed, from_milliseconds, to_fine }
 import ./rules/keys { Input, Keys }
 import ./rules/session { Session, blank, is_false_start }
 import ./rules/stage { Stage }
@@ -79,6 +79,12 @@ pub fn interrupt() {
   @held = Keys()
 }
 
+pub fn change_speed(speed: Speed) {
+  if speed == library.entry.speed { return }
+  interrupt()
+  library.set_speed(speed)
+}
+
 // Another tab can change the trick too, so this watches for it.
 task start_afresh {
   restart on library.entry.id, library.trick, library.entry.lineup(), library.entry.drilling?.began
@@ -93,6 +99,9 @@ task follow_attempt {
   loop {
     frame_time = await Window.next_frame()
     @now = max(@now, from_milliseconds(frame_time))
+
+    // Another tab can change the speed.
+    if @current.run is some(run) and run.attempt.plan.speed != @asked.speed { interrupt() }
     if @current.time_out(@now) is some(attempt) { finish(attempt) }
   }
 }

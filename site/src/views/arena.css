@@ -35,6 +35,7 @@ header { display: block }
 footer { display: flex; flex-wrap: wrap; align-items: center; justify-content: space-between; gap: .75rem }
 
 footer .row { gap: 1rem }
+.speed { display: flex; align-items: center; gap: .5rem }
 .show { min-width: 7rem }
 
 .pads { display: flex; flex-wrap: wrap; gap: .5rem }

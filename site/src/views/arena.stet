@@ -4,6 +4,7 @@ import ../demo
 import ../library
 import ../practice
 import ../rules/attempt { Attempt }
+import ../rules/frames { Speed }
 import ../rules/plan { is_real }
 import ../rules/stage { Stage }
 import ../rules/trick { Key, Trick }
@@ -36,6 +37,7 @@ pub view Arena() {
           />
           "Sound"
         </label>
+        <SpeedControl/>
         <button class="show" disabled={practice.is_running} on.click={demo.toggle()}>
           if demo.is_playing {
             <Icon name={icons.square}/>"Stop"
@@ -50,6 +52,20 @@ pub view Arena() {
 
 // Takes the focus from whichever control has it, which might also act on the trick's keys.
 pub fn focus() { Window.focus("arena") }
+
+// These are buttons, since radio buttons or a select would act on a trick's arrow keys.
+view SpeedControl() {
+  <div class="speed" role="group" aria-labelledby="speed-label">
+    <span id="speed-label">"Speed"</span>
+    <div class="segmented">
+      for speed in Speed.all {
+        <button aria-pressed={speed == library.entry.speed} on.click={practice.change_speed(speed)}>
+          "{speed.percent}%"
+        </button>
+      }
+    </div>
+  </div>
+}
 
 data News { text: Text, tone: Literal = "plain-news" }
 

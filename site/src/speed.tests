@@ -1,0 +1,162 @@
+// Slowing a trick down. Unless a test says otherwise, the trick is A, then B 20–24 frames after A,
+// and then C 10–12 after B.
+import test_tabs { BrowserTab, css, open_tab, wait }
+import ./drilling { abc }
+import ./playing { Silence, choose, headline, open_with, percent, play, results, scores }
+import ./rules/helpers { a_then, after, press }
+import ./rules/trick { Trick }
+import ./speaker { Speaker }
+
+with test_tabs, Speaker = Silence {}
+
+fn open_at(chosen: Str, trick: Trick = abc) -> BrowserTab {
+  tab = open_with(trick)
+  tab.click(chosen)
+  tab
+}
+
+fn speed(tab: BrowserTab) -> Text { tab.texts(css(".speed [aria-pressed=true]")).join(" ") }
+
+// Taps the first of these keys, and each of the others that many milliseconds after the one before.
+fn tap(tab: BrowserTab, keys: Str, gaps: [Int]) {
+  for at, key in keys.words().list() {
+    if at > 0 { wait(Duration.from_ms(gaps[at - 1])) }
+    tab.press(key)
+  }
+}
+
+fn verdicts(tab: BrowserTab, b: Int, c: Int) -> List<Text> {
+  tap(tab, "a b c", [b, c])
+  results(tab)[1..].list()
+}
+
+test "at 50%, each frame lasts twice as long" {
+  tab = open_at("50%")
+  expect results(tab) == ["start", "20–24 f", "10–12 f"]
+  expect verdicts(tab, 733, 367) == ["hit", "hit"] and headline(tab) == "Hit!"
+  expect verdicts(tab, 367, 367) == ["9 early", "hit"]
+  expect [649, 651, 816, 818].map(b => verdicts(tab, b, 367)[0])
+    == ["1 early", "hit", "hit", "1 late"]
+}
+
+test "at 75%, each frame lasts a third longer" {
+  tab = open_at("75%")
+  expect verdicts(tab, 489, 311) == ["hit", "2 late"]
+  tab.click("100%")
+  expect verdicts(tab, 489, 311) == ["5 late", "7 late"]
+}
+
+test "the slowest rate can be slowed" {
+  tab = open_at("50%", trick: Trick { ..a_then([press("B", after(0, 3, 3))]), rate: 10 })
+  tap(tab, "a b", [600])
+  expect results(tab) == ["start", "hit"]
+  tap(tab, "a b", [400])
+  expect results(tab) == ["start", "1 early"]
+}
+
+test "a slowed input is still waited for half a second" {
+  tab = open_at("50%")
+  expect verdicts(tab, 733, 900) == ["hit", "15 late"]
+  tap(tab, "a b", [733])
+  wait(1s)
+  expect headline(tab) == "C never came"
+}
+
+test "Show me ticks each input when it's due at that speed" {
+  (chosen, gaps) = each(("50%", [733, 367]), ("75%", [489, 244]), ("100%", [367, 183]))
+  tab = open_at(chosen)
+  tab.set_frame_rate(50)
+  tab.click("Show me")
+  expect results(tab) == ["start", "20–24 f", "10–12 f"]
+
+  // A tick is handed over as the screen is drawn, with the time that's left until it's due.
+  var ticks = List<F64>()
+  for now in 0..1800 by 20 {
+    wait(20ms)
+    for call in Speaker.play.calls[ticks.size..] {
+      ticks.push(F64(now) + 1000.0 * call.args.note.delay)
+    }
+  }
+
+  expect ticks.size == 3 and results(tab) == ["start", "hit", "hit"]
+  for at, gap in gaps { expect (ticks[at + 1] - ticks[at]).is_near(F64(gap), 1.0) }
+}
+
+test "the line is in the middle of a slowed window when its input is due" {
+  tab = open_at("50%")
+  gate = ".cue:nth-child(2) .gate"
+  middle = percent(tab, gate, "left") + percent(tab, gate, "width") / 2.0
+
+  // One frame of the screen is half of the trick's, which is 1.2% of the track.
+  tab.click("Show me")
+  wait(600ms + 733ms + 16ms)
+  expect percent(tab, ".playhead", "left").is_near(middle, 1.3)
+  tab.press("a")
+  wait(733ms)
+  expect percent(tab, ".playhead", "left").is_near(middle, 1.3)
+  tab.press("b")
+  expect percent(tab, ".cue:nth-child(2) .mark", "left").is_near(middle, 0.1)
+}
+
+test "changing the speed drops an attempt, here or in another tab" {
+  tab = open_at("50%")
+  chooser = if each(false, true) { open_tab("/") } else { tab }
+  tap(tab, "a b", [733])
+  chooser.click("50%")
+  wait(100ms)
+  expect headline(tab) == "Go!"
+  chooser.click("100%")
+  wait(2s)
+  expect headline(tab) == "Interrupted, not counted" and scores(tab)[1] == "All time – 0 of 0"
+  expect not tab.has_text(css(".uncounted"), "leaves out")
+}
+
+test "changing the speed stops Show me" {
+  tab = open_with(abc)
+  tab.click("Show me")
+  wait(700ms)
+  expect headline(tab) == "Watch and listen"
+  tab.click("75%")
+  expect headline(tab) == "Ready when you are"
+  wait(2s)
+  expect Speaker.play.calls.size == 1
+}
+
+test "each trick keeps its own speed through a reload and an edit, and a link doesn't carry it" {
+  tab = open_tab("/")
+  expect speed(tab) == "100%"
+  tab.click("75%")
+  tab.press("right")
+  expect headline(tab) == "Go!" and speed(tab) == "75%"
+  choose(tab, "Slide cancel")
+  expect speed(tab) == "100%"
+  choose(tab, "Ledge skip")
+  tab.reload()
+  expect speed(tab) == "75%"
+  tab.click("Edit")
+  expect tab.value("Frames a second") == "60.00"
+  tab.type("Last frame for input 4", "30")
+  tab.click("Save")
+  expect speed(tab) == "75%"
+
+  tab.click("More")
+  tab.click("Copy a link to this trick")
+  (_, fragment) = (tab.copied() else "").cut('#')
+  theirs = open_tab("/#{fragment else ""}", browser: "friend")
+  theirs.click("Add it")
+  expect results(theirs)[3] == "29–30 f" and speed(theirs) == "100%"
+}
+
+test "Tab and Enter choose a speed, and the trick's keys don't, wherever the focus is" {
+  (trick, key) = each(("Ledge skip", "right"), ("Slide cancel", "down"), ("Triple hop", "space"))
+  tab = open_tab("/")
+  choose(tab, trick)
+  tab.focus("Sound")
+  tab.press("tab")
+  tab.press("enter")
+  tab.press(key)
+  expect headline(tab) == "Go!" and speed(tab) == "50%"
+  tab.press("tab")
+  tab.press(key)
+  expect tab.is_focused("75%") and headline(tab) == "Go!" and speed(tab) == "50%"
+}
