@@ -37,6 +37,7 @@ live for_this_trick = logged_for(library.entry.id)
 pub live all_time = record_from(library.entry, @for_this_trick)
 pub live recent = @all_time.latest(recent_count)
 pub live uncounted = @for_this_trick.size - @all_time.attempts.size
+pub live has_slowed = @for_this_trick.any(logged => logged.attempt.plan.speed != :full)
 
 live made_at = moments_from(library.entry, @for_this_trick)
 live drills = drills_of(library.entry)

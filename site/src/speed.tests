@@ -1,7 +1,9 @@
 // Slowing a trick down. Unless a test says otherwise, the trick is A, then B 20–24 frames after A,
 // and then C 10–12 after B.
 import test_tabs { BrowserTab, css, open_tab, wait }
-import ./drilling { abc }
+import ./drilling {
+  abc, c_late, clean, drill_results, figures, finding, leave_drill, open_abc, pass_drill, whole,
+}
 import ./playing { Silence, choose, headline, open_with, percent, play, results, scores }
 import ./rules/helpers { a_then, after, press }
 import ./rules/trick { Trick }
@@ -151,7 +153,7 @@ test "Tab and Enter choose a speed, and the trick's keys don't, wherever the foc
   (trick, key) = each(("Ledge skip", "right"), ("Slide cancel", "down"), ("Triple hop", "space"))
   tab = open_tab("/")
   choose(tab, trick)
-  tab.focus("Sound")
+  tab.focus("Show me")
   tab.press("tab")
   tab.press("enter")
   tab.press(key)
@@ -159,4 +161,102 @@ test "Tab and Enter choose a speed, and the trick's keys don't, wherever the foc
   tab.press("tab")
   tab.press(key)
   expect tab.is_focused("75%") and headline(tab) == "Go!" and speed(tab) == "50%"
+}
+
+fn notice(tab: BrowserTab) -> List<Text> { tab.texts(css(".slowed")) }
+
+test "below 100%, the speed is above the cues, and the control fits a phone and moves nothing" {
+  set_time_limit(120s)
+  tab = open_tab("/")
+  for width in [320, 700, 1280] {
+    tab.resize(width, 800)
+    (track, control) = (tab.bounding_box(css("#arena .track")), tab.bounding_box(css(".speed")))
+    expect notice(tab) == []
+    tab.click("75%")
+    expect notice(tab) == ["75% speed · not in your rates"]
+    shown = tab.bounding_box(css(".slowed"))
+    expect shown.y >= 0.0 and shown.y + shown.height <= track.y
+    expect tab.bounding_box(css("#arena .track")) == track
+    expect tab.bounding_box(css(".speed")) == control
+    expect not tab.overflows_horizontally(css("html"))
+      and not tab.overflows_horizontally(css("#arena"))
+    tab.click("100%")
+  }
+}
+
+test "slowed attempts are in no rate, streak or figure, even once the trick has half the frame rate" {
+  set_time_limit(120s)
+  tab = open_abc()
+  c_late(tab, 4)
+  clean(tab, 1)
+  tab.click("50%")
+  whole(tab, 3, 44, 22)
+  whole(tab, 6, 22, 22)
+  for chosen in ["50%", "100%"] {
+    tab.click(chosen)
+    expect scores(tab) == ["Last 30 20% 1 of 5", "All time 20% 1 of 5", "Best streak 1 in a row"]
+    expect figures(tab) == ["none ±0.0 0 of 5", "3.0 late ±0.0 4 of 5"] and finding(tab)[0] == "C"
+    wait(1s)
+    tab.reload()
+  }
+
+  expect tab.texts(css(".uncounted")) == [
+    "Only attempts at the whole trick with its true windows count, and only at 100% speed. That leaves out 9.",
+  ]
+  tab.click("Edit")
+  tab.type("Frames a second", "30")
+  tab.click("Save")
+  expect scores(tab)[1] == "All time – 0 of 0"
+}
+
+fn stage(tab: BrowserTab) -> Text {
+  "{tab.texts(css(".mode")).join("")}, {tab.name_of(css(".mode .pips"))}"
+}
+
+test "a drill stays at its stage, and its widened window is slowed too" {
+  tab = open_with(abc)
+  tab.click("Drill C")
+  tap(tab, "b c", [183])
+  tab.click("50%")
+  expect stage(tab) == "2 frames of slack, 1 of 3 in a row" and results(tab) == ["start", "8–14 f"]
+  tap(tab, "b c", [467])
+  expect results(tab) == ["start", "hit"] and stage(tab) == "2 frames of slack, 2 of 3 in a row"
+  tap(tab, "b c", [500])
+  expect results(tab) == ["start", "1 late"] and stage(tab) == "2 frames of slack, 0 of 3 in a row"
+  expect (tab.count(css(".try.hit")), tab.count(css(".try.late"))) == (2, 1)
+}
+
+test "a drill is climbed at 50%, but only passed at 100%" {
+  set_time_limit(120s)
+  tab = open_abc()
+  c_late(tab, 5)
+  tab.click("50%")
+  tab.click("Drill C")
+  for _ in 0..9 { tap(tab, "b c", [367]) }
+  whole(tab, 3, 44, 22)
+  expect stage(tab) == "Whole trick, 0 of 3 in a row" and drill_results(tab) == []
+  expect notice(tab) == ["50% speed · this stage only counts at 100%"]
+  expect tab.has_text(css(".drill"), "The last stage only counts at 100% speed.")
+  tab.click("100%")
+  expect not tab.has_text(css(".drill"), "The last stage only counts at 100% speed.")
+  clean(tab, 3)
+  expect headline(tab) == "Drill passed!" and scores(tab)[1] == "All time 37% 3 of 8"
+  expect drill_results(tab)[0][..2]
+    == ["C Mar 1, 2027 · took 15 attempts", "5 of 5 failed 3.0 late, ±0.0"]
+}
+
+test "a retest waits while the trick is slowed, and loses nothing" {
+  set_time_limit(120s)
+  tab = open_abc()
+  c_late(tab, 5)
+  pass_drill(tab, "C")
+  leave_drill(tab)
+  clean(tab, 2)
+  before = (drill_results(tab), figures(tab))
+  tab.click("50%")
+  whole(tab, 2, 44, 22)
+  expect (drill_results(tab), figures(tab)) == before
+  tab.click("100%")
+  clean(tab, 1)
+  expect tab.texts(css(".retests li")) == ["C Retest: 3 of 20"]
 }

@@ -1,4 +1,20 @@
-.arena { outline: none }
+.arena { position: relative; outline: none }
+.arena:has(.slowed) { border-color: var(--window) }
+
+/* This sits on the panel's edge, so that nothing moves when the speed is changed. */
+.slowed {
+  position: absolute;
+  top: 0;
+  left: 50%;
+  margin: 0;
+  padding: .1rem .8rem;
+  border-radius: 1rem;
+  background: var(--window);
+  color: black;
+  font-size: .9rem;
+  white-space: nowrap;
+  translate: -50% -50%;
+}
 
 header { display: block }
 

@@ -16,6 +16,7 @@ import ./track { Track }
 // Enter works the switch for sound too, since a trick may have taken Space.
 pub view Arena() {
   <section id="arena" class="panel arena" aria-label="Practice" tabindex="-1">
+    if library.entry.speed != :full { <Slowed/> }
     <Headline/>
     if demo.is_playing {
       <Track trick={library.trick} attempt={demo.shown} playhead={demo.playhead}/>
@@ -37,7 +38,6 @@ pub view Arena() {
           />
           "Sound"
         </label>
-        <SpeedControl/>
         <button class="show" disabled={practice.is_running} on.click={demo.toggle()}>
           if demo.is_playing {
             <Icon name={icons.square}/>"Stop"
@@ -45,6 +45,7 @@ pub view Arena() {
             <Icon name={icons.play}/>"Show me"
           }
         </button>
+        <SpeedControl/>
       </div>
     </footer>
   </section>
@@ -52,6 +53,17 @@ pub view Arena() {
 
 // Takes the focus from whichever control has it, which might also act on the trick's keys.
 pub fn focus() { Window.focus("arena") }
+
+view Slowed() {
+  <p class="slowed">
+    <b>"{library.entry.speed.percent}% speed"</b>
+    if library.drill?.stage == :whole {
+      " · this stage only counts at 100%"
+    } else {
+      " · not in your rates"
+    }
+  </p>
+}
 
 // These are buttons, since radio buttons or a select would act on a trick's arrow keys.
 view SpeedControl() {

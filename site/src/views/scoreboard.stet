@@ -20,7 +20,8 @@ pub view Scoreboard() {
     </dl>
     if history.all_time.attempts.size > attempts_per_bar { <Progress/> }
     <p class="note uncounted">
-      "Only attempts at the whole trick with its true windows count."
+      "Only attempts at the whole trick with its true windows count"
+      if history.has_slowed { ", and only at 100% speed." } else { "." }
       if history.uncounted > 0 { " That leaves out {history.uncounted.with_commas()}." }
     </p>
   </section>
