@@ -25,7 +25,8 @@ pub live shown: Attempt = @current.run?.attempt else match @outcome {
   else => blank(@asked)
 }
 
-pub live playhead: Fine? = @current.run.map(run => to_fine(@now - run.began, run.attempt.plan.pace()))
+pub live playhead: Fine? =
+  @current.run.map(run => to_fine(@now - run.began, run.attempt.plan.pace()))
 
 // Inputs are timed by their events' own stamps, so a slow redraw doesn't make one late.
 pub fn key_down(code: Str, time_stamp: F64, is_repeat: Bool = false) {

@@ -50,7 +50,7 @@ pub fn is_real(plan: Plan, trick: Trick) -> Bool {
 }
 
 pub fn Plan.pace(self) -> Pace {
-  claim result == pace_at(@rate, @speed)
+  claim result.units == @rate.units * @speed.percent
 
   pace_at(@rate, @speed)
 }

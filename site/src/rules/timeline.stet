@@ -1,7 +1,7 @@
 // Works out when each step of an attempt is due. The cues are drawn from this, and since they move
 // with the inputs that they're timed from, they always show what will be judged.
 import ./attempt { Attempt }
-import ./frames { Fine, FrameWindow, to_fine }
+import ./frames { Fine, FrameWindow, to_fine, to_micros }
 import ./plan { real }
 import ./trick { Trick, last_use_of_key }
 
@@ -71,6 +71,43 @@ pub fn cues(trick: Trick, attempt: Attempt) -> List<Cue> {
   }
 
   found
+}
+
+// At any speed, the cues and the verdicts agree. An input is a hit if it's made when the line is
+// inside its box, and isn't if the line is outside. They're drawn to a thousandth of a frame.
+pub proof fn the_line_agrees_with_the_verdict(
+  trick: Trick,
+  before: Attempt,
+  after: Attempt,
+  cue: Cue,
+) {
+  require cues(trick, before).has(cue) and after.plan == before.plan
+
+  claim if cue.target is some(target)
+      and before.times[target.reference] is some(began)
+      and after.times[target.reference] == began
+      and after.times[cue.step] is some(made) {
+    line = to_fine(made, before.plan.pace()) - target.from
+    is_hit = after.verdict(cue.step) == :hit
+    (if target.window.opens() < line < target.window.closes() { is_hit })
+      and (if line < target.window.opens() or line > target.window.closes() { not is_hit })
+  }
+}
+
+// An input that's made when its cue is due is a hit at any speed, in the true window or a widened
+// one. Its reference has either landed, or is made on its own cue too, as it is by "Show me".
+pub proof fn an_input_on_its_cue_is_a_hit(trick: Trick, before: Attempt, after: Attempt, cue: Cue) {
+  require cues(trick, before).has(cue) and after.plan == before.plan
+
+  claim if cue.target is some(target)
+      and trick.steps[cue.step].link is some(link)
+      and target.window.earliest <= link.window.earliest
+      and link.window.latest <= target.window.latest
+      and after.times[target.reference] is some(began)
+      and began == (before.times[target.reference] else to_micros(target.from, before.plan.pace()))
+      and after.times[cue.step] == to_micros(cue.due, before.plan.pace()) {
+    after.verdict(cue.step) == :hit
+  }
 }
 
 fn cue_for(among: [Cue], step: Size) -> Cue {
