@@ -368,3 +368,12 @@ test "a chord's second key is only given up if it's late at the attempt's speed"
   expect times_at(:full, trick, presses) == [[0, -10_000]]
   expect times_at(:half, trick, presses) == [[0, 150_000]]
 }
+
+test "the longest trick can be landed at half speed, with one frame for each input" {
+  rate: Rate = each(10, 59.94, 240)
+  steps = List.filled_by(most_steps - 1, before => press("B", after(before, 3600, 3600)))
+  trick = Trick { ..a_then(steps), rate }
+  asked = Plan { ..real(trick), speed: :half }
+  moves = List.filled_by(most_steps, at => (trick.steps[at], at * 720_000_000_000 / rate.units))
+  expect make(moves, trick, asked).map(attempt => attempt.is_landed()) == [true]
+}
