@@ -170,6 +170,8 @@ fn Run.last_chance(self, cue: Cue, wait: Micros) -> Micros? {
 }
 
 fn Run.is_complete(self) -> Bool {
+  claim result == not any at in 0..@attempt.times.size { is_to_come(@attempt, at) }
+
   every step in 0..@trick.steps.size { not @awaits(step) }
 }
 
