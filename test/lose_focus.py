@@ -3,17 +3,10 @@
 
 A page test can't take the focus from the window, so this plays the built site in Chromium.
 """
-import functools
-import http.server
-import itertools
 import json
-import os
-import shutil
-import signal
-import subprocess
 import sys
-import tempfile
-import threading
+
+import chromium
 
 
 def press(letter, reference=None, earliest=None, latest=None):
@@ -73,69 +66,12 @@ EXPECTED = {
 }
 
 
-class Chromium:
-    """One tab, which is worked through the DevTools protocol on file descriptors 3 and 4."""
-
-    def __init__(self, profile):
-        names = [os.environ.get("CHROME_PATH"), os.environ.get("CHROME")]
-        names += ["chromium", "chromium-browser", "google-chrome", "chrome-headless-shell"]
-        program = next((name for name in names if name and shutil.which(name)), None)
-        if program is None:
-            sys.exit("Chromium wasn't found. Put it on PATH, or set CHROME_PATH.")
-        flags = ["--headless", "--no-sandbox", "--disable-background-networking"]
-        flags += ["--remote-debugging-pipe", "--user-data-dir=" + profile]
-        self.process = subprocess.Popen(
-            ["sh", "-c", 'exec "$@" 3<&0 4>&1 >/dev/null 2>&1', "sh", program, *flags],
-            stdin=subprocess.PIPE,
-            stdout=subprocess.PIPE,
-        )
-        self.ids = itertools.count(1)
-        self.tab = {}
-        target = self.call("Target.createTarget", url="about:blank")
-        self.tab = self.call("Target.attachToTarget", flatten=True, **target)
-        self.call("Page.enable")
-
-    def call(self, method, **params):
-        request = {"id": next(self.ids), "method": method, "params": params, **self.tab}
-        self.process.stdin.write(json.dumps(request).encode() + b"\0")
-        self.process.stdin.flush()
-        while (reply := self.receive()).get("id") != request["id"]:
-            pass
-        if "error" in reply or "exceptionDetails" in reply["result"]:
-            sys.exit(f"{method} failed: {reply}")
-        return reply["result"]
-
-    def receive(self):
-        message = bytearray()
-        while (byte := self.process.stdout.read(1)) != b"\0":
-            message += byte or sys.exit("Chromium has quit.")
-        return json.loads(message)
-
-    def run(self, script):
-        options = {"awaitPromise": True, "returnByValue": True}
-        return self.call("Runtime.evaluate", expression=script, **options)["result"].get("value")
-
-    def close(self):
-        self.process.terminate()
-        self.process.wait()
-
-
 def main():
-    signal.signal(signal.SIGALRM, lambda *_: sys.exit("The page took too long."))
-    signal.alarm(120)
-    files = functools.partial(http.server.SimpleHTTPRequestHandler, directory=os.environ["SITE"])
-    server = http.server.ThreadingHTTPServer(("127.0.0.1", 0), files)
-    threading.Thread(target=server.serve_forever, daemon=True).start()
-    with tempfile.TemporaryDirectory(ignore_cleanup_errors=True) as profile:
-        browser = Chromium(profile)
-        try:
-            store = f"localStorage.setItem('shelf', {json.dumps(json.dumps(SHELF))})"
-            browser.call("Page.addScriptToEvaluateOnNewDocument", source=store)
-            browser.call("Page.navigate", url=f"http://127.0.0.1:{server.server_port}/")
-            browser.call("Page.bringToFront")
-            found = browser.run(PLAY)
-        finally:
-            browser.close()
+    with chromium.blank_tab(time_limit=120) as browser:
+        store = f"localStorage.setItem('shelf', {json.dumps(json.dumps(SHELF))})"
+        browser.call("Page.addScriptToEvaluateOnNewDocument", source=store)
+        browser.load()
+        found = browser.run(PLAY)
 
     if found != EXPECTED:
         sys.exit(f"expected {EXPECTED}\n   found {found}")
