@@ -1,9 +1,10 @@
+import browser
 import widgets/dialog
 import widgets/toasts
 import widgets/tooltips
 import ./controller { BrowserController, Controller, Touch }
 import ./history
-import ./keyboard
+import ./keyboard { BrowserKeyClock, KeyClock }
 import ./library
 import ./practice
 import ./rules/session { Session, is_false_start }
@@ -20,6 +21,7 @@ import ./views/toolbar { Toolbar }
 
 with Speaker = BrowserSpeaker {}
 with Controller = BrowserController {}
+with KeyClock = BrowserKeyClock {}
 
 // Nothing is erased without asking.
 claim before history.erase(_) { dialog.confirm returned true }
@@ -42,24 +44,31 @@ claim before history.add(kept) {
 
 fn is_for_trick(code: Str) -> Bool { library.trick.has_key(code) and not practice.is_covered() }
 
-fn key_down(event: KeyEvent) {
+fn key_down(event: KeyboardEvent) {
   // A Mac doesn't report the keys that come up while Command is down.
   if event.key == "Meta" { practice.interrupt() }
   if not is_for_trick(event.code) { return }
-  if event.in_text_field or keyboard.key_of(event) is none {
+  if event.in_text_field or keyboard.is_left_to_browser(event) {
     // This press is left to the browser, and mustn't be blamed for never coming.
     if not event.repeat { practice.interrupt() }
     return
   }
 
   event.prevent_default()
-  practice.key_down(event.code, event.time_stamp, is_repeat: event.repeat)
+  practice.key_down(event.code, KeyClock.time_of(event.time_stamp), is_repeat: event.repeat)
 }
 
-fn key_up(event: KeyEvent) {
+fn key_up(event: KeyboardEvent) {
   // Letting go of Space would otherwise click whichever button has the focus.
   if practice.held.is_held(event.code) { event.prevent_default() }
-  practice.key_up(event.code, event.time_stamp)
+  practice.key_up(event.code, KeyClock.time_of(event.time_stamp))
+}
+
+// These are heard at the window. While nothing has the focus, a handler in the markup would only
+// get a copy of each event, which is stamped with the time of the copying.
+fn hear_keys() {
+  window.on_keydown(event => key_down(event))
+  window.on_keyup(event => key_up(event))
 }
 
 fn button_down(touch: Touch) {
@@ -67,7 +76,7 @@ fn button_down(touch: Touch) {
 }
 
 view Page() {
-  <div class="app dark" on.keydown={key_down(event)} on.keyup={key_up(event)}>
+  <div class="app dark" on.mount={hear_keys()}>
     <Toolbar/>
     <main>
       <div class="column">

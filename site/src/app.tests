@@ -1,8 +1,9 @@
 import test_tabs { css, open_tab, role, wait }
-import ./playing { Silence, choose, headline, ledge_skip, percent, play, results }
+import ./keyboard { KeyClock }
+import ./playing { Silence, TestClock, choose, headline, ledge_skip, percent, play, results }
 import ./speaker { Speaker }
 
-with test_tabs, Speaker = Silence {}
+with test_tabs, Speaker = Silence {}, KeyClock = TestClock {}
 
 test "the first screen gives each input and its window" {
   tab = open_tab("/")

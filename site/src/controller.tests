@@ -1,8 +1,12 @@
 import test_tabs { BrowserTab, css, open_tab, wait }
-import ./playing { Silence, headline }
+import ./keyboard { KeyClock }
+import ./playing { Silence, TestClock, headline }
 import ./speaker { Speaker }
 
-with test_tabs, Speaker = Silence {}, Controller, Thumbs = FakeController {}
+with test_tabs,
+  Speaker = Silence {},
+  KeyClock = TestClock {},
+  Controller, Thumbs = FakeController {}
 
 // This is how a test works the fake controller.
 port Thumbs {

@@ -1,8 +1,9 @@
 import test_tabs { open_tab, wait }
-import ./playing { Silence, headline, ledge_skip, results, scores }
+import ./keyboard { KeyClock }
+import ./playing { Silence, TestClock, headline, ledge_skip, results, scores }
 import ./speaker { Speaker }
 
-with test_tabs, Speaker = Silence {}
+with test_tabs, Speaker = Silence {}, KeyClock = TestClock {}
 
 test "the demonstration hits each window in time, and isn't counted" {
   tab = open_tab("/")

@@ -3,10 +3,11 @@ import ./drilling {
   b_late, c_late, clean, figures, finding, leave_drill, open_abc, pass_drill, reach_whole_trick,
   whole,
 }
-import ./playing { Silence, scores }
+import ./keyboard { KeyClock }
+import ./playing { Silence, TestClock, scores }
 import ./speaker { Speaker }
 
-with test_tabs, Speaker = Silence {}
+with test_tabs, Speaker = Silence {}, KeyClock = TestClock {}
 
 test "a passed drill gives its link a fresh start, and leaves the other link and the rates alone" {
   set_time_limit(120s)

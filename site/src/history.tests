@@ -1,11 +1,12 @@
 import json
 import test_tabs { BrowserTab, css, open_tab, wait }
-import ./playing { Silence, ledge_skip, open_with, scores }
+import ./keyboard { KeyClock }
+import ./playing { Silence, TestClock, ledge_skip, open_with, scores }
 import ./rules/helpers { ledge, played }
 import ./rules/trick { Trick }
 import ./speaker { Speaker }
 
-with test_tabs, Speaker = Silence {}
+with test_tabs, Speaker = Silence {}, KeyClock = TestClock {}
 
 // Opens the page with an earlier attempt at the Ledge skip for each of these, oldest first. Each is
 // how late its air dash was.

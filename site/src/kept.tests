@@ -5,10 +5,11 @@ import ./drilling {
   abc, b_late, c_late, clean, drill_results, figures, finding, leave_drill, open_abc, pass_drill,
   reach_whole_trick,
 }
-import ./playing { Silence, play, scores }
+import ./keyboard { KeyClock }
+import ./playing { Silence, TestClock, play, scores }
 import ./speaker { Speaker }
 
-with test_tabs, Speaker = Silence {}
+with test_tabs, Speaker = Silence {}, KeyClock = TestClock {}
 
 fn edit_field(tab: BrowserTab, field: Str, text: Str) {
   tab.click("Edit")

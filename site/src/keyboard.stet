@@ -1,4 +1,5 @@
-// Which keys a trick may use, and what to call them.
+// Which keys a trick may use, what to call them, and when they were pressed.
+import browser
 import ./rules/trick { Key }
 
 // For someone with no keyboard to choose from.
@@ -24,11 +25,29 @@ pub fn key_of(event: KeyEvent) -> Key? {
     else Key { code: event.code, name: name_of(event) }
 }
 
+// The same question, of the browser's own event.
+pub fn is_left_to_browser(event: KeyboardEvent) -> Bool {
+  (ctrl, alt, meta) = (event.ctrl_key, event.alt_key, event.meta_key)
+  key_of(KeyEvent { code: event.code, key: event.key, ctrl, alt, meta }) is none
+}
+
 fn name_of(event: KeyEvent) -> Text {
   if event.code.strip_prefix("Numpad") is not none { return "Num {event.key}" }
   if event.code.strip_prefix("Digit") is some(digit) { return digit }
   if event.code == "ShiftRight" { return "R Shift" }
   if event.key.char_count() == 1 { event.key.upper_ascii() } else { event.key }
+}
+
+// Puts a key event's stamp on the page's clock. It's a port because a test fakes that clock, and
+// Chromium goes on stamping its events by the real one.
+pub port KeyClock {
+  time_of(stamp: F64) -> F64
+}
+
+pub data BrowserKeyClock {}
+
+pub BrowserKeyClock is KeyClock {
+  fn time_of(self, stamp: F64) -> F64 { stamp }
 }
 
 expect key_of(KeyEvent { code: "KeyQ", key: "a" }) == Key { code: "KeyQ", name: "A" }

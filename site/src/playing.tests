@@ -1,6 +1,7 @@
 // Helpers for the tests that play tricks on the page.
 import json
 import test_tabs { BrowserTab, css, open_blank_tab, role, wait }
+import ./keyboard { KeyClock }
 import ./rules/shelf { Entry, Shelf }
 import ./rules/trick { Trick }
 import ./speaker { Note, Speaker }
@@ -63,4 +64,11 @@ pub data Silence {}
 
 pub Silence is Speaker {
   fn play(self, _note: Note) {}
+}
+
+// A test's page is loaded at the top of an hour, and hears each key at once.
+pub data TestClock {}
+
+pub TestClock is KeyClock {
+  fn time_of(self, _stamp: F64) -> F64 { F64(Clock.now().ms() % 3_600_000) }
 }

@@ -1,12 +1,15 @@
 import json
 import test_tabs { BrowserTab, css, open_tab, wait }
-import ./playing { Silence, choose, headline, ledge_skip, open_with, play, results, scores }
+import ./keyboard { KeyClock }
+import ./playing {
+  Silence, TestClock, choose, headline, ledge_skip, open_with, play, results, scores,
+}
 import ./rules/helpers { a_then, after, press, release }
 import ./rules/samples
 import ./rules/shelf { Entry, Shelf }
 import ./speaker { Speaker }
 
-with test_tabs, Speaker = Silence {}
+with test_tabs, Speaker = Silence {}, KeyClock = TestClock {}
 
 // Drills the air dash until its lead-in is joined on, and then hits that this many times.
 fn drill_to_lead_in(hits: Int) -> BrowserTab {

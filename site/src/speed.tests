@@ -4,12 +4,13 @@ import test_tabs { BrowserTab, css, open_tab, wait }
 import ./drilling {
   abc, c_late, clean, drill_results, figures, finding, leave_drill, open_abc, pass_drill, whole,
 }
-import ./playing { Silence, choose, headline, open_with, percent, play, results, scores }
+import ./keyboard { KeyClock }
+import ./playing { Silence, TestClock, choose, headline, open_with, percent, play, results, scores }
 import ./rules/helpers { a_then, after, press }
 import ./rules/trick { Trick }
 import ./speaker { Speaker }
 
-with test_tabs, Speaker = Silence {}
+with test_tabs, Speaker = Silence {}, KeyClock = TestClock {}
 
 fn open_at(chosen: Str, trick: Trick = abc) -> BrowserTab {
   tab = open_with(trick)

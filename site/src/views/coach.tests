@@ -1,8 +1,9 @@
 import test_tabs { BrowserTab, css, open_tab, wait }
-import ../playing { Silence, ledge_skip, play }
+import ../keyboard { KeyClock }
+import ../playing { Silence, TestClock, ledge_skip, play }
 import ../speaker { Speaker }
 
-with test_tabs, Speaker = Silence {}
+with test_tabs, Speaker = Silence {}, KeyClock = TestClock {}
 
 fn finding(tab: BrowserTab) -> List<Text> { tab.texts(css(".coach :is(h3, p, .causes li)")) }
 

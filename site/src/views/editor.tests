@@ -1,9 +1,12 @@
 import test_tabs { BrowserTab, css, open_tab, wait }
-import ../playing { Silence, choose, headline, ledge_skip, open_with, play, results, scores }
+import ../keyboard { KeyClock }
+import ../playing {
+  Silence, TestClock, choose, headline, ledge_skip, open_with, play, results, scores,
+}
 import ../rules/helpers { a_then, after, press, release }
 import ../speaker { Speaker }
 
-with test_tabs, Speaker = Silence {}
+with test_tabs, Speaker = Silence {}, KeyClock = TestClock {}
 
 fn set_key(tab: BrowserTab, input: Int, key: Str) {
   tab.click("Key for input {input}")

@@ -1,8 +1,11 @@
 import test_tabs { BrowserTab, css, open_tab, wait }
-import ../playing { Silence, choose, headline, ledge_skip, percent, play, results, scores }
+import ../keyboard { KeyClock }
+import ../playing {
+  Silence, TestClock, choose, headline, ledge_skip, percent, play, results, scores,
+}
 import ../speaker { Speaker }
 
-with test_tabs, Speaker = Silence {}
+with test_tabs, Speaker = Silence {}, KeyClock = TestClock {}
 
 // Plays the jump and the air dash alone, with the dash this far from the middle of its window.
 fn dash_alone(tab: BrowserTab, by: Int, times: Int = 1) {

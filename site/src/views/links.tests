@@ -1,8 +1,9 @@
 import test_tabs { BrowserTab, css, open_tab }
-import ../playing { Silence, ledge_skip, percent }
+import ../keyboard { KeyClock }
+import ../playing { Silence, TestClock, ledge_skip, percent }
 import ../speaker { Speaker }
 
-with test_tabs, Speaker = Silence {}
+with test_tabs, Speaker = Silence {}, KeyClock = TestClock {}
 
 fn rows(tab: BrowserTab) -> List<Text> { tab.texts(css(".links tbody tr")) }
 

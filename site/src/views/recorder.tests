@@ -1,8 +1,9 @@
 import test_tabs { BrowserTab, css, open_tab }
-import ../playing { Silence, headline, play }
+import ../keyboard { KeyClock }
+import ../playing { Silence, TestClock, headline, play }
 import ../speaker { Speaker }
 
-with test_tabs, Speaker = Silence {}
+with test_tabs, Speaker = Silence {}, KeyClock = TestClock {}
 
 fn start_recording() -> BrowserTab {
   tab = open_tab("/")

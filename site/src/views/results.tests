@@ -3,10 +3,11 @@ import ../drilling {
   b_late, c_late, clean, drill_results, figures, leave_drill, open_abc, pass_drill,
   reach_whole_trick, whole,
 }
-import ../playing { Silence, headline, percent, play }
+import ../keyboard { KeyClock }
+import ../playing { Silence, TestClock, headline, percent, play }
 import ../speaker { Speaker }
 
-with test_tabs, Speaker = Silence {}
+with test_tabs, Speaker = Silence {}, KeyClock = TestClock {}
 
 fn standings(tab: BrowserTab) -> List<Text> { drill_results(tab).map(cells => cells[3]) }
 

@@ -1,12 +1,13 @@
 import test_tabs { BrowserTab, css }
 import ../drilling { c_late, clean, drill_results, leave_drill, open_abc, pass_drill }
 import ../history { open_after_drills }
-import ../playing { Silence }
+import ../keyboard { KeyClock }
+import ../playing { Silence, TestClock }
 import ../rules/helpers { a_then, after, press }
 import ../rules/trick { Step, Trick }
 import ../speaker { Speaker }
 
-with test_tabs, Speaker = Silence {}
+with test_tabs, Speaker = Silence {}, KeyClock = TestClock {}
 
 fn retests(tab: BrowserTab) -> List<Text> { tab.texts(css(".retests li")) }
 

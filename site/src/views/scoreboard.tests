@@ -1,8 +1,9 @@
 import test_tabs { BrowserTab, css, open_tab, role, wait }
-import ../playing { Silence, choose, headline, ledge_skip, percent, play, scores }
+import ../keyboard { KeyClock }
+import ../playing { Silence, TestClock, choose, headline, ledge_skip, percent, play, scores }
 import ../speaker { Speaker }
 
-with test_tabs, Speaker = Silence {}
+with test_tabs, Speaker = Silence {}, KeyClock = TestClock {}
 
 test "there are no rates before the first attempt" {
   expect scores(open_tab("/"))

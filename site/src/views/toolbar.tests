@@ -1,8 +1,9 @@
 import test_tabs { BrowserTab, css, open_tab, role, wait }
-import ../playing { Silence, choose, ledge_skip, play, scores }
+import ../keyboard { KeyClock }
+import ../playing { Silence, TestClock, choose, ledge_skip, play, scores }
 import ../speaker { Speaker }
 
-with test_tabs, Speaker = Silence {}
+with test_tabs, Speaker = Silence {}, KeyClock = TestClock {}
 
 fn pick(tab: BrowserTab, item: Str, answer: Str) {
   tab.click("More")
