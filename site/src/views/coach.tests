@@ -1,6 +1,7 @@
 import test_tabs { BrowserTab, css, open_tab, wait }
 import ../keyboard { KeyClock }
-import ../playing { Silence, TestClock, ledge_skip, play }
+import ../playing { Silence, TestClock, ledge_skip, open_with, play }
+import ../rules/helpers { a_then, after, press }
 import ../speaker { Speaker }
 
 with test_tabs, Speaker = Silence {}, KeyClock = TestClock {}
@@ -56,4 +57,60 @@ test "a link that keeps being left out isn't put down to either" {
   expect finding(tab)[2] == "It has come too few times to tell bias from scatter."
   for _ in 0..5 { ledge_skip(tab) }
   expect finding(tab)[2..5] == ["Bias 0", "Scatter 0", "Never came 5"]
+}
+
+// Plays B this many milliseconds after A, in a trick that only allows it on frame 20.
+fn play_b_at(times: [Int]) -> BrowserTab {
+  tab = open_with(a_then([press("B", after(0, 20, 20))]))
+  for time in times {
+    tab.press("a")
+    wait(Duration.from_ms(time))
+    tab.press("b")
+  }
+
+  tab
+}
+
+fn on_frames(frames: [Int]) -> List<Int> { frames.map(frame => frame * 1000 / 60) }
+
+fn figures(tab: BrowserTab) -> List<Text> { tab.texts(css(".links .amount"))[..2].list() }
+
+test "an aim that's outside the window comes first, and her scatter next" {
+  (sign, way, remedy) = each((1, "late", "sooner"), (-1, "early", "later"))
+  tab = play_b_at(on_frames([5, 5, 5, 5, 6, 6, 7, 7, 7, 7].map(by => 20 + sign * by)))
+  expect figures(tab) == ["6.0 {way}", "±1.0"]
+  expect finding(tab)[2..] == [
+    "Bias 2",
+    "Scatter 8",
+    "You're typically 6.0 frames {way}. Go {remedy} than feels right. "
+      + "You also scatter by ±1.0 frames and the window allows ±0.5.",
+  ]
+}
+
+test "a bias that the table gives as none isn't blamed" {
+  tab = play_b_at([326, 330, 334, 337, 342])
+  expect figures(tab)[0] == "none"
+  expect finding(tab)[2..]
+    == ["Bias 1", "Scatter 0", "You're usually steady enough. These were occasional slips."]
+}
+
+test "a true aim with too much scatter is told to work on its rhythm" {
+  expect finding(play_b_at(on_frames([18, 19, 20, 21, 22])))[4]
+    == "You scatter by ±2.0 frames and the window allows ±0.5. Work on an even rhythm before you change your aim."
+}
+
+test "inputs that mostly never come are mentioned before a bad aim" {
+  tab = open_tab("/")
+  for _ in 0..5 { ledge_skip(tab, dash: 6) }
+  for _ in 0..6 {
+    play(tab, "0+right 30+x 42-x 50-right")
+    wait(1s)
+  }
+
+  expect finding(tab)[2..] == [
+    "Bias 5",
+    "Scatter 0",
+    "Never came 6",
+    "Most often it's left out, or is over half a second late. Learn its place in the order.",
+  ]
 }
