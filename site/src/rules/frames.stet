@@ -83,6 +83,9 @@ pub fn FrameWindow.opens(self) -> Fine { @earliest * fine_per_frame - half_frame
 // The first moment after that which doesn't.
 pub fn FrameWindow.closes(self) -> Fine { @latest * fine_per_frame + half_frame }
 
+// How far a window reaches to either side of its middle.
+pub fn FrameWindow.room(self) -> Fine { @closes() - @middle() }
+
 // The box that's drawn for a window holds exactly the moments that the window allows.
 pub proof fn edges_agree_with_frames(window: FrameWindow, moment: i32) {
   claim (window.opens() <= moment < window.closes()) == window.allows(nearest_frame(moment))

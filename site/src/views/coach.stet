@@ -1,6 +1,7 @@
 // Names the link that fails most often, and says why it fails.
 import ../history
 import ../library
+import ../rules/advice { advise }
 import ../rules/frames { FrameWindow }
 import ../rules/timing { Timing, fewest_inputs }
 import ../wording
@@ -80,7 +81,7 @@ view Diagnosis(step: Size) {
       <Cause label="Scatter" count={habits.lost_to_scatter} total={cost}/>
       if absent > 0 { <Cause label="Never came" count={absent} total={cost}/> }
     </ul>
-    <p class="advice">{advice(habits, absent, window)}</p>
+    <p class="advice">{advice_text(habits, absent, window)}</p>
   } else {
     <p class="advice">"It has come too few times to tell bias from scatter."</p>
   }
@@ -96,22 +97,18 @@ view Cause(label: Str, count: Int, total: Int) {
   </li>
 }
 
-fn advice(habits: Timing, absent: Int, window: FrameWindow) -> Text {
-  if absent > max(habits.lost_to_bias, habits.lost_to_scatter) {
-    return "Most often it's left out, or is over half a second late. Learn its place in the order."
+fn advice_text(habits: Timing, absent: Int, window: FrameWindow) -> Text {
+  (way, remedy) = if habits.bias < 0 { ("early", "later") } else { ("late", "sooner") }
+  bias = "{wording.tenths(habits.bias)} frames {way}"
+  scatter = "scatter by ±{wording.tenths(habits.scatter)} frames and the window allows "
+    + "±{wording.tenths(window.room())}"
+  match advise(habits, absent, window) {
+    :learn_order =>
+      "Most often it's left out, or is over half a second late. Learn its place in the order."
+    :change_aim => "You're steadily {bias}. Go a little {remedy} than feels right."
+    :change_aim_and_rhythm =>
+      "You're typically {bias}. Go {remedy} than feels right. You also {scatter}."
+    :change_rhythm => "You {scatter}. Work on an even rhythm before you change your aim."
+    :carry_on => "You're usually steady enough. These were occasional slips."
   }
-
-  if habits.lost_to_bias > 0 and habits.lost_to_bias >= habits.lost_to_scatter {
-    (way, remedy) = if habits.bias < 0 { ("early", "later") } else { ("late", "sooner") }
-    return "You're steadily {wording.tenths(habits.bias)} frames {way}. "
-      + "Go a little {remedy} than feels right."
-  }
-
-  room = window.closes() - window.middle()
-  if habits.scatter < room {
-    return "You're usually steady enough. These were occasional slips."
-  }
-
-  "You scatter by ±{wording.tenths(habits.scatter)} frames and the window allows "
-    + "±{wording.tenths(room)}. Work on an even rhythm before you change your aim."
 }
