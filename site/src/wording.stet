@@ -2,6 +2,7 @@
 import ./rules/attempt { Verdict }
 import ./rules/frames { Fine, FrameWindow, Rate }
 import ./rules/stage { Stage }
+import ./rules/timing { is_negligible }
 import ./rules/trick { Link, Step, Trick }
 
 pub fn rate(fps: Rate) -> Text {
@@ -66,7 +67,7 @@ pub fn tenths(distance: Fine) -> Text {
 }
 
 pub fn bias(amount: Fine) -> Text {
-  if tenths(amount) == "0.0" { return "none" }
+  if is_negligible(amount) { return "none" }
   "{tenths(amount)} {if amount < 0 { "early" } else { "late" }}"
 }
 
@@ -77,3 +78,4 @@ pub fn bias_tone(amount: Fine) -> Literal {
 
 expect [rate(60), rate(59.94), rate(60.1)] == ["60 fps", "59.94 fps", "60.1 fps"]
 expect [bias(-1950), bias(40), bias(260)] == ["2.0 early", "none", "0.3 late"]
+expect [-50, -49, 49, 50].map(amount => bias(amount)) == ["0.1 early", "none", "none", "0.1 late"]

@@ -1,6 +1,6 @@
 // Chooses what to tell someone about a link that she keeps failing.
-import ./frames { FrameWindow }
-import ./timing { Timing }
+import ./frames { FrameWindow, nearest_frame }
+import ./timing { Timing, is_negligible }
 
 pub type Advice = learn_order | change_aim | change_aim_and_rhythm | change_rhythm | carry_on
 
@@ -29,9 +29,11 @@ pub fn advise(habits: Timing, absent: Int, window: FrameWindow) -> Advice {
   claim if result == :change_rhythm { habits.scatter >= half }
 
   if absent > max(habits.lost_to_bias, habits.lost_to_scatter) { return :learn_order }
-  if habits.lost_to_bias > 0 and habits.lost_to_bias >= habits.lost_to_scatter {
-    return :change_aim
+  if not window.allows(nearest_frame(window.middle() + habits.bias)) {
+    return if habits.scatter > window.room() { :change_aim_and_rhythm } else { :change_aim }
   }
 
+  costs_most = habits.lost_to_bias > 0 and habits.lost_to_bias >= habits.lost_to_scatter
+  if costs_most and not is_negligible(habits.bias) { return :change_aim }
   if habits.scatter < window.room() { :carry_on } else { :change_rhythm }
 }

@@ -11,6 +11,9 @@ pub const fewest_inputs = 5
 // - `lost_to_scatter` counts the rest of the misses.
 pub data Timing { bias: Fine, scatter: Fine, lost_to_bias: Int, lost_to_scatter: Int }
 
+// Whether a bias rounds to 0.0 frames.
+pub fn is_negligible(bias: Fine) -> Bool { -50 < bias < 50 }
+
 // The offsets are from the middle of the window.
 pub fn analyze(offsets: [Fine], window: FrameWindow) -> Timing? {
   claim (result is none) == (offsets.size < fewest_inputs)
