@@ -1,4 +1,5 @@
 import test_tabs { BrowserTab, css, open_tab, wait }
+import ../editing { move_down, save_edit, set_key, set_window, warnings }
 import ../keyboard { KeyClock }
 import ../playing {
   Silence, TestClock, choose, headline, ledge_skip, open_with, play, results, scores,
@@ -7,34 +8,6 @@ import ../rules/helpers { a_then, after, press, release }
 import ../speaker { Speaker }
 
 with test_tabs, Speaker = Silence {}, KeyClock = TestClock {}
-
-fn set_key(tab: BrowserTab, input: Int, key: Str) {
-  tab.click("Key for input {input}")
-  tab.press(key)
-}
-
-fn set_window(tab: BrowserTab, input: Int, earliest: Str, latest: Str) {
-  tab.type("First frame for input {input}", earliest)
-  tab.type("Last frame for input {input}", latest)
-}
-
-fn move_down(tab: BrowserTab, input: Int) {
-  tab.press_in(css("dialog li:nth-child({input}) > button"), "space")
-  tab.press("down")
-  tab.press("space")
-}
-
-fn warnings(tab: BrowserTab) -> List<Text> { tab.texts(css("dialog .warning")) }
-
-// Makes an edit and saves it. Returns what the editor warned of.
-fn save_edit(tab: BrowserTab, change: fn()) -> List<Text> {
-  tab.click("Edit")
-  change()
-  warned = warnings(tab)
-  tab.click("Save")
-  expect tab.count(css("dialog")) == 0
-  warned
-}
 
 fn problems(tab: BrowserTab) -> List<Text> { tab.texts(css("dialog [role=alert]")) }
 
