@@ -1,0 +1,88 @@
+// Edits and saves a trick at random, and checks which attempts count after each save.
+import ./draft { Draft, Line, from_entry }
+import ./helpers { a_then, after, press }
+import ./plan { Plan, is_real, real }
+import ./shelf { Entry, Lineup }
+import ./trick { Trick }
+
+// There are few choices, so that a trick is often changed back.
+type Letter = b | c
+
+type Change =
+  | remove_last
+  | add(Letter)
+  | swap_last_two
+  | rekey_last(Letter)
+  | rename_last
+  | retime_last
+  | flip_last
+  | change_rate
+  | record_again
+
+data Visit { change: Change, second_change: Change?, is_played: Bool }
+data Made { plan: Plan, lineup: Lineup }
+
+fn apply(edit draft: Draft, change: Change) {
+  last = draft.lines.size - 1
+  match change {
+    :remove_last => if last > 1 { draft.remove_line(draft.lines[last].id) }
+    :add(letter) => {
+      draft.add_line()
+      draft.lines[last + 1].button = press(letter.name.upper_ascii()).key
+      draft.lines[last + 1].reference = draft.lines[0].id
+    }
+    :swap_last_two => if last > 1 { draft.lines.swap(last - 1, last) }
+    :rekey_last(letter) => draft.lines[last].button = press(letter.name.upper_ascii()).key
+    :rename_last => draft.lines[last].label += "!"
+    :retime_last => draft.lines[last].latest = if draft.lines[last].latest == 14 { 15 } else { 14 }
+    :flip_last => draft.lines[last].edge = if draft.lines[last].edge == :press {
+      :release
+    } else {
+      :press
+    }
+    :change_rate => draft.rate = if draft.rate == 60 { 30 } else { 60 }
+    :record_again => for edit line in draft.lines { line.input_id = none }
+  }
+}
+
+fn counted(entry: Entry, made: [Made]) -> List<Bool> {
+  made.map(it => entry.has_inputs(it.lineup) and is_real(it.plan, entry.trick))
+}
+
+fn without_names(trick: Trick) -> Trick {
+  var plain = copy trick
+  for edit step in plain.steps { step.label = "" }
+  plain
+}
+
+fn without_names_or_keys(draft: Draft) -> Draft {
+  Draft { ..draft, lines: draft.lines.map(line => Line { ..line, label: "", button: none }) }
+}
+
+test "after any saves, a trick has its own attempts and never another's" (visits: List<Visit>) {
+  first = a_then([press("B", after(0, 10, 14)), press("C", after(0, 10, 14))])
+  var saves: List<Entry> = [Entry { id: "", trick: first }]
+  var made: List<Made> = [Made { plan: real(first), lineup: saves[0].lineup() }]
+  for visit in visits {
+    before = copy saves[saves.size - 1]
+    var draft = from_entry(before)
+    apply(edit draft, visit.change)
+    if visit.second_change is some(change) { apply(edit draft, change) }
+    trick = draft.finished() else continue
+    has_attempts = counted(before, made).has(true)
+    now = before.edited(trick, draft.input_ids(from_entry(before)))
+
+    alike = saves.last_where(save => without_names(save.trick) == without_names(trick))
+    is_relabelled = without_names_or_keys(draft) == without_names_or_keys(from_entry(before))
+    if is_relabelled and (has_attempts or alike is none) {
+      expect counted(now, made) == counted(before, made)
+    } else if alike is some(save) {
+      expect counted(now, made) == counted(save, made)
+    } else if draft.lines.any(line => line.input_id is none) {
+      expect not counted(now, made).has(true)
+    }
+
+    if visit.is_played { made.push(Made { plan: real(trick), lineup: now.lineup() }) }
+    saves.push(now)
+  }
+}
