@@ -1,5 +1,6 @@
 // Which attempts count after inputs have been removed and added.
 import test_tabs { BrowserTab, css, open_tab, wait }
+import ./drilling { c_late, drill_results, open_abc, pass_drill }
 import ./editing { move_down, save_edit, set_key, set_window }
 import ./keyboard { KeyClock }
 import ./playing { Silence, TestClock, ledge_skip, open_with, play, scores }
@@ -70,4 +71,49 @@ test "an added input isn't blamed for a removed one's misses" {
   remove(tab, [4, 3])
   _ = save_edit(tab, () => for at, key in ["c", "d"] { add(tab, at + 3, key) })
   expect standing(tab) == ["All time 0% 0 of 5", "Press C"]
+}
+
+test "new keys alone keep what counts now, and only bring an earlier save back if nothing does" {
+  set_time_limit(120s)
+  (is_played, expected) = each((false, "All time 0% 0 of 5"), (true, "All time 100% 1 of 1"))
+  tab = replace_c_and_d()
+  if is_played { play(tab, "0+a 12+b 24+d 36+c 36-a 36-b 36-c 36-d") }
+  warned = save_edit(tab, () => for at, key in ["c", "d"] { set_key(tab, at + 3, key) })
+  expect warned == [] and scores(tab)[1] == expected
+
+  // It's now the latest save with these keys.
+  remove(tab, [4])
+  _ = save_edit(tab, () => add(tab, 4, "d"))
+  expect scores(tab)[1] == expected
+}
+
+test "a drill's result comes back with its attempts" {
+  set_time_limit(120s)
+  tab = open_abc()
+  c_late(tab, 5)
+  pass_drill(tab, "C")
+  passed = drill_results(tab)
+  remove(tab, [3])
+  _ = save_edit(tab, () => add(tab, 3, "d", latest: "12"))
+  expect passed.size == 1 and drill_results(tab) == []
+  remove(tab, [3])
+  _ = save_edit(tab, () => {
+    add(tab, 3, "c", latest: "12")
+    tab.type("Name of input 3", "C")
+  })
+
+  expect drill_results(tab) == passed
+}
+
+test "two tabs that each add an input don't take them for the same one" {
+  set_time_limit(120s)
+  (tab, other) = (open_abc(), open_tab("/"))
+  other.click("Edit")
+  add(other, 4, "e")
+  _ = save_edit(tab, () => add(tab, 4, "d"))
+  play(tab, "0+a 22+b 33+c 45+d 45-a 45-b 45-c 45-d")
+  wait(1s)
+  expect scores(tab)[1] == "All time 100% 1 of 1"
+  other.click("Save")
+  expect scores(other)[1] == "All time – 0 of 0"
 }

@@ -85,6 +85,11 @@ fn logged_for(trick_id: Str) -> List<Logged> {
 // The record of any trick, whether or not it's the one that's open.
 pub fn record_of(entry: Entry) -> Record { record_from(entry, logged_for(entry.id)) }
 
+// Whether any attempt counts for a trick. Until they've been loaded, it's safer to say so.
+pub fn has_attempts(entry: Entry) -> Bool {
+  @log.is_loading or not record_of(entry).attempts.is_empty()
+}
+
 fn record_from(entry: Entry, all: [Logged]) -> Record {
   claim result.attempts
     == all.filter(it => entry.counts(it.attempt.plan, it.lineup)).map(it => it.attempt)

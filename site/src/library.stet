@@ -15,10 +15,10 @@ pub live drill = @entry.drilling?.drill
 
 pub fn open(id: Str) { @saved.change(it => it.open_id = id) }
 
-// `id` is none for a new trick.
-pub fn put(id: Text?, described: Trick, input_ids: [Int] = []) {
+// `id` is none for a new trick, which needs no more arguments.
+pub fn put(id: Text?, described: Trick, kept: [Int?] = [], has_attempts: Bool = false) {
   chosen_id = id else page.uuid()
-  @saved.change(it => it.put(chosen_id, described, input_ids))
+  @saved.change(it => it.put(chosen_id, described, kept, has_attempts))
 }
 
 pub fn set_speed(speed: Speed) {

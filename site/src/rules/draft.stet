@@ -73,34 +73,10 @@ pub fn Draft.remove_line(edit self, id: Int) {
   }
 }
 
-// Says which input each line is. A new line stands in for an input that has gone, if possible one
-// with its key and edge, so that typing or recording an input again doesn't make it another.
-pub fn Draft.input_ids(self, original: Draft) -> List<Int> {
-  claim result.size == @lines.size
-  claim every at, line in @lines { line.input_id is none or result[at] == line.input_id }
+pub fn Draft.input_ids(self) -> List<Int?> {
+  claim result.size == @lines.size and every at, line in @lines { result[at] == line.input_id }
 
-  var ids = @lines.map(line => line.input_id)
-  for at, line in @lines {
-    alike =
-      original.lines.filter(it => it.button?.code == line.button?.code and it.edge == line.edge)
-    if ids[at] is none {
-      ids[at] = first_unused(alike.filter_map(it => it.input_id), ids)
-    }
-  }
-
-  choices =
-    original.lines.filter_map(it => it.input_id) + List.filled_by(@lines.size, id => Int(id))
-  for at in 0..@lines.size {
-    invariant every kept, line in @lines { line.input_id is none or ids[kept] == line.input_id }
-
-    if ids[at] is none { ids[at] = first_unused(choices, ids) }
-  }
-
-  ids.map(id => id else panic("there are as many choices as lines"))
-}
-
-fn first_unused(choices: [Int], used: [Int?]) -> Int? {
-  choices.first_where(id => not used.has(id))
+  @lines.map(line => line.input_id)
 }
 
 spec fn is_as_written(step: Step, at: Size, lines: [Line]) -> Bool {

@@ -44,16 +44,16 @@ test "a reference follows its line when lines are moved" {
 }
 
 test "an input that's removed and typed in again is the same one, even after a save" {
-  var original = from_trick(ledge_skip), draft = from_trick(ledge_skip)
+  var entry = Entry { id: "", trick: ledge_skip }, draft = from_trick(ledge_skip)
+  cut = draft.lines[2]
   draft.remove_line(2)
   if each(false, true) {
-    original =
-      from_entry(Entry { id: "", trick: draft.trick(), input_ids: draft.input_ids(original) })
-    draft = copy original
+    entry = entry.saved_as(draft.trick(), draft.input_ids(), true)
+    draft = from_entry(entry)
   }
 
-  draft.add_line()
-  expect draft.input_ids(original) == [0, 1, 3, 4, 2]
+  draft.lines.insert(2, Line { ..cut, id: 9, input_id: none })
+  expect entry.ids_for(draft.trick(), draft.input_ids(), true) == [0, 1, 2, 3, 4]
 }
 
 test "two inputs that trade names and keys haven't changed places" {
@@ -61,7 +61,7 @@ test "two inputs that trade names and keys haven't changed places" {
   (dash, kick) = (draft.lines[3], draft.lines[4])
   draft.lines[3] = Line { ..dash, label: kick.label, button: kick.button }
   draft.lines[4] = Line { ..kick, label: dash.label, button: dash.button }
-  expect draft.input_ids(from_trick(ledge_skip)) == [0, 1, 2, 3, 4]
+  expect draft.input_ids() == [0, 1, 2, 3, 4]
 }
 
 test "a key can't be released unless it's down" {
@@ -102,8 +102,9 @@ test "however it's changed, a draft gives a whole trick or says what's wrong" (
       else => draft.add_line()
     }
 
-    expect Set.of(draft.input_ids(from_trick(ledge_skip))).size == draft.lines.size
     if draft.problem() is none {
+      ids = Entry { id: "", trick: ledge_skip }.ids_for(draft.trick(), draft.input_ids(), true)
+      expect Set.of(ids).size == draft.lines.size
       expect draft.trick().steps.map(step => step.label) == draft.lines.map(line => line.title())
     }
   }

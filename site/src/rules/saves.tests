@@ -70,7 +70,7 @@ test "after any saves, a trick has its own attempts and never another's" (visits
     if visit.second_change is some(change) { apply(edit draft, change) }
     trick = draft.finished() else continue
     has_attempts = counted(before, made).has(true)
-    now = before.edited(trick, draft.input_ids(from_entry(before)))
+    now = before.saved_as(trick, draft.input_ids(), has_attempts)
 
     alike = saves.last_where(save => without_names(save.trick) == without_names(trick))
     is_relabelled = without_names_or_keys(draft) == without_names_or_keys(from_entry(before))

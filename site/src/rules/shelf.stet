@@ -5,8 +5,9 @@ import ./drill { Drill }
 import ./frames { Speed }
 import ./plan { Plan, is_real, real }
 import ./samples
+import ./shape { Shape, shape_of }
 import ./stage { can_be_played, plan_for }
-import ./trick { Edge, Trick }
+import ./trick { Edge, Trick, most_steps }
 
 // `began` tells this drill's attempts from earlier ones. `erased` counts those that have been
 // erased since, so that its result still says how many it took.
@@ -20,19 +21,28 @@ Identity is Json
 // A trick's inputs, in their order.
 pub type Lineup = List<Identity>
 
+// A shape that a trick was saved with, and which inputs it had then.
+pub data Save { shape: Shape, input_ids: List<Int> } where input_ids.size == shape.moves.size
+Save is Json
+
 pub data Entry {
   key id: Text,
   trick: Trick,
   drilling: Drilling? = none,
   // An id for each step. Until the trick has been through the editor, they go by their positions.
   input_ids: List<Int> = [],
-  // The first input that each position had, which is recorded as an edit replaces the trick.
+  // The first input that each position had. It's settled when the first earlier save is recorded.
   first_lineup: Lineup = [],
   // It's kept beside the trick and not in it, so that a shared link doesn't carry it.
   speed: Speed = :full,
+  // The latest save of each shape that an edit has replaced.
+  earlier: List<Save> = [],
+  // No input has had a greater id. Before this was kept, none was above the default.
+  last_input_id: Int = most_steps - 1,
 }
   where (drilling?.drill.step else 0) < trick.steps.size
     and (input_ids.is_empty() or input_ids.size == trick.steps.size)
+    and (earlier.is_empty() or not first_lineup.is_empty())
 
 Entry is Json
 
@@ -131,8 +141,12 @@ pub fn Entry.has_inputs(self, made_with: Lineup?) -> Bool {
   claim if made_with is some(lineup) { result == (lineup == @lineup()) }
   claim if made_with is none and @first_lineup.is_empty() { result }
 
-  lineup = made_with else return @agrees_with(@first_lineup)
-  lineup.size == @trick.steps.size and @agrees_with(lineup)
+  if made_with is some(lineup) {
+    return lineup.size == @trick.steps.size and @agrees_with(lineup)
+  }
+
+  has_grown = not @earlier.is_empty() and @trick.steps.size > @first_lineup.size
+  @agrees_with(@first_lineup) and not has_grown
 }
 
 fn Entry.agrees_with(self, lineup: Lineup) -> Bool {
@@ -150,23 +164,123 @@ spec fn are_one_trick(a: Entry, b: Entry) -> Bool {
     and every at in 0..a.trick.steps.size { a.input(at) == b.input(at) }
 }
 
+fn Entry.ids(self) -> List<Int> { List.filled_by(@trick.steps.size, at => @input(at).id) }
+
+// The inputs of the latest save that had this shape, which may be the present one.
+fn Entry.ids_when(self, shape: Shape) -> List<Int>? {
+  if shape == shape_of(@trick) { return @ids() }
+  @earlier.first_where(save => save.shape == shape)?.input_ids
+}
+
+// Whether an edit changes nothing but names and keys, of a trick that has something to lose.
+fn Entry.keeps_everything(self, trick: Trick, kept: [Int?], has_attempts: Bool) -> Bool {
+  require kept.size == trick.steps.size
+  claim result
+    == ((has_attempts or @drilling is not none)
+      and have_same_timings(@trick, trick)
+      and every at, step in @trick.steps {
+        kept[at] == @input(at).id and trick.steps[at].edge == step.edge
+      })
+
+  (has_attempts or @drilling is not none)
+    and is_real(real(@trick), trick)
+    and every at, step in trick.steps { kept[at] == @input(at).id and step.edge == @input(at).edge }
+}
+
+// Says which input each step of an edited trick is. `kept` has the id that each had when the editor
+// was opened, or none if it has been added or recorded. `has_attempts` says whether any count now.
+pub fn Entry.ids_for(self, trick: Trick, kept: [Int?], has_attempts: Bool) -> List<Int> {
+  require kept.size == trick.steps.size
+  claim result.size == trick.steps.size
+
+  // Unless the trick has been changed back, an input stays the same one wherever it's moved.
+  claim if @ids_when(shape_of(trick)) is none {
+    every at, id in kept { id is none or result[at] == id }
+  }
+
+  if @keeps_everything(trick, kept, has_attempts) { return @ids() }
+  @ids_when(shape_of(trick))
+    else List.filled_by(kept.size, at => kept[at] else (@last_input_id + 1 + at))
+}
+
 // The drill is kept only if the inputs, their order and their timings are the same.
 pub fn Entry.edited(self, trick: Trick, input_ids: [Int]) -> Entry {
+  require input_ids.is_empty() or input_ids.size == trick.steps.size
+  claim never panics
   claim result.id == @id and result.trick == trick and result.input_ids == input_ids
   claim result.speed == @speed
   claim result.drilling == if are_one_trick(self, result) { @drilling } else { none }
 
-  first_lineup = @first_lineup + @lineup()[min(@first_lineup.size, @trick.steps.size)..].list()
-  after = Entry { id: @id, trick, drilling: none, input_ids, first_lineup, speed: @speed }
+  // No save is forgotten until there's a later one of the same shape.
+  claim every shape: Shape {
+    result.ids_when(shape)
+      == if shape == shape_of(trick) { some(result.ids()) } else { @ids_when(shape) }
+  }
+
+  // No id is given out twice.
+  claim result.last_input_id >= @last_input_id
+    and every id in input_ids { id <= result.last_input_id }
+
+  // What an attempt with no lineup goes by is settled at the first edit.
+  claim not result.earlier.is_empty()
+  claim result.first_lineup.size
+    == if @earlier.is_empty() {
+      max(@first_lineup.size, @trick.steps.size)
+    } else {
+      @first_lineup.size
+    }
+
+  claim every at, input in result.first_lineup { input == (@first_lineup.get(at) else @input(at)) }
+
+  first_lineup = if @earlier.is_empty() {
+    @first_lineup + @lineup()[min(@first_lineup.size, @trick.steps.size)..].list()
+  } else {
+    @first_lineup
+  }
+
+  replaced = Save { shape: shape_of(@trick), input_ids: @ids() }
+  earlier = [replaced] + @earlier.filter(save => save.shape != replaced.shape)
+  last_input_id = max(@last_input_id, input_ids.max() else 0)
+  after = Entry { ..self, trick, drilling: none, input_ids, first_lineup, earlier, last_input_id }
   is_same = is_real(real(@trick), trick) and after.has_inputs(@lineup())
   if is_same { Entry { ..after, drilling: @drilling } } else { after }
 }
 
-// Adds or replaces a trick, and opens it.
-pub fn Shelf.put(edit self, id: Str, trick: Trick, input_ids: [Int]) {
+// What comes of saving an edit. The arguments are as for `ids_for`.
+pub fn Entry.saved_as(self, trick: Trick, kept: [Int?], has_attempts: Bool) -> Entry {
+  require kept.size == trick.steps.size
+  spec keeps = @keeps_everything(trick, kept, has_attempts)
+  spec earlier_ids = @ids_when(shape_of(trick))
+
+  // New names and keys alone lose no attempt and no drill, even if they match an earlier save's.
+  claim if keeps { are_one_trick(self, result) and result.drilling == @drilling }
+
+  // Otherwise a trick that's changed back has just the attempts of its latest save with that shape.
+  claim every then: Entry {
+    if not keeps and shape_of(then.trick) == shape_of(trick) and earlier_ids == then.ids() {
+      every played: Plan {
+        every made_with: Lineup {
+          result.counts(played, made_with) == then.counts(played, made_with)
+        }
+      }
+    }
+  }
+
+  // Failing that, an input that's added or recorded inherits nothing.
+  claim if earlier_ids is none and kept.has(none) {
+    every made_with: Lineup {
+      not result.has_inputs(made_with) or made_with.any(input => input.id > @last_input_id)
+    }
+  }
+
+  @edited(trick, @ids_for(trick, kept, has_attempts))
+}
+
+// Adds or replaces a trick, and opens it. The last two arguments only matter if it's replaced.
+pub fn Shelf.put(edit self, id: Str, trick: Trick, kept: [Int?], has_attempts: Bool) {
   claim @open_entry() == match (old @entries).first_where(entry => entry.id == id) {
-    some(before) => before.edited(trick, input_ids)
-    none => Entry { id, trick, input_ids, speed: :full }
+    some(before) => before.saved_as(trick, kept, has_attempts)
+    none => Entry { id, trick, speed: :full }
   }
 
   // The other tricks and their drills are left alone.
@@ -176,9 +290,8 @@ pub fn Shelf.put(edit self, id: Str, trick: Trick, input_ids: [Int]) {
   }
 
   @open_id = id
-  at = @entries.find_where(entry => entry.id == id)
-    else return @entries.push(Entry { id, trick, input_ids })
-  @entries[at] = @entries[at].edited(trick, input_ids)
+  at = @entries.find_where(entry => entry.id == id) else return @entries.push(Entry { id, trick })
+  @entries[at] = @entries[at].saved_as(trick, kept, has_attempts)
 }
 
 // Does nothing if the trick has gone.
@@ -222,8 +335,13 @@ pub proof fn only_a_different_trick_sets_attempts_aside(
 ) {
   require before.counts(played, made_with)
 
-  spec once = before.edited(first_edit.trick, first_edit.input_ids)
-  spec twice = once.edited(second_edit.trick, second_edit.input_ids)
-  claim once.counts(played, made_with) == are_one_trick(before, once)
-  claim twice.counts(played, made_with) == are_one_trick(before, twice)
+  claim if before.edited(first_edit.trick, first_edit.input_ids) returns once {
+    once.counts(played, made_with) == are_one_trick(before, once)
+  }
+
+  claim if before.edited(first_edit.trick, first_edit.input_ids) returns once {
+    if once.edited(second_edit.trick, second_edit.input_ids) returns twice {
+      twice.counts(played, made_with) == are_one_trick(before, twice)
+    }
+  }
 }

@@ -6,7 +6,7 @@ fn drill_after(edit_trick: fn(edit Trick)) -> Drilling? {
   var shelf = copy starter, edited = copy ledge_skip
   shelf.change("ledge-skip", entry => entry.drilling = copy drilling)
   edit_trick(edit edited)
-  shelf.put("ledge-skip", edited, [0, 1, 2, 3, 4])
+  shelf.put("ledge-skip", edited, [0, 1, 2, 3, 4], false)
   shelf.open_entry().drilling
 }
 
@@ -27,10 +27,30 @@ test "a change goes to the trick that it names, and nowhere if that has gone" {
 
 test "an attempt with no lineup goes by the first input that each position had" {
   four = Trick { ..ledge_skip, steps: ledge_skip.steps[..4].list() }
-  restored = Entry { id: "", trick: four }.edited(ledge_skip, [0, 1, 2, 3, 4])
+
+  // An earlier version added the fifth input.
+  restored = Entry {
+    id: "",
+    trick: ledge_skip,
+    first_lineup: Entry { id: "", trick: four }.lineup(),
+  }
+
   expect restored.has_inputs(none)
   expect restored.edited(four, [0, 1, 2, 3]).has_inputs(none)
   expect not restored.edited(ledge_skip, [0, 1, 2, 3, 5]).has_inputs(none)
+  back = restored.edited(four, [0, 1, 2, 3]).saved_as(ledge_skip, [0, 1, 2, 3, none], true)
+  expect back.has_inputs(none)
+}
+
+test "an added input inherits no attempt that an earlier version saved" {
+  four = Trick { ..ledge_skip, steps: ledge_skip.steps[..4].list() }
+  added = Entry { id: "", trick: four }.saved_as(ledge_skip, [0, 1, 2, 3, none], true)
+  for entry in [added, added.edited(ledge_skip, added.input_ids)] {
+    expect not entry.has_inputs(none)
+    for id in 4..most_steps {
+      expect not entry.has_inputs(Entry { ..entry, input_ids: [0, 1, 2, 3, id] }.lineup())
+    }
+  }
 }
 
 test "a speed is one trick's own, and outlasts an edit that makes it a different trick" {
@@ -38,7 +58,7 @@ test "a speed is one trick's own, and outlasts an edit that makes it a different
   shelf.set_speed("gone", :half)
   expect shelf == starter
   shelf.set_speed("ledge-skip", :half)
-  shelf.put("ledge-skip", Trick { ..ledge_skip, rate: 30 }, [])
-  shelf.put("new", ledge_skip, [])
+  shelf.put("ledge-skip", Trick { ..ledge_skip, rate: 30 }, [0, 1, 2, 3, 4], false)
+  shelf.put("new", ledge_skip, [], false)
   expect shelf.entries.map(entry => entry.plan().speed) == [:half, :full, :full, :full]
 }

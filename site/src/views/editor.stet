@@ -26,7 +26,7 @@ pub view Editor(id: Text?, original: Draft, on.close) {
   live has_work = @draft != original or @is_recording
   live saved = library.entries.first_where(entry => entry.id == id)
   live finished = @draft.finished()
-  live input_ids = @draft.input_ids(original)
+  live has_attempts = @saved is some(entry) and history.has_attempts(entry)
   live rate = Rate.of(@draft.rate else 0)
 
   // A new trick is bound to be incomplete at first, so it isn't criticized until Save is pressed.
@@ -34,7 +34,7 @@ pub view Editor(id: Text?, original: Draft, on.close) {
 
   fn save() {
     @has_tried_to_save = true
-    library.put(id, @finished else return, input_ids: @input_ids)
+    library.put(id, @finished else return, kept: @draft.input_ids(), has_attempts: @has_attempts)
     on.close()
   }
 
@@ -92,7 +92,7 @@ pub view Editor(id: Text?, original: Draft, on.close) {
             <Consequences
               before={before}
               original={original}
-              after={before.edited(trick, @input_ids)}
+              after={before.saved_as(trick, @draft.input_ids(), @has_attempts)}
             />
           }
           <button type="button" on.click={cancel()}>"Cancel"</button>

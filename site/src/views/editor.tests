@@ -297,10 +297,12 @@ test "after any two edits, a trick has just the attempts that were made with its
   }
 }
 
-test "recording a trick again keeps its attempts, unless the order is new" {
+test "recording a trick again keeps its attempts, unless the order or the keys are new" {
   tab = open_with(a_then([press("B", after(0, 8, 12)), press("C", after(1, 8, 12))]))
   play(tab, "0+a 10+b 20+c 25-a 25-b 25-c")
-  for (second, third, own) in [("b", "c", 1), ("c", "b", 0), ("d", "e", 0), ("e", "d", 1)] {
+  for (second, third, own) in [
+    ("b", "c", 1), ("c", "b", 0), ("d", "e", 0), ("e", "d", 0), ("b", "c", 1),
+  ] {
     _ = save_edit(tab, () => {
       tab.click("Record it instead")
       play(tab, "0+a 10+{second} 20+{third} 25-a 25-{second} 25-{third}")
