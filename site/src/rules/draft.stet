@@ -36,6 +36,12 @@ pub fn from_entry(entry: Entry) -> Draft {
       and is_as_written(step, at, result.lines)
   }
 
+  // A name that's just the automatic one counts as none, and any other is kept.
+  claim every at, step in entry.trick.steps {
+    verb = if step.edge == :press { "Press" } else { "Release" }
+    result.lines[at].label == if step.label.trim() == "{verb} {step.key.name}" { "" } else { step.label }
+  }
+
   trick = entry.trick
   lines = List.filled_by(trick.steps.size, id => line_for(trick.steps[id], id, entry.input(id).id))
   Draft { name: trick.name, rate: trick.rate, lines }
