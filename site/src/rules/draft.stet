@@ -39,7 +39,8 @@ pub fn from_entry(entry: Entry) -> Draft {
   // A name that's just the automatic one counts as none, and any other is kept.
   claim every at, step in entry.trick.steps {
     verb = if step.edge == :press { "Press" } else { "Release" }
-    result.lines[at].label == if step.label.trim() == "{verb} {step.key.name}" { "" } else { step.label }
+    result.lines[at].label
+      == if step.label.trim() == "{verb} {step.key.name}" { "" } else { step.label }
   }
 
   trick = entry.trick
@@ -48,7 +49,8 @@ pub fn from_entry(entry: Entry) -> Draft {
 }
 
 fn line_for(step: Step, id: Int, input_id: Int) -> Line {
-  line = Line { id, label: step.label, button: step.key, edge: step.edge, input_id }
+  var line = Line { id, label: step.label, button: step.key, edge: step.edge, input_id }
+  line.forget_automatic_name()
   link = step.link else return line
   Line {
     ..line,
@@ -60,9 +62,27 @@ fn line_for(step: Step, id: Int, input_id: Int) -> Line {
 
 // A line with no label goes by what it does.
 pub fn Line.title(self) -> Text {
-  if not @label.is_blank() { return @label.trim() }
-  key = @button else return "Unnamed input"
+  if @label.is_blank() { @automatic_name() else "Unnamed input" } else { @label.trim() }
+}
+
+fn Line.automatic_name(self) -> Text? {
+  key = try @button
   if @edge == :press { "Press {key.name}" } else { "Release {key.name}" }
+}
+
+// A name that's just the automatic one counts as none, so it mustn't outlast the key or the edge.
+fn Line.forget_automatic_name(edit self) {
+  if @automatic_name() is some(name) and name == @label.trim() { @label = "" }
+}
+
+pub fn Line.set_key(edit self, key: Key) {
+  @forget_automatic_name()
+  @button = key
+}
+
+pub fn Line.set_edge(edit self, edge: Edge) {
+  @forget_automatic_name()
+  @edge = edge
 }
 
 pub fn Draft.add_line(edit self) {

@@ -13,7 +13,7 @@ pub view Lines(edit draft: Draft, at_fault: Int?) {
 
   fn choose_key(key: Key) {
     id = @listening.take()
-    if edit @draft.lines.first_where(line => line.id == id) is some(line) { line.button = key }
+    if edit @draft.lines.first_where(line => line.id == id) is some(line) { line.set_key(key) }
   }
 
   fn key_down(event: KeyEvent) {
