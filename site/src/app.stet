@@ -28,6 +28,13 @@ claim before history.erase(_) { dialog.confirm returned true }
 claim before library.remove(_) { dialog.confirm returned true }
 claim never uses Shelf.remove except [library.remove]
 
+// Nor does a new drill replace one that has stages to lose.
+claim before library.start_drill(_) {
+  dialog.confirm returned true or library.has_stages_to_lose returned false
+}
+
+claim never uses library.set_drilling except [library.start_drill, library.end_drill]
+
 // An input first has the chance to end the attempt before, which can change the plan for the next.
 claim before Session.hear(_, input, _, _) { Session.end_before(_, input) called }
 

@@ -26,6 +26,8 @@ pub fn set_speed(speed: Speed) {
   @saved.change(it => it.set_speed(id, speed))
 }
 
+pub fn has_stages_to_lose() -> Bool { @drill is some(running) and running.has_stages_to_lose() }
+
 pub fn start_drill(drilling: Drilling) { set_drilling(drilling) }
 
 pub fn end_drill() { set_drilling(none) }

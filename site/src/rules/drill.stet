@@ -69,6 +69,17 @@ fn frames_outside(attempt: Attempt, step: Size) -> Int? {
 
 pub fn Drill.plan(self, trick: Trick) -> Plan { plan_for(trick, @step, @stage) }
 
+// Whether it's past its first stage, and isn't passed.
+pub fn Drill.has_stages_to_lose(self) -> Bool {
+  claim result == match @stage {
+    :alone(slack) => slack < @widest
+    :lead_in | :whole => true
+    :passed => false
+  }
+
+  @stage != :alone(@widest) and @stage != :passed
+}
+
 // The stage that's this far up a ladder.
 spec fn rung(height: Size, widest: Slack, with_lead_in: Bool) -> Stage {
   if height <= widest { return :alone(widest - height) }
