@@ -28,3 +28,7 @@ pub fn save_edit(tab: BrowserTab, change: fn()) -> List<Text> {
   expect tab.count(css("dialog")) == 0
   warned
 }
+
+pub fn ends_drill_of(link: Str) -> Text {
+  "Saving will end your drill of {link} for good. It won't come back, even if you undo this edit."
+}

@@ -1,9 +1,9 @@
 // What's said before an edit or another drill ends a drill.
-import test_tabs { BrowserTab, css, open_tab }
+import test_tabs { BrowserTab, css, open_tab, wait }
 import ./drilling { clean, open_abc, reach_whole_trick }
-import ./editing { save_edit, set_key, warnings }
+import ./editing { ends_drill_of, save_edit, set_key, warnings }
 import ./keyboard { KeyClock }
-import ./playing { Silence, TestClock, play }
+import ./playing { Silence, TestClock, choose, play }
 import ./speaker { Speaker }
 
 with test_tabs, Speaker = Silence {}, KeyClock = TestClock {}
@@ -18,10 +18,6 @@ fn drill_air_dash(hits: Int) -> BrowserTab {
   tab.click("Drill Air dash")
   for _ in 0..hits { play(tab, "5+x 17-x 35+c 38-c") }
   tab
-}
-
-fn ends_drill_of(link: Str) -> Text {
-  "Saving will end your drill of {link} for good. It won't come back, even if you undo this edit."
 }
 
 test "the editor warns that a new window will end the drill, though she has no real attempts" {
@@ -114,4 +110,27 @@ test "a drill of any link asks first just when the running one has stages to los
   } else {
     expect tab.count(css("dialog")) == 0 and drill(tab) == [link, "2 frames of slack"]
   }
+}
+
+test "a yes doesn't end a drill that another tab has moved on to" {
+  set_time_limit(120s)
+  tab = drill_air_dash(3)
+  other = open_tab("/")
+  tab.click("Drill Jump")
+  if each(false, true) {
+    choose(other, "Triple hop")
+    other.click("Drill Clip")
+  } else {
+    other.click("End the drill")
+    other.click("Drill Wall kick")
+  }
+
+  wait(1s)
+  running = drill(other)
+  tab.click("Start the new drill")
+  expect tab.is_visible(
+    "Another tab has changed the trick or its drill, so no new drill was started."
+  )
+  wait(1s)
+  expect running.size == 2 and drill(tab) == running and drill(other) == running
 }

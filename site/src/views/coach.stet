@@ -5,7 +5,7 @@ import ../rules/advice { advise }
 import ../rules/frames { FrameWindow }
 import ../rules/timing { Timing, fewest_inputs }
 import ../wording
-import ./ladder { start_drill }
+import ./ladder
 
 pub view Coach() {
   live made = history.recent.attempts.size
@@ -85,7 +85,7 @@ view Diagnosis(step: Size) {
   } else {
     <p class="advice">"It has come too few times to tell bias from scatter."</p>
   }
-  <button class="primary" on.click={start_drill(step)}>"Drill this link"</button>
+  <button class="primary" on.click={ladder.start_drill(step)}>"Drill this link"</button>
 }
 
 view Cause(label: Str, count: Int, total: Int) {

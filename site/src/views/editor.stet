@@ -142,6 +142,12 @@ view Consequences(before: Entry, original: Draft, after: Entry) {
       "This trick has been changed in another tab. Saving will replace those changes."
     </p>
   }
+  if before.drilling?.drill is some(drill) and drill.stage != :passed and after.drilling is none {
+    <p class="warning">
+      "Saving will end your drill of {before.trick.steps[drill.step].label} for good. "
+      "It won't come back, even if you undo this edit."
+    </p>
+  }
   if @made > 0 and (@has_new_inputs or not is_real(real(before.trick), after.trick)) {
     <p class="warning">
       "With these {if @has_new_inputs { "inputs" } else { "timings" }}, "

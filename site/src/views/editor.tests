@@ -1,5 +1,5 @@
 import test_tabs { BrowserTab, css, open_tab, wait }
-import ../editing { move_down, save_edit, set_key, set_window, warnings }
+import ../editing { ends_drill_of, move_down, save_edit, set_key, set_window, warnings }
 import ../keyboard { KeyClock }
 import ../playing {
   Silence, TestClock, choose, headline, ledge_skip, open_with, play, results, scores,
@@ -225,7 +225,7 @@ test "a new order sets the attempts aside and ends the drill, until it's changed
   tab = open_with(twins)
   for _ in 0..5 { play(tab, "0+a 11+b 16+c 20-a 20-b 20-c") }
   tab.click("Drill C")
-  expect save_edit(tab, () => move_down(tab, 2)) == sets_aside("5 attempts")
+  expect save_edit(tab, () => move_down(tab, 2)) == [ends_drill_of("C")] + sets_aside("5 attempts")
   for _ in 0..2 {
     expect tab.count(css(".drill")) == 0 and tab.texts(css(".coach h3")) == ["5 attempts to go"]
     expect scores(tab)[1] == "All time – 0 of 0"

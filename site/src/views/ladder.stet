@@ -1,4 +1,6 @@
 // A drill's progress: the stages, the hits in a row, and a chart of the shrinking window.
+import widgets/dialog
+import widgets/toasts
 import ../history
 import ../library
 import ../rules/drill { Drill, hits_to_advance, misses_to_ease }
@@ -10,12 +12,38 @@ import ./arena
 import ./funnel { Funnel }
 import ./pips { Pips }
 
-pub fn start_drill(step: Size) {
+pub action start_drill(step: Size) {
+  skip if running
+
+  if not library.has_stages_to_lose() or await agrees_to_end_drill() { begin_drill(step) }
+  arena.focus()
+}
+
+fn agrees_to_end_drill() -> Bool {
+  asked = library.entry
+  drilling = asked.drilling else panic("only a running drill has stages to lose")
+  has_agreed = await dialog.confirm(
+    "End your drill of {asked.trick.steps[drilling.drill.step].label}?",
+    detail: "Starting a new one loses the stages that you've cleared.",
+    accept: "Start the new drill",
+    decline: "Keep drilling",
+    is_destructive: true,
+  )
+
+  // Her yes was about that drill, and another tab may have moved on to a different one.
+  is_same = library.entry.id == asked.id and library.entry.drilling?.began == drilling.began
+  if has_agreed and not is_same {
+    toasts.show("Another tab has changed the trick or its drill, so no new drill was started.")
+  }
+
+  has_agreed and is_same
+}
+
+fn begin_drill(step: Size) {
   drill = Drill(step, history.own[step].attempts)
   drilling = Drilling { drill, began: history.next_moment() }
   library.start_drill(drilling)
   history.note_start(drilling)
-  arena.focus()
 }
 
 fn end_drill() {

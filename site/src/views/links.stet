@@ -7,7 +7,7 @@ import ../rules/frames { Fine }
 import ../rules/fresh_start { recent_count }
 import ../rules/record { Record }
 import ../wording
-import ./ladder { start_drill }
+import ./ladder
 import ./spread { Spread, axis_for }
 
 // The table sorts the links by `order`, which is text so that its column is aligned as words are.
@@ -81,7 +81,7 @@ pub view Links() {
           else => <button
             class="small"
             aria-label="Drill {step.label}"
-            on.click={start_drill(row.step)}
+            on.click={ladder.start_drill(row.step)}
           >
             "Drill"
           </button>
