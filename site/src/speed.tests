@@ -227,19 +227,47 @@ test "a drill stays at its stage, and its widened window is slowed too" {
   expect (tab.count(css(".try.hit")), tab.count(css(".try.late"))) == (2, 1)
 }
 
-test "a drill is climbed at 50%, but only passed at 100%" {
+test "a drill is climbed at 50% while it has slack, and from its true window only at 100%" {
+  set_time_limit(120s)
+  rule = "From “True window” on, only 100% speed counts."
+  tab = open_abc()
+  tab.click("50%")
+  tab.click("Drill C")
+  expect notice(tab) == ["50% speed · not in your rates"]
+  for _ in 0..6 { tap(tab, "b c", [367]) }
+  expect stage(tab) == "True window, 0 of 3 in a row"
+  for gap in [367, 367, 367, 600, 600, 600, 600, 600] {
+    tap(tab, "b c", [gap])
+    expect stage(tab) == "True window, 0 of 3 in a row"
+  }
+
+  expect notice(tab) == ["50% speed · this stage only counts at 100%"]
+  expect tab.has_text(css(".drill"), rule)
+  tab.click("100%")
+  expect not tab.has_text(css(".drill"), rule)
+  for (chosen, gap) in [("100%", 183), ("100%", 183), ("50%", 600), ("100%", 183)] {
+    tab.click(chosen)
+    tap(tab, "b c", [gap])
+  }
+
+  expect stage(tab) == "Whole trick, 0 of 3 in a row" and scores(tab)[1] == "All time – 0 of 0"
+  expect (tab.count(css(".try.hit")), tab.count(css(".try.late"))) == (12, 6)
+}
+
+test "a drill is only passed at 100%, and its result counts the slowed attempts that it took" {
   set_time_limit(120s)
   tab = open_abc()
   c_late(tab, 5)
   tab.click("50%")
   tab.click("Drill C")
-  for _ in 0..9 { tap(tab, "b c", [367]) }
+  for _ in 0..6 { tap(tab, "b c", [367]) }
+  tab.click("100%")
+  for _ in 0..3 { tap(tab, "b c", [183]) }
+  tab.click("50%")
   whole(tab, 3, 44, 22)
   expect stage(tab) == "Whole trick, 0 of 3 in a row" and drill_results(tab) == []
   expect notice(tab) == ["50% speed · this stage only counts at 100%"]
-  expect tab.has_text(css(".drill"), "The last stage only counts at 100% speed.")
   tab.click("100%")
-  expect not tab.has_text(css(".drill"), "The last stage only counts at 100% speed.")
   clean(tab, 3)
   expect headline(tab) == "Drill passed!" and scores(tab)[1] == "All time 37% 3 of 8"
   expect drill_results(tab)[0][..2]

@@ -121,12 +121,12 @@ fn easier(stage: Stage, with_lead_in: Bool, widest: Slack) -> Stage {
   }
 }
 
-// Takes account of an attempt, unless it was made at some other stage. A slowed one counts until
-// the last stage, which is the test of the real trick.
+// Takes account of an attempt, unless it was made at some other stage. A slowed one only counts
+// while there's slack.
 pub fn Drill.count(edit self, attempt: Attempt, trick: Trick) {
   spec counts = attempt.plan == Plan { ..old @plan(trick), speed: attempt.plan.speed }
     and old @stage != :passed
-    and (old @stage != :whole or attempt.plan.speed == :full)
+    and (attempt.plan.speed == :full or (old @stage is :alone(slack) and slack > 0))
   spec advances = counts and attempt.is_landed() and old @hits == 2
   spec eases = counts and not attempt.is_landed() and old @misses == 4
 
@@ -169,6 +169,11 @@ pub fn Drill.count(edit self, attempt: Attempt, trick: Trick) {
 
   claim if not counts { identical(self, old self) }
 
+  // Once the window is the true one, slowing it neither earns nor loses anything.
+  claim if attempt.plan.speed != :full and old @stage is :alone(0) | :lead_in | :whole {
+    identical(self, old self)
+  }
+
   // A drill is only passed by landing the whole trick.
   claim if @stage == :passed and old @stage != :passed { old @stage == :whole and advances }
 
@@ -180,7 +185,7 @@ pub fn Drill.count(edit self, attempt: Attempt, trick: Trick) {
   claim if @stage == :whole and old @stage != :whole { @hits == 0 }
 
   if Plan { ..attempt.plan, speed: :full } != @plan(trick) or @stage == :passed { return }
-  if @stage == :whole and attempt.plan.speed != :full { return }
+  if @stage.needs_full_speed() and attempt.plan.speed != :full { return }
   with_lead_in = has_lead_in(trick, @step)
   (hits, misses) = if attempt.is_landed() { (@hits + 1, 0) } else { (0, @misses + 1) }
   if hits == hits_to_advance {

@@ -34,17 +34,22 @@ test "five misses in a row go back a stage, but no further than the first" {
   expect after("ooo".repeat(4) + "xxxxx").stage == :lead_in
 }
 
-test "slowed attempts move a drill up and down, as far as its last stage" {
+test "slowed attempts move a drill up and down, as far as its true window" {
   expect after("OoO").stage == :alone(1) and after("ooXo").stage == :alone(2)
   expect after("OOOXXxXX").stage == :alone(2)
-  expect after("OOO".repeat(4)).stage == :whole
+  expect after("OOO".repeat(4)).stage == :alone(0)
 }
 
-test "at the last stage, a slowed attempt is neither a hit nor a miss" {
-  climb = "OOO".repeat(4)
+test "from the true window on, a slowed attempt is neither a hit nor a miss" {
+  (cleared, stage, next) = each(
+    (0, Stage.alone(0), Stage.lead_in),
+    (1, Stage.lead_in, Stage.whole),
+    (2, Stage.whole, Stage.passed),
+  )
+  climb = "OOO".repeat(2) + "ooo".repeat(cleared)
   expect after(climb + "OOOXXXXX") == after(climb)
-  expect after(climb + "OOo").stage == :whole and after(climb + "ooO").stage == :whole
-  expect after(climb + "ooXo").stage == :passed
+  expect after(climb + "OOo").stage == stage and after(climb + "ooO").stage == stage
+  expect after(climb + "ooXo").stage == next
 }
 
 test "an attempt that was made at another stage isn't counted" {

@@ -14,6 +14,9 @@ pub type Slack = Int where 0 <= it <= most_slack
 pub type Stage = alone(Slack) | lead_in | whole | passed
 Stage is Json
 
+// Whether a slowed attempt counts for nothing here, since its window wouldn't be the true one.
+pub fn Stage.needs_full_speed(self) -> Bool { self is :alone(0) | :lead_in | :whole }
+
 // A window never opens before its reference input.
 pub fn widened(window: FrameWindow, slack: Slack) -> FrameWindow {
   claim result.earliest == max(window.earliest - slack, 0)

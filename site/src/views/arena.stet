@@ -57,7 +57,7 @@ pub fn focus() { Window.focus("arena") }
 view Slowed() {
   <p class="slowed">
     <b>"{library.entry.speed.percent}% speed"</b>
-    if library.drill?.stage == :whole {
+    if library.drill is some(drill) and drill.stage.needs_full_speed() {
       " · this stage only counts at 100%"
     } else {
       " · not in your rates"

@@ -76,7 +76,7 @@ pub view Ladder(drilling: Drilling, trick: Trick) {
     if not @is_passed {
       <p class="note">
         "{hits_to_advance} in a row move you on. {misses_to_ease} misses in a row step you back."
-        if library.entry.speed != :full { " The last stage only counts at 100% speed." }
+        if library.entry.speed != :full { " From “True window” on, only 100% speed counts." }
       </p>
     }
     <button class.primary={@is_passed} on.click={end_drill()}>
