@@ -143,7 +143,7 @@ view Consequences(before: Entry, original: Draft, after: Entry) {
     </p>
   }
   if before.drilling?.drill is some(drill) and drill.stage != :passed and after.drilling is none {
-    <p class="warning">
+    <p class="warning ends-drill">
       "Saving will end your drill of {before.trick.steps[drill.step].label} for good. "
       "It won't come back, even if you undo this edit."
     </p>

@@ -23,7 +23,11 @@ pub view LineFields(
       maxlength="24"
       value={edit @line.label}
     />
-    <select aria-label="Press or release for {@which}" value={@line.edge} on.change={@line.set_edge(value)}>
+    <select
+      aria-label="Press or release for {@which}"
+      value={@line.edge}
+      on.change={@line.set_edge(value)}
+    >
       for edge in Edge.all { <option value={edge.name}>{edge.name}</option> }
     </select>
     <button
