@@ -32,8 +32,8 @@ RATE = """document.querySelector(
 RESULTS = "[...document.querySelectorAll('#arena .result')].map(it => it.textContent.trim())"
 
 # Clicking these opens nothing and starts no drill.
-CLICKABLE = """h1, h1 img, h2, h3, .prompt, .track, .show, .speed [aria-pressed=true], [role=switch],
-  th button, .link-name b, .note, .figure"""
+CLICKABLE = """h1, h1 img, h2, h3, .prompt, .track, .show, .speed [aria-pressed=true],
+  [role=switch], th button, .link-name b, .note, .figure"""
 
 
 def wait_until(browser, condition):

@@ -145,6 +145,7 @@ pub fn Entry.has_inputs(self, made_with: Lineup?) -> Bool {
     return lineup.size == @trick.steps.size and @agrees_with(lineup)
   }
 
+  // Any input beyond the first lineup has been added since such attempts were made.
   has_grown = not @earlier.is_empty() and @trick.steps.size > @first_lineup.size
   @agrees_with(@first_lineup) and not has_grown
 }
