@@ -1,6 +1,9 @@
 import test_tabs { css, open_tab, role, wait }
 import ./keyboard { KeyClock }
-import ./playing { Silence, TestClock, choose, headline, ledge_skip, percent, play, results }
+import ./playing {
+  Silence, TestClock, choose, headline, ledge_skip, open_with, percent, play, results, tap,
+}
+import ./rules/helpers { one_frame }
 import ./speaker { Speaker }
 
 with test_tabs, Speaker = Silence {}, KeyClock = TestClock {}
@@ -32,6 +35,13 @@ test "a late jump is blamed once, and an early kick on its own account" {
   ledge_skip(tab, jump: 5, kick: -3)
   expect headline(tab) == "Jump was 1 frame late, and 1 more missed"
   expect results(tab) == ["start", "1 late", "hit", "hit", "1 early"]
+}
+
+test "a one-frame window opens half a frame before its frame, and closes half a frame after" {
+  (gap, verdict) = each((389, "1 early"), (390, "hit"), (409, "hit"), (410, "1 late"))
+  tab = open_with(one_frame)
+  tap(tab, "a b", [gap])
+  expect results(tab) == ["start", verdict]
 }
 
 test "the cues move with the input that they're timed from" {

@@ -29,6 +29,14 @@ pub fn play(tab: BrowserTab, script: Str) {
   }
 }
 
+// Taps the first of these keys, and each of the others that many milliseconds after the one before.
+pub fn tap(tab: BrowserTab, keys: Str, gaps: [Int]) {
+  for at, key in keys.words().list() {
+    if at > 0 { wait(Duration.from_ms(gaps[at - 1])) }
+    tab.press(key)
+  }
+}
+
 // Plays the Ledge skip. Each argument is how many frames that input is from the middle of its
 // window.
 pub fn ledge_skip(tab: BrowserTab, jump: Int = 0, cut: Int = 0, dash: Int = 0, kick: Int = 0) {

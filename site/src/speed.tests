@@ -5,7 +5,9 @@ import ./drilling {
   abc, c_late, clean, drill_results, figures, finding, leave_drill, open_abc, pass_drill, whole,
 }
 import ./keyboard { KeyClock }
-import ./playing { Silence, TestClock, choose, headline, open_with, percent, play, results, scores }
+import ./playing {
+  Silence, TestClock, choose, headline, open_with, percent, play, results, scores, tap,
+}
 import ./rules/helpers { a_then, after, press }
 import ./rules/trick { Trick }
 import ./speaker { Speaker }
@@ -19,14 +21,6 @@ fn open_at(chosen: Str, trick: Trick = abc) -> BrowserTab {
 }
 
 fn speed(tab: BrowserTab) -> Text { tab.texts(css(".speed [aria-pressed=true]")).join(" ") }
-
-// Taps the first of these keys, and each of the others that many milliseconds after the one before.
-fn tap(tab: BrowserTab, keys: Str, gaps: [Int]) {
-  for at, key in keys.words().list() {
-    if at > 0 { wait(Duration.from_ms(gaps[at - 1])) }
-    tab.press(key)
-  }
-}
 
 fn verdicts(tab: BrowserTab, b: Int, c: Int) -> List<Text> {
   tap(tab, "a b c", [b, c])

@@ -32,3 +32,13 @@ pub fn after(reference: Size, earliest: Int, latest: Int) -> Link {
 pub fn a_then(steps: List<Step>) -> Trick {
   Trick { name: "Test", rate: 60, steps: [press("A")] + steps }
 }
+
+// At 50 frames a second a frame is 20 ms, so B is a hit from 390 ms until 410 ms.
+pub const one_frame = Trick { ..a_then([press("B", after(0, 20, 20))]), rate: 50 }
+
+// A, B, C and so on, each 9–11 frames after the last.
+pub fn chain(inputs: Size) -> Trick {
+  a_then(
+    List.filled_by(inputs - 1, before => press("{Char(u8(66 + before))}", after(before, 9, 11)))
+  )
+}

@@ -1,7 +1,7 @@
 import test_tabs { BrowserTab, css, open_tab, wait }
 import ../keyboard { KeyClock }
-import ../playing { Silence, TestClock, ledge_skip, open_with, play }
-import ../rules/helpers { a_then, after, press }
+import ../playing { Silence, TestClock, ledge_skip, open_with, play, tap }
+import ../rules/helpers { a_then, after, one_frame, press }
 import ../speaker { Speaker }
 
 with test_tabs, Speaker = Silence {}, KeyClock = TestClock {}
@@ -62,12 +62,7 @@ test "a link that keeps being left out isn't put down to either" {
 // Plays B this many milliseconds after A, in a trick that only allows it on frame 20.
 fn play_b_at(times: [Int]) -> BrowserTab {
   tab = open_with(a_then([press("B", after(0, 20, 20))]))
-  for time in times {
-    tab.press("a")
-    wait(Duration.from_ms(time))
-    tab.press("b")
-  }
-
+  for time in times { tap(tab, "a b", [time]) }
   tab
 }
 
@@ -85,6 +80,18 @@ test "an aim that's outside the window comes first, and her scatter next" {
     "You're typically 6.0 frames {way}. Go {remedy} than feels right. "
       + "You also scatter by ±1.0 frames and the window allows ±0.5.",
   ]
+}
+
+test "a scatter that's just what the window allows isn't added to the advice on her aim" {
+  tab = open_with(one_frame)
+  for gap in [490, 490, 500, 510, 510] { tap(tab, "a b", [gap]) }
+  expect figures(tab) == ["5.0 late", "±0.5"]
+  expect finding(tab)[2..] == [
+    "Bias 3",
+    "Scatter 2",
+    "You're steadily 5.0 frames late. Go a little sooner than feels right.",
+  ]
+  expect (tab.count(css(".links .dot")), tab.count(css(".links .dot.beyond"))) == (5, 5)
 }
 
 test "a bias that the table gives as none isn't blamed" {

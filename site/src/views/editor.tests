@@ -4,7 +4,7 @@ import ../keyboard { KeyClock }
 import ../playing {
   Silence, TestClock, choose, headline, ledge_skip, open_with, play, results, scores,
 }
-import ../rules/helpers { a_then, after, press, release }
+import ../rules/helpers { a_then, after, chain, press, release }
 import ../speaker { Speaker }
 
 with test_tabs, Speaker = Silence {}, KeyClock = TestClock {}
@@ -90,6 +90,15 @@ test "removing an input leaves the right fields in the others" {
   tab.type("Reference for input 4", "2. Jump")
   tab.click("Save")
   expect tab.texts(css(".link-name"))[2] == "Wall kick 19–23 after Jump"
+}
+
+test "no input can be added to a trick that has 24" {
+  set_time_limit(120s)
+  tab = open_with(chain(24))
+  tab.click("Edit")
+  expect tab.is_disabled("Add an input")
+  tab.click("Remove input 24")
+  expect not tab.is_disabled("Add an input")
 }
 
 test "inputs can be put in another order" {

@@ -1,8 +1,10 @@
 import test_tabs { BrowserTab, css, open_tab, wait }
+import ../drilling { drill_results }
 import ../keyboard { KeyClock }
 import ../playing {
-  Silence, TestClock, choose, headline, ledge_skip, percent, play, results, scores,
+  Silence, TestClock, choose, headline, ledge_skip, open_with, percent, play, results, scores, tap,
 }
+import ../rules/helpers { one_frame }
 import ../speaker { Speaker }
 
 with test_tabs, Speaker = Silence {}, KeyClock = TestClock {}
@@ -88,6 +90,25 @@ test "the chart shows each attempt against the window that it had" {
   tab.click("End the drill")
   tab.click("Drill Air dash")
   expect tab.count(css(".try")) == 0
+}
+
+fn hits_and_lates(tab: BrowserTab) -> (Int, Int) {
+  (tab.count(css(".try.hit")), tab.count(css(".try.late")))
+}
+
+test "the chart has just the last 40 attempts, and the result counts them all" {
+  set_time_limit(120s)
+  tab = open_with(one_frame)
+  tab.set_frame_rate(2)
+  tab.click("Drill B")
+  tap(tab, "a b", [400])
+  for _ in 0..39 { tap(tab, "a b", [600]) }
+  expect hits_and_lates(tab) == (1, 39)
+  tap(tab, "a b", [600])
+  expect hits_and_lates(tab) == (0, 40) and stage(tab) == "2 frames of slack 18–22 f"
+  for _ in 0..12 { tap(tab, "a b", [400]) }
+  expect headline(tab) == "Drill passed!" and hits_and_lates(tab) == (12, 28)
+  expect drill_results(tab)[0][0] == "B Mar 1, 2027 · took 53 attempts"
 }
 
 test "a drill stays with its trick, through a reload" {

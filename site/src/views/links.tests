@@ -1,6 +1,8 @@
 import test_tabs { BrowserTab, css, open_tab }
 import ../keyboard { KeyClock }
-import ../playing { Silence, TestClock, ledge_skip, percent }
+import ../playing { Silence, TestClock, ledge_skip, open_with, percent, tap }
+import ../rules/helpers { chain }
+import ../rules/trick { Trick }
 import ../speaker { Speaker }
 
 with test_tabs, Speaker = Silence {}, KeyClock = TestClock {}
@@ -64,4 +66,18 @@ test "the table and the weakest link forget a habit that has been mended" {
   expect tab.name_of(css("tr:nth-child(1) .spread")) == "0 early, 30 in the window, 0 late"
   expect tab.texts(css(".coach :is(h3, .toll)"))
     == ["Wall kick", "It failed 1 of your last 30 attempts, and was the only fault in 1."]
+}
+
+fn order(tab: BrowserTab) -> Text { tab.texts(css(".link-name b")).join("") }
+
+test "over nine links are listed in the trick's order, which a sort by cost keeps among ties" {
+  tab = open_with(Trick { ..chain(12), rate: 50 })
+  tap(tab, "a b c d e f g h i j k l", List.filled(9, 200) + [280, 200])
+  expect order(tab) == "BCDEFGHIJKL"
+  for (column, expected) in [
+    ("Cost", "BCDEFGHIJLK"), ("Cost", "KBCDEFGHIJL"), ("Link", "BCDEFGHIJKL"),
+  ] {
+    tab.click(css("th button", text: column))
+    expect order(tab) == expected
+  }
 }

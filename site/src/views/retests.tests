@@ -3,8 +3,8 @@ import ../drilling { c_late, clean, drill_results, leave_drill, open_abc, pass_d
 import ../history { open_after_drills }
 import ../keyboard { KeyClock }
 import ../playing { Silence, TestClock }
-import ../rules/helpers { a_then, after, press }
-import ../rules/trick { Step, Trick }
+import ../rules/helpers { chain }
+import ../rules/trick { Trick }
 import ../speaker { Speaker }
 
 with test_tabs, Speaker = Silence {}, KeyClock = TestClock {}
@@ -30,17 +30,19 @@ test "each link's latest retest is beside the cues, in a drill or out of one" {
 }
 
 // Its inputs have names of the greatest length.
-fn chain(links: Size) -> Trick {
-  a_then(List.filled_by(links, before => Step {
-    ..press("{Char(u8(66 + before))}", after(before, 9, 11)),
-    label: "Wavedash off the wall {(before + 1).zero_pad(2)}",
-  }))
+fn wordy_chain(links: Size) -> Trick {
+  var trick = chain(links + 1)
+  for at in 1..=links {
+    trick.steps[at].label = "Wavedash off the wall {at.zero_pad(2)}"
+  }
+
+  trick
 }
 
 test "with 50 results, every link's retest is beside the cues without scrolling, and a phone fits" {
   set_time_limit(5m)
   links = each(2, 23)
-  tab = open_after_drills(chain(links), 50)
+  tab = open_after_drills(wordy_chain(links), 50)
   tab.resize(1280, 720)
   tab.click("Drill Wavedash off the wall 01")
   tab.scroll_by(css("h1"), 0.0, -9000.0)

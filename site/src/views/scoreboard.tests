@@ -1,6 +1,9 @@
 import test_tabs { BrowserTab, css, open_tab, role, wait }
 import ../keyboard { KeyClock }
-import ../playing { Silence, TestClock, choose, headline, ledge_skip, percent, play, scores }
+import ../playing {
+  Silence, TestClock, choose, headline, ledge_skip, open_with, percent, play, scores, tap,
+}
+import ../rules/helpers { one_frame }
 import ../speaker { Speaker }
 
 with test_tabs, Speaker = Silence {}, KeyClock = TestClock {}
@@ -42,6 +45,19 @@ test "the recent rate forgets old attempts, and the bars show them all" {
   expect scores(tab) == ["Last 30 93% 28 of 30", "All time 84% 28 of 33", "Best streak 28 in a row"]
   expect [1, 2, 3, 4].map(bar => percent(tab, ".bars li:nth-child({bar}) div", "height"))
     == [60.0, 100.0, 100.0, 66.0]
+}
+
+test "the bars begin after ten attempts, and each takes in more once there would be over 24" {
+  set_time_limit(5m)
+  tab = open_with(one_frame)
+  tab.set_frame_rate(2)
+  for (more, bars) in [(10, 0), (1, 2), (229, 24), (1, 13)] {
+    for _ in 0..more { tap(tab, "a b", [400]) }
+    expect tab.count(css(".bars li")) == bars
+  }
+
+  expect scores(tab)[1] == "All time 100% 241 of 241"
+  expect tab.is_visible("Share landed in each 20 attempts, oldest first")
 }
 
 test "each trick has its own rate and frame rate" {
