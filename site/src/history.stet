@@ -5,12 +5,12 @@ import page
 import storage
 import ./library
 import ./rules/attempt { Attempt }
+import ./rules/entry { Drilling, Entry, Lineup }
 import ./rules/fresh_start { Span, made_by, moment_after, own_attempts, recent_count }
 import ./rules/plan { Plan, is_real, real }
 import ./rules/ranking
 import ./rules/record { Record }
 import ./rules/retest { Comparison, compare }
-import ./rules/shelf { Drilling, Entry, Lineup }
 
 // An earlier version of the page saved no lineup.
 data Logged { trick_id: Text, at: Moment, attempt: Attempt, lineup: Lineup? = none }

@@ -2,8 +2,9 @@
 import page
 import storage
 import ./rules/attempt { Attempt }
+import ./rules/entry { Drilling }
 import ./rules/frames { Speed }
-import ./rules/shelf { Drilling }
+import ./rules/shelf
 import ./rules/trick { Trick }
 
 live saved = storage.slot("shelf", shelf.starter)

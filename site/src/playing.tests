@@ -2,7 +2,8 @@
 import json
 import test_tabs { BrowserTab, css, open_blank_tab, role, wait }
 import ./keyboard { KeyClock }
-import ./rules/shelf { Entry, Shelf }
+import ./rules/entry { Entry }
+import ./rules/shelf { Shelf }
 import ./rules/trick { Trick }
 import ./speaker { Note, Speaker }
 

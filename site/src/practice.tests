@@ -4,9 +4,10 @@ import ./keyboard { KeyClock }
 import ./playing {
   Silence, TestClock, choose, headline, ledge_skip, open_with, play, results, scores,
 }
+import ./rules/entry { Entry }
 import ./rules/helpers { a_then, after, press, release }
 import ./rules/samples
-import ./rules/shelf { Entry, Shelf }
+import ./rules/shelf { Shelf }
 import ./speaker { Speaker }
 
 with test_tabs, Speaker = Silence {}, KeyClock = TestClock {}

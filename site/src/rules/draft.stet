@@ -1,6 +1,6 @@
 // A trick that's being written. It may be incomplete or wrong, and can say how.
+import ./entry { Entry }
 import ./frames { Fps, Frame, FrameWindow, Rate, longest_wait }
-import ./shelf { Entry }
 import ./trick { Edge, Key, Link, Step, Trick, has_its_press, last_use_of_key, most_steps }
 
 // `reference` is another line's id, so that it survives lines being moved. The first line's

@@ -5,10 +5,10 @@ import widgets/dialog
 import ../history
 import ../library
 import ../rules/draft { Draft, Problem }
+import ../rules/entry { Entry }
 import ../rules/frames { Rate }
 import ../rules/plan { is_real, real }
 import ../rules/session { blank }
-import ../rules/shelf { Entry }
 import ../rules/timeline { clash_with }
 import ../rules/trick { Trick, most_steps }
 import ./lines { Lines }

@@ -4,7 +4,7 @@ import widgets/toasts
 import ../history
 import ../library
 import ../rules/drill { Drill, hits_to_advance, misses_to_ease }
-import ../rules/shelf { Drilling }
+import ../rules/entry { Drilling }
 import ../rules/stage { Stage, widened }
 import ../rules/trick { Trick }
 import ../wording

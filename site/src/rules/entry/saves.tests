@@ -1,11 +1,37 @@
-// Edits and saves a trick at random, and checks which attempts count after each save.
-import ./draft { Draft, Line, from_entry }
-import ./helpers { a_then, after, press }
-import ./plan { Plan, is_real, real }
-import ./shelf { Entry, Lineup }
-import ./trick { Trick }
+import ../draft { Draft, Line, from_entry }
+import ../helpers { a_then, after, press }
+import ../samples { ledge_skip }
 
-// There are few choices, so that a trick is often changed back.
+test "an attempt with no lineup goes by the first input that each position had" {
+  four = Trick { ..ledge_skip, steps: ledge_skip.steps[..4].list() }
+
+  // An earlier version added the fifth input.
+  restored = Entry {
+    id: "",
+    trick: ledge_skip,
+    first_lineup: Entry { id: "", trick: four }.lineup(),
+  }
+
+  expect restored.has_inputs(none)
+  expect restored.edited(four, [0, 1, 2, 3]).has_inputs(none)
+  expect not restored.edited(ledge_skip, [0, 1, 2, 3, 5]).has_inputs(none)
+  back = restored.edited(four, [0, 1, 2, 3]).saved_as(ledge_skip, [0, 1, 2, 3, none], true)
+  expect back.has_inputs(none)
+}
+
+test "an added input inherits no attempt that an earlier version saved" {
+  four = Trick { ..ledge_skip, steps: ledge_skip.steps[..4].list() }
+  added = Entry { id: "", trick: four }.saved_as(ledge_skip, [0, 1, 2, 3, none], true)
+  for entry in [added, added.edited(ledge_skip, added.input_ids)] {
+    expect not entry.has_inputs(none)
+    for id in 4..most_steps {
+      expect not entry.has_inputs(Entry { ..entry, input_ids: [0, 1, 2, 3, id] }.lineup())
+    }
+  }
+}
+
+// The last test edits and saves a trick at random. There are few choices, so that it's often
+// changed back.
 type Letter = b | c
 
 type Change =
@@ -45,7 +71,7 @@ fn apply(edit draft: Draft, change: Change) {
   }
 }
 
-fn counted(entry: Entry, made: [Made]) -> List<Bool> {
+fn which_count(entry: Entry, made: [Made]) -> List<Bool> {
   made.map(it => entry.has_inputs(it.lineup) and is_real(it.plan, entry.trick))
 }
 
@@ -69,17 +95,17 @@ test "after any saves, a trick has its own attempts and never another's" (visits
     apply(edit draft, visit.change)
     if visit.second_change is some(change) { apply(edit draft, change) }
     trick = draft.finished() else continue
-    has_attempts = counted(before, made).has(true)
+    has_attempts = which_count(before, made).has(true)
     now = before.saved_as(trick, draft.input_ids(), has_attempts)
 
     alike = saves.last_where(save => without_names(save.trick) == without_names(trick))
     is_relabelled = without_names_or_keys(draft) == without_names_or_keys(from_entry(before))
     if is_relabelled and (has_attempts or alike is none) {
-      expect counted(now, made) == counted(before, made)
+      expect which_count(now, made) == which_count(before, made)
     } else if alike is some(save) {
-      expect counted(now, made) == counted(save, made)
+      expect which_count(now, made) == which_count(save, made)
     } else if draft.lines.any(line => line.input_id is none) {
-      expect not counted(now, made).has(true)
+      expect not which_count(now, made).has(true)
     }
 
     if visit.is_played { made.push(Made { plan: real(trick), lineup: now.lineup() }) }
