@@ -2,7 +2,7 @@
 import page
 import storage
 import ./rules/attempt { Attempt }
-import ./rules/entry { Drilling }
+import ./rules/entry { Drilling, Revision }
 import ./rules/frames { Speed }
 import ./rules/shelf
 import ./rules/trick { Trick }
@@ -16,11 +16,12 @@ pub live drill = @entry.drilling?.drill
 
 pub fn open(id: Str) { @saved.change(it => it.open_id = id) }
 
-// `id` is none for a new trick, which needs no more arguments.
-pub fn put(id: Text?, described: Trick, kept: [Int?] = [], has_attempts: Bool = false) {
-  chosen_id = id else page.uuid()
-  @saved.change(it => it.put(chosen_id, described, kept, has_attempts))
+pub fn add(described: Trick) {
+  id = page.uuid()
+  @saved.change(it => it.add(id, described))
 }
+
+pub fn revise(id: Str, revision: Revision) { @saved.change(it => it.revise(id, revision)) }
 
 pub fn set_speed(speed: Speed) {
   id = @entry.id

@@ -47,6 +47,6 @@ fn offer(trick: Trick) {
   }
 
   if await dialog.confirm("Add “{trick.name}” to your tricks?", accept: "Add it") {
-    library.put(none, trick)
+    library.add(trick)
   }
 }

@@ -1,5 +1,5 @@
 // A trick that's being written. It may be incomplete or wrong, and can say how.
-import ./entry { Entry }
+import ./entry { Entry, Revision }
 import ./frames { Fps, Frame, FrameWindow, Rate, longest_wait }
 import ./trick { Edge, Key, Link, Step, Trick, has_its_press, last_use_of_key, most_steps }
 
@@ -99,12 +99,6 @@ pub fn Draft.remove_line(edit self, id: Int) {
   }
 }
 
-pub fn Draft.input_ids(self) -> List<Int?> {
-  claim result.size == @lines.size and every at, line in @lines { result[at] == line.input_id }
-
-  @lines.map(line => line.input_id)
-}
-
 spec fn is_as_written(step: Step, at: Size, lines: [Line]) -> Bool {
   line = lines[at]
   step.key == line.button and step.edge == line.edge and match step.link {
@@ -182,6 +176,14 @@ pub fn Draft.problem(self) -> Problem? {
   none
 }
 
-pub fn Draft.finished(self) -> Trick? {
-  @trick() catch _ { return none }
+// What there is to save, unless the draft has a problem.
+pub fn Draft.revision(self, has_attempts: Bool) -> Revision? {
+  claim if result is some(revision) {
+    revision.has_attempts == has_attempts
+      and revision.input_ids.size == @lines.size
+      and every at, line in @lines { revision.input_ids[at] == line.input_id }
+  }
+
+  trick = @trick() catch _ { return none }
+  Revision { trick, input_ids: @lines.map(line => line.input_id), has_attempts }
 }

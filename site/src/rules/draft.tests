@@ -2,6 +2,10 @@ import ./samples { ledge_skip, slide_cancel, triple_hop }
 
 fn from_trick(trick: Trick) -> Draft { from_entry(Entry { id: "", trick }) }
 
+fn revision_of(draft: Draft) -> Revision {
+  draft.revision(true) else panic("the draft has a problem")
+}
+
 fn problem_after(change: fn(edit Draft)) -> (Int?, Text) {
   var draft = from_trick(ledge_skip)
   change(edit draft)
@@ -48,12 +52,12 @@ test "an input that's removed and typed in again is the same one, even after a s
   cut = draft.lines[2]
   draft.remove_line(2)
   if each(false, true) {
-    entry = entry.saved_as(draft.trick(), draft.input_ids(), true)
+    entry = entry.saved_as(revision_of(draft))
     draft = from_entry(entry)
   }
 
   draft.lines.insert(2, Line { ..cut, id: 9, input_id: none })
-  expect entry.ids_for(draft.trick(), draft.input_ids(), true) == [0, 1, 2, 3, 4]
+  expect entry.ids_for(revision_of(draft)) == [0, 1, 2, 3, 4]
 }
 
 test "two inputs that trade names and keys haven't changed places" {
@@ -61,7 +65,7 @@ test "two inputs that trade names and keys haven't changed places" {
   (dash, kick) = (draft.lines[3], draft.lines[4])
   draft.lines[3] = Line { ..dash, label: kick.label, button: kick.button }
   draft.lines[4] = Line { ..kick, label: dash.label, button: dash.button }
-  expect draft.input_ids() == [0, 1, 2, 3, 4]
+  expect revision_of(draft).input_ids == [0, 1, 2, 3, 4]
 }
 
 test "a key can't be released unless it's down" {
@@ -103,7 +107,7 @@ test "however it's changed, a draft gives a whole trick or says what's wrong" (
     }
 
     if draft.problem() is none {
-      ids = Entry { id: "", trick: ledge_skip }.ids_for(draft.trick(), draft.input_ids(), true)
+      ids = Entry { id: "", trick: ledge_skip }.ids_for(revision_of(draft))
       expect Set.of(ids).size == draft.lines.size
       expect draft.trick().steps.map(step => step.label) == draft.lines.map(line => line.title())
     }

@@ -1,6 +1,6 @@
 // The tricks that someone has, and which of them is open.
 import json { Json }
-import ./entry { Entry }
+import ./entry { Entry, Revision }
 import ./frames { Speed }
 import ./samples
 import ./trick { Trick }
@@ -30,11 +30,21 @@ pub fn Shelf.change(edit self, id: Str, make_change: fn(edit Entry)) {
   make_change(edit @entries[at])
 }
 
-// Adds or replaces a trick, and opens it. The last two arguments only matter if it's replaced.
-pub fn Shelf.put(edit self, id: Str, trick: Trick, kept: [Int?], has_attempts: Bool) {
+// Adds a trick under an id that no other has, and opens it.
+pub fn Shelf.add(edit self, id: Str, trick: Trick) {
+  spec added = Entry { id, trick, speed: :full }
+  claim @entries == old @entries + [added]
+  claim if every entry in old @entries { entry.id != id } { @open_entry() == added }
+
+  @entries.push(Entry { id, trick })
+  @open_id = id
+}
+
+// Saves an edit, and opens its trick. If another tab has deleted that, it's added afresh.
+pub fn Shelf.revise(edit self, id: Str, revision: Revision) {
   claim @open_entry() == match (old @entries).first_where(entry => entry.id == id) {
-    some(before) => before.saved_as(trick, kept, has_attempts)
-    none => Entry { id, trick, speed: :full }
+    some(before) => before.saved_as(revision)
+    none => Entry { id, trick: revision.trick, speed: :full }
   }
 
   // The other tricks and their drills are left alone.
@@ -43,9 +53,9 @@ pub fn Shelf.put(edit self, id: Str, trick: Trick, kept: [Int?], has_attempts: B
     if entry.id == id { @entries[at].id == id } else { @entries[at] == entry }
   }
 
+  at = @entries.find_where(entry => entry.id == id) else return @add(id, revision.trick)
+  @entries[at] = @entries[at].saved_as(revision)
   @open_id = id
-  at = @entries.find_where(entry => entry.id == id) else return @entries.push(Entry { id, trick })
-  @entries[at] = @entries[at].saved_as(trick, kept, has_attempts)
 }
 
 // Does nothing if the trick has gone.

@@ -4,11 +4,16 @@ import ./samples { ledge_skip }
 
 const drilling = Drilling { drill: Drill(3, []), began: Moment.from_ms(0) }
 
+// An edit of the Ledge skip that keeps its five inputs in their places.
+fn in_place(trick: Trick) -> Revision {
+  Revision { trick, input_ids: [0, 1, 2, 3, 4], has_attempts: false }
+}
+
 fn drill_after(edit_trick: fn(edit Trick)) -> Drilling? {
   var shelf = copy starter, edited = copy ledge_skip
   shelf.change("ledge-skip", entry => entry.drilling = copy drilling)
   edit_trick(edit edited)
-  shelf.put("ledge-skip", edited, [0, 1, 2, 3, 4], false)
+  shelf.revise("ledge-skip", in_place(edited))
   shelf.open_entry().drilling
 }
 
@@ -32,7 +37,14 @@ test "a speed is one trick's own, and outlasts an edit that makes it a different
   shelf.set_speed("gone", :half)
   expect shelf == starter
   shelf.set_speed("ledge-skip", :half)
-  shelf.put("ledge-skip", Trick { ..ledge_skip, rate: 30 }, [0, 1, 2, 3, 4], false)
-  shelf.put("new", ledge_skip, [], false)
+  shelf.revise("ledge-skip", in_place(Trick { ..ledge_skip, rate: 30 }))
+  shelf.add("new", ledge_skip)
   expect shelf.entries.map(entry => entry.plan().speed) == [:half, :full, :full, :full]
+}
+
+test "an edit of a trick that has gone adds it afresh" {
+  var shelf = copy starter
+  shelf.revise("gone", in_place(ledge_skip))
+  expect shelf.entries == starter.entries + [Entry { id: "gone", trick: ledge_skip }]
+  expect shelf.open_id == "gone"
 }

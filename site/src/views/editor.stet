@@ -25,8 +25,8 @@ pub view Editor(id: Text?, original: Draft, on.close) {
 
   live has_work = @draft != original or @is_recording
   live saved = library.entries.first_where(entry => entry.id == id)
-  live finished = @draft.finished()
   live has_attempts = @saved is some(entry) and history.has_attempts(entry)
+  live revision = @draft.revision(@has_attempts)
   live rate = Rate.of(@draft.rate else 0)
 
   // A new trick is bound to be incomplete at first, so it isn't criticized until Save is pressed.
@@ -34,7 +34,8 @@ pub view Editor(id: Text?, original: Draft, on.close) {
 
   fn save() {
     @has_tried_to_save = true
-    library.put(id, @finished else return, kept: @draft.input_ids(), has_attempts: @has_attempts)
+    finished = @revision else return
+    if id is some(known) { library.revise(known, finished) } else { library.add(finished.trick) }
     on.close()
   }
 
@@ -82,18 +83,14 @@ pub view Editor(id: Text?, original: Draft, on.close) {
             <Icon name={icons.circle_dot}/>"Record it instead"
           </button>
         </div>
-        if @finished is some(trick) {
+        if @revision?.trick is some(trick) {
           <div class="preview"><Track trick={trick} attempt={blank(real(trick))}/></div>
         }
         <footer>
           if @problem is some(problem) { <Complaint problem={problem} draft={@draft}/> }
-          if @finished is some(trick) { <Clashes trick={trick}/> }
-          if @saved is some(before) and @finished is some(trick) {
-            <Consequences
-              before={before}
-              original={original}
-              after={before.saved_as(trick, @draft.input_ids(), @has_attempts)}
-            />
+          if @revision?.trick is some(trick) { <Clashes trick={trick}/> }
+          if @saved is some(before) and @revision is some(revision) {
+            <Consequences before={before} original={original} after={before.saved_as(revision)}/>
           }
           <button type="button" on.click={cancel()}>"Cancel"</button>
           <button class="primary">"Save"</button>

@@ -5,6 +5,14 @@ part of entry
 pub data Save { shape: Shape, input_ids: List<Int> } where input_ids.size == shape.moves.size
 Save is Json
 
+// A trick as the editor hands it over, with what's needed to tell which attempts it keeps.
+// - `input_ids` has the id that each step had when the editor was opened, or none if it has been
+//   added or recorded since.
+// - `has_attempts` says whether any count for the trick as it's saved now. New keys alone can match
+//   an earlier save, and only bring that one's attempts back if there's nothing to lose.
+pub data Revision { trick: Trick, input_ids: List<Int?>, has_attempts: Bool }
+  where input_ids.size == trick.steps.size
+
 spec fn have_same_timings(a: Trick, b: Trick) -> Bool {
   a.rate == b.rate
     and a.steps.size == b.steps.size
@@ -25,33 +33,33 @@ fn Entry.ids_when(self, shape: Shape) -> List<Int>? {
 }
 
 // Whether an edit changes nothing but names and keys, of a trick that has something to lose.
-fn Entry.keeps_everything(self, trick: Trick, kept: [Int?], has_attempts: Bool) -> Bool {
-  require kept.size == trick.steps.size
+fn Entry.keeps_everything(self, revision: Revision) -> Bool {
   claim result
-    == ((has_attempts or @drilling is not none)
-      and have_same_timings(@trick, trick)
+    == ((revision.has_attempts or @drilling is not none)
+      and have_same_timings(@trick, revision.trick)
       and every at, step in @trick.steps {
-        kept[at] == @input(at).id and trick.steps[at].edge == step.edge
+        revision.input_ids[at] == @input(at).id and revision.trick.steps[at].edge == step.edge
       })
 
-  (has_attempts or @drilling is not none)
-    and is_real(real(@trick), trick)
-    and every at, step in trick.steps { kept[at] == @input(at).id and step.edge == @input(at).edge }
+  (revision.has_attempts or @drilling is not none)
+    and is_real(real(@trick), revision.trick)
+    and every at, step in revision.trick.steps {
+      revision.input_ids[at] == @input(at).id and step.edge == @input(at).edge
+    }
 }
 
-// Says which input each step of an edited trick is. `kept` has the id that each had when the editor
-// was opened, or none if it has been added or recorded. `has_attempts` says whether any count now.
-pub fn Entry.ids_for(self, trick: Trick, kept: [Int?], has_attempts: Bool) -> List<Int> {
-  require kept.size == trick.steps.size
-  claim result.size == trick.steps.size
+// Says which input each step of an edited trick is.
+pub fn Entry.ids_for(self, revision: Revision) -> List<Int> {
+  claim result.size == revision.trick.steps.size
 
   // Unless the trick has been changed back, an input stays the same one wherever it's moved.
-  claim if @ids_when(shape_of(trick)) is none {
-    every at, id in kept { id is none or result[at] == id }
+  claim if @ids_when(shape_of(revision.trick)) is none {
+    every at, id in revision.input_ids { id is none or result[at] == id }
   }
 
-  if @keeps_everything(trick, kept, has_attempts) { return @ids() }
-  @ids_when(shape_of(trick))
+  if @keeps_everything(revision) { return @ids() }
+  kept = revision.input_ids
+  @ids_when(shape_of(revision.trick))
     else List.filled_by(kept.size, at => kept[at] else (@last_input_id + 1 + at))
 }
 
@@ -98,10 +106,10 @@ pub fn Entry.edited(self, trick: Trick, input_ids: [Int]) -> Entry {
   if is_same { Entry { ..after, drilling: @drilling } } else { after }
 }
 
-// What comes of saving an edit. The arguments are as for `ids_for`.
-pub fn Entry.saved_as(self, trick: Trick, kept: [Int?], has_attempts: Bool) -> Entry {
-  require kept.size == trick.steps.size
-  spec keeps = @keeps_everything(trick, kept, has_attempts)
+// What comes of saving an edit.
+pub fn Entry.saved_as(self, revision: Revision) -> Entry {
+  spec trick = revision.trick
+  spec keeps = @keeps_everything(revision)
   spec earlier_ids = @ids_when(shape_of(trick))
 
   // New names and keys alone lose no attempt and no drill, even if they match an earlier save's.
@@ -119,13 +127,13 @@ pub fn Entry.saved_as(self, trick: Trick, kept: [Int?], has_attempts: Bool) -> E
   }
 
   // Failing that, an input that's added or recorded inherits nothing.
-  claim if earlier_ids is none and kept.has(none) {
+  claim if earlier_ids is none and revision.input_ids.has(none) {
     every made_with: Lineup {
       not result.has_inputs(made_with) or made_with.any(input => input.id > @last_input_id)
     }
   }
 
-  @edited(trick, @ids_for(trick, kept, has_attempts))
+  @edited(revision.trick, @ids_for(revision))
 }
 
 // An edit sets every old attempt aside if it makes a different trick, and none if it doesn't. They

@@ -2,9 +2,10 @@ import ../draft { Draft, Line, from_entry }
 import ../helpers { a_then, after, press }
 import ../samples { ledge_skip }
 
-test "an attempt with no lineup goes by the first input that each position had" {
-  four = Trick { ..ledge_skip, steps: ledge_skip.steps[..4].list() }
+const four = Trick { ..ledge_skip, steps: ledge_skip.steps[..4].list() }
+const adds_fifth = Revision { trick: ledge_skip, input_ids: [0, 1, 2, 3, none], has_attempts: true }
 
+test "an attempt with no lineup goes by the first input that each position had" {
   // An earlier version added the fifth input.
   restored = Entry {
     id: "",
@@ -15,13 +16,12 @@ test "an attempt with no lineup goes by the first input that each position had" 
   expect restored.has_inputs(none)
   expect restored.edited(four, [0, 1, 2, 3]).has_inputs(none)
   expect not restored.edited(ledge_skip, [0, 1, 2, 3, 5]).has_inputs(none)
-  back = restored.edited(four, [0, 1, 2, 3]).saved_as(ledge_skip, [0, 1, 2, 3, none], true)
+  back = restored.edited(four, [0, 1, 2, 3]).saved_as(adds_fifth)
   expect back.has_inputs(none)
 }
 
 test "an added input inherits no attempt that an earlier version saved" {
-  four = Trick { ..ledge_skip, steps: ledge_skip.steps[..4].list() }
-  added = Entry { id: "", trick: four }.saved_as(ledge_skip, [0, 1, 2, 3, none], true)
+  added = Entry { id: "", trick: four }.saved_as(adds_fifth)
   for entry in [added, added.edited(ledge_skip, added.input_ids)] {
     expect not entry.has_inputs(none)
     for id in 4..most_steps {
@@ -94,9 +94,9 @@ test "after any saves, a trick has its own attempts and never another's" (visits
     var draft = from_entry(before)
     apply(edit draft, visit.change)
     if visit.second_change is some(change) { apply(edit draft, change) }
-    trick = draft.finished() else continue
     has_attempts = which_count(before, made).has(true)
-    now = before.saved_as(trick, draft.input_ids(), has_attempts)
+    revision = draft.revision(has_attempts) else continue
+    (trick, now) = (revision.trick, before.saved_as(revision))
 
     alike = saves.last_where(save => without_names(save.trick) == without_names(trick))
     is_relabelled = without_names_or_keys(draft) == without_names_or_keys(from_entry(before))
