@@ -4,7 +4,7 @@ import json { Json }
 import ./attempt { Attempt }
 import ./drill { Drill }
 import ./frames { Speed }
-import ./plan { Plan, is_real, real }
+import ./plan { Plan, is_real, real, share_timings }
 import ./shape { Shape, shape_of }
 import ./stage { can_be_played, plan_for }
 import ./trick { Edge, Trick, most_steps }
@@ -22,7 +22,7 @@ pub data Entry {
   drilling: Drilling? = none,
   // An id for each step. Until the trick has been through the editor, they go by their positions.
   input_ids: List<Int> = [],
-  // The first input that each position had. It's settled when the first earlier save is recorded.
+  // The first input that each position had, for attempts that were saved without a lineup.
   first_lineup: Lineup = [],
   // It's kept beside the trick and not in it, so that a shared link doesn't carry it.
   speed: Speed = :full,

@@ -49,6 +49,9 @@ pub fn is_real(plan: Plan, trick: Trick) -> Bool {
     and every at in 0..trick.steps.size { plan.roles[at] == true_role(trick.steps[at].link) }
 }
 
+// Whether two tricks have the same frame rate and links, whatever their names and keys.
+pub fn share_timings(a: Trick, b: Trick) -> Bool { is_real(real(a), b) }
+
 pub fn Plan.pace(self) -> Pace {
   claim result.units == @rate.units * @speed.percent
 

@@ -7,7 +7,7 @@ import ../library
 import ../rules/draft { Draft, Problem }
 import ../rules/entry { Entry }
 import ../rules/frames { Rate }
-import ../rules/plan { is_real, real }
+import ../rules/plan { real }
 import ../rules/session { blank }
 import ../rules/timeline { clash_with }
 import ../rules/trick { Trick, most_steps }
@@ -132,7 +132,6 @@ view Clashes(trick: Trick) {
 // `before` is what's saved now, and `original` is what was when the editor opened.
 view Consequences(before: Entry, original: Draft, after: Entry) {
   live made = history.record_of(before).attempts.size
-  live has_new_inputs = after.lineup() != before.lineup()
 
   if draft.from_entry(before) != original {
     <p class="warning">
@@ -145,9 +144,9 @@ view Consequences(before: Entry, original: Draft, after: Entry) {
       "It won't come back, even if you undo this edit."
     </p>
   }
-  if @made > 0 and (@has_new_inputs or not is_real(real(before.trick), after.trick)) {
+  if @made > 0 and after.difference_from(before) is some(difference) {
     <p class="warning">
-      "With these {if @has_new_inputs { "inputs" } else { "timings" }}, "
+      "With these {difference.name}, "
       "the {@made.with_noun("attempt", "attempts")} that you've made won't count. "
       "Nothing is erased, in case you change them back."
     </p>

@@ -119,7 +119,7 @@ test "widening a window can't improve the rate, and changing it back restores th
   ledge_skip(tab, dash: 3)
   tab.click("Edit")
   set_window(tab, 4, "20", "40")
-  expect tab.has_text(css("dialog .warning"), "the 2 attempts that you've made won't count")
+  expect warnings(tab) == sets_aside("2 attempts", with_these: "timings")
   tab.click("Save")
   expect scores(tab)[1] == "All time – 0 of 0"
   ledge_skip(tab, dash: 3)
@@ -222,9 +222,9 @@ test "a frame rate with too many decimals is refused for that reason" {
 
 const twins = a_then([press("B", after(0, 10, 12)), press("C", after(0, 10, 12))])
 
-fn sets_aside(attempts: Str) -> List<Text> {
+fn sets_aside(attempts: Str, with_these: Str = "inputs") -> List<Text> {
   [
-    "With these inputs, the {attempts} that you've made won't count. "
+    "With these {with_these}, the {attempts} that you've made won't count. "
       + "Nothing is erased, in case you change them back.",
   ]
 }

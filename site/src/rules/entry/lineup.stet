@@ -29,9 +29,18 @@ pub fn Entry.has_inputs(self, made_with: Lineup?) -> Bool {
     return lineup.size == @trick.steps.size and @agrees_with(lineup)
   }
 
-  // Any input beyond the first lineup has been added since such attempts were made.
-  has_grown = not @earlier.is_empty() and @trick.steps.size > @first_lineup.size
-  @agrees_with(@first_lineup) and not has_grown
+  @trick.steps.size <= @first_size() and @agrees_with(@first_lineup)
+}
+
+// The most inputs that an attempt with no lineup can have had. An earlier version could add inputs
+// without noting them in `first_lineup`, and recorded no saves. So until a save is recorded, all of
+// the present inputs are among the first.
+fn Entry.first_size(self) -> Size {
+  if @earlier.is_empty() { max(@first_lineup.size, @trick.steps.size) } else { @first_lineup.size }
+}
+
+fn Entry.whole_first_lineup(self) -> Lineup {
+  List.filled_by(@first_size(), at => @first_lineup.get(at) else @input(at))
 }
 
 fn Entry.agrees_with(self, lineup: Lineup) -> Bool {

@@ -24,6 +24,18 @@ spec fn are_one_trick(a: Entry, b: Entry) -> Bool {
     and every at in 0..a.trick.steps.size { a.input(at) == b.input(at) }
 }
 
+// What makes an edited trick a different one, which ends its drill and sets its attempts aside.
+pub type Difference = inputs | timings
+
+// It's none if the two are one trick. If both kinds of thing differ, it's the inputs.
+pub fn Entry.difference_from(self, before: Entry) -> Difference? {
+  claim (result is none) == are_one_trick(before, self)
+  claim (result == :inputs) == (@lineup() != before.lineup())
+
+  if not @has_inputs(before.lineup()) { return :inputs }
+  if share_timings(before.trick, @trick) { none } else { :timings }
+}
+
 fn Entry.ids(self) -> List<Int> { List.filled_by(@trick.steps.size, at => @input(at).id) }
 
 // The inputs of the latest save that had this shape, which may be the present one.
@@ -42,7 +54,7 @@ fn Entry.keeps_everything(self, revision: Revision) -> Bool {
       })
 
   (revision.has_attempts or @drilling is not none)
-    and is_real(real(@trick), revision.trick)
+    and share_timings(@trick, revision.trick)
     and every at, step in revision.trick.steps {
       revision.input_ids[at] == @input(at).id and step.edge == @input(at).edge
     }
@@ -92,18 +104,12 @@ pub fn Entry.edited(self, trick: Trick, input_ids: [Int]) -> Entry {
 
   claim every at, input in result.first_lineup { input == (@first_lineup.get(at) else @input(at)) }
 
-  first_lineup = if @earlier.is_empty() {
-    @first_lineup + @lineup()[min(@first_lineup.size, @trick.steps.size)..].list()
-  } else {
-    @first_lineup
-  }
-
+  first_lineup = @whole_first_lineup()
   replaced = Save { shape: shape_of(@trick), input_ids: @ids() }
   earlier = [replaced] + @earlier.filter(save => save.shape != replaced.shape)
   last_input_id = max(@last_input_id, input_ids.max() else 0)
   after = Entry { ..self, trick, drilling: none, input_ids, first_lineup, earlier, last_input_id }
-  is_same = is_real(real(@trick), trick) and after.has_inputs(@lineup())
-  if is_same { Entry { ..after, drilling: @drilling } } else { after }
+  if after.difference_from(self) is none { Entry { ..after, drilling: @drilling } } else { after }
 }
 
 // What comes of saving an edit.
