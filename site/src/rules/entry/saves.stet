@@ -76,7 +76,7 @@ pub fn Entry.ids_for(self, revision: Revision) -> List<Int> {
 }
 
 // The drill is kept only if the inputs, their order and their timings are the same.
-pub fn Entry.edited(self, trick: Trick, input_ids: [Int]) -> Entry {
+fn Entry.edited(self, trick: Trick, input_ids: [Int]) -> Entry {
   require input_ids.is_empty() or input_ids.size == trick.steps.size
   claim never panics
   claim result.id == @id and result.trick == trick and result.input_ids == input_ids
@@ -118,6 +118,9 @@ pub fn Entry.saved_as(self, revision: Revision) -> Entry {
   spec keeps = @keeps_everything(revision)
   spec earlier_ids = @ids_when(shape_of(trick))
 
+  // So all that's claimed of `edited` and `ids_for` holds of what's saved.
+  claim result == @edited(trick, @ids_for(revision))
+
   // New names and keys alone lose no attempt and no drill, even if they match an earlier save's.
   claim if keeps { are_one_trick(self, result) and result.drilling == @drilling }
 
@@ -139,7 +142,22 @@ pub fn Entry.saved_as(self, revision: Revision) -> Entry {
     }
   }
 
-  @edited(revision.trick, @ids_for(revision))
+  after = @edited(revision.trick, @ids_for(revision))
+  prove if not keeps and earlier_ids is some(ids) { after.ids() == ids }
+  proof the_same_save_has_the_same_attempts(after)
+  after
+}
+
+proof fn the_same_save_has_the_same_attempts(now: Entry) {
+  claim every then: Entry {
+    if shape_of(then.trick) == shape_of(now.trick) and then.ids() == now.ids() {
+      every played: Plan {
+        every made_with: Lineup {
+          now.counts(played, made_with) == then.counts(played, made_with)
+        }
+      }
+    }
+  }
 }
 
 // An edit sets every old attempt aside if it makes a different trick, and none if it doesn't. They
