@@ -1,8 +1,8 @@
 import test_tabs { css, open_tab, role, wait }
-import ./keyboard { KeyClock }
-import ./playing {
+import ./helpers/playing {
   Silence, TestClock, choose, headline, ledge_skip, open_with, percent, play, results, tap,
 }
+import ./keyboard { KeyClock }
 import ./rules/helpers { one_frame }
 import ./speaker { Speaker }
 

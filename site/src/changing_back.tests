@@ -1,9 +1,9 @@
 // Which attempts count after inputs have been removed and added.
 import test_tabs { BrowserTab, css, open_tab, wait }
-import ./drilling { c_late, drill_results, open_abc, pass_drill }
-import ./editing { move_down, save_edit, set_key, set_window }
+import ./helpers/drilling { c_late, drill_results, open_abc, pass_drill }
+import ./helpers/editing { move_down, save_edit, set_key, set_window }
+import ./helpers/playing { Silence, TestClock, ledge_skip, open_with, play, scores }
 import ./keyboard { KeyClock }
-import ./playing { Silence, TestClock, ledge_skip, open_with, play, scores }
 import ./rules/helpers { a_then, after, press }
 import ./speaker { Speaker }
 

@@ -1,6 +1,6 @@
 import test_tabs { BrowserTab, css, open_tab, wait }
+import ./helpers/playing { Silence, TestClock, headline }
 import ./keyboard { KeyClock }
-import ./playing { Silence, TestClock, headline }
 import ./speaker { Speaker }
 
 with test_tabs,

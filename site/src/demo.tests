@@ -1,6 +1,6 @@
 import test_tabs { open_tab, wait }
+import ./helpers/playing { Silence, TestClock, headline, ledge_skip, results, scores }
 import ./keyboard { KeyClock }
-import ./playing { Silence, TestClock, headline, ledge_skip, results, scores }
 import ./speaker { Speaker }
 
 with test_tabs, Speaker = Silence {}, KeyClock = TestClock {}

@@ -1,10 +1,10 @@
 import test_tabs { css }
-import ./drilling {
+import ./helpers/drilling {
   b_late, c_late, clean, figures, finding, leave_drill, open_abc, pass_drill, reach_whole_trick,
   whole,
 }
+import ./helpers/playing { Silence, TestClock, scores }
 import ./keyboard { KeyClock }
-import ./playing { Silence, TestClock, scores }
 import ./speaker { Speaker }
 
 with test_tabs, Speaker = Silence {}, KeyClock = TestClock {}

@@ -1,12 +1,12 @@
 // What becomes of results, retests and fresh starts outside of play.
 import json
 import test_tabs { BrowserTab, css, open_tab, wait }
-import ./drilling {
+import ./helpers/drilling {
   abc, b_late, c_late, clean, drill_results, figures, finding, leave_drill, open_abc, pass_drill,
   reach_whole_trick,
 }
+import ./helpers/playing { Silence, TestClock, play, scores }
 import ./keyboard { KeyClock }
-import ./playing { Silence, TestClock, play, scores }
 import ./speaker { Speaker }
 
 with test_tabs, Speaker = Silence {}, KeyClock = TestClock {}

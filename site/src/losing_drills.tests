@@ -1,9 +1,9 @@
 // What's said before an edit or another drill ends a drill.
 import test_tabs { BrowserTab, css, open_tab, wait }
-import ./drilling { clean, open_abc, reach_whole_trick }
-import ./editing { ends_drill_of, save_edit, set_key, warnings }
+import ./helpers/drilling { clean, open_abc, reach_whole_trick }
+import ./helpers/editing { ends_drill_of, save_edit, set_key, warnings }
+import ./helpers/playing { Silence, TestClock, choose, play }
 import ./keyboard { KeyClock }
-import ./playing { Silence, TestClock, choose, play }
 import ./speaker { Speaker }
 
 with test_tabs, Speaker = Silence {}, KeyClock = TestClock {}

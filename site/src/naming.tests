@@ -1,8 +1,8 @@
 // What an input is called once its key or its edge has been changed.
 import test_tabs { BrowserTab, css, open_tab }
-import ./editing { save_edit, set_key }
+import ./helpers/editing { save_edit, set_key }
+import ./helpers/playing { Silence, TestClock, headline, open_with, play }
 import ./keyboard { KeyClock }
-import ./playing { Silence, TestClock, headline, open_with, play }
 import ./rules/helpers { a_then, after, press }
 import ./rules/trick { Step }
 import ./speaker { Speaker }

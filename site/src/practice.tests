@@ -1,9 +1,9 @@
 import json
 import test_tabs { BrowserTab, css, open_tab, wait }
-import ./keyboard { KeyClock }
-import ./playing {
+import ./helpers/playing {
   Silence, TestClock, choose, headline, ledge_skip, open_with, play, results, scores,
 }
+import ./keyboard { KeyClock }
 import ./rules/entry { Entry }
 import ./rules/helpers { a_then, after, press, release }
 import ./rules/samples

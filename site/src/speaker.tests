@@ -1,6 +1,6 @@
 import test_tabs { open_tab }
+import ./helpers/playing { TestClock, headline, ledge_skip }
 import ./keyboard { KeyClock }
-import ./playing { TestClock, headline, ledge_skip }
 
 test "the browser's own audio plays along without a fault" with test_tabs, KeyClock = TestClock {} {
   set_time_limit(120s)

@@ -1,13 +1,13 @@
 // Slowing a trick down. Unless a test says otherwise, the trick is A, then B 20–24 frames after A,
 // and then C 10–12 after B.
 import test_tabs { BrowserTab, css, open_tab, wait }
-import ./drilling {
+import ./helpers/drilling {
   abc, c_late, clean, drill_results, figures, finding, leave_drill, open_abc, pass_drill, whole,
 }
-import ./keyboard { KeyClock }
-import ./playing {
+import ./helpers/playing {
   Silence, TestClock, choose, headline, open_with, percent, play, results, scores, tap,
 }
+import ./keyboard { KeyClock }
 import ./rules/helpers { a_then, after, press }
 import ./rules/trick { Trick }
 import ./speaker { Speaker }

@@ -1,3 +1,4 @@
+// Tricks, steps and attempts for any test to build on. The page tests' helpers are in ../helpers/.
 import ./attempt { Attempt }
 import ./frames { FrameWindow, Micros }
 import ./plan { Plan, real }

@@ -53,8 +53,8 @@ test "a retest that's drilled again just before its pass is empty" {
   expect found.after.made == 0 and found.standing == :cut_short
 }
 
-// The model goes through events one by one, as the ticket tells them. It keeps what each link did
-// in each attempt, which is none if it wasn't reached, and otherwise whether it failed.
+// The model goes through events one by one, in the order in which they happen. It keeps what each
+// link did in each attempt, which is none if it wasn't reached, and otherwise whether it failed.
 type Times = Int where 1 <= it <= 24
 type Event = plays(Play, Times) | begins(is_b: Bool) | passes | drills(is_b: Bool)
 

@@ -1,6 +1,6 @@
 import test_tabs { BrowserTab, css, open_tab, wait }
+import ../helpers/playing { Silence, TestClock, ledge_skip, open_with, play, tap }
 import ../keyboard { KeyClock }
-import ../playing { Silence, TestClock, ledge_skip, open_with, play, tap }
 import ../rules/helpers { a_then, after, one_frame, press }
 import ../speaker { Speaker }
 

@@ -1,9 +1,9 @@
 import test_tabs { BrowserTab, css, open_tab, wait }
-import ../editing { ends_drill_of, move_down, save_edit, set_key, set_window, warnings }
-import ../keyboard { KeyClock }
-import ../playing {
+import ../helpers/editing { ends_drill_of, move_down, save_edit, set_key, set_window, warnings }
+import ../helpers/playing {
   Silence, TestClock, choose, headline, ledge_skip, open_with, play, results, scores,
 }
+import ../keyboard { KeyClock }
 import ../rules/helpers { a_then, after, chain, press, release }
 import ../speaker { Speaker }
 

@@ -1,9 +1,9 @@
 import test_tabs { BrowserTab, css, open_tab, wait }
-import ../drilling { drill_results }
-import ../keyboard { KeyClock }
-import ../playing {
+import ../helpers/drilling { drill_results }
+import ../helpers/playing {
   Silence, TestClock, choose, headline, ledge_skip, open_with, percent, play, results, scores, tap,
 }
+import ../keyboard { KeyClock }
 import ../rules/helpers { one_frame }
 import ../speaker { Speaker }
 

@@ -1,6 +1,6 @@
 import test_tabs { BrowserTab, css, open_tab }
+import ../helpers/playing { Silence, TestClock, ledge_skip, open_with, percent, tap }
 import ../keyboard { KeyClock }
-import ../playing { Silence, TestClock, ledge_skip, open_with, percent, tap }
 import ../rules/helpers { chain }
 import ../rules/trick { Trick }
 import ../speaker { Speaker }

@@ -1,6 +1,6 @@
 import test_tabs { BrowserTab, css, open_tab }
+import ../helpers/playing { Silence, TestClock, headline, play }
 import ../keyboard { KeyClock }
-import ../playing { Silence, TestClock, headline, play }
 import ../speaker { Speaker }
 
 with test_tabs, Speaker = Silence {}, KeyClock = TestClock {}

@@ -1,10 +1,10 @@
 import test_tabs { BrowserTab, css, wait }
-import ../drilling {
+import ../helpers/drilling {
   b_late, c_late, clean, drill_results, figures, leave_drill, open_abc, pass_drill,
   reach_whole_trick, whole,
 }
+import ../helpers/playing { Silence, TestClock, headline, percent, play }
 import ../keyboard { KeyClock }
-import ../playing { Silence, TestClock, headline, percent, play }
 import ../speaker { Speaker }
 
 with test_tabs, Speaker = Silence {}, KeyClock = TestClock {}

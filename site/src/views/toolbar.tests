@@ -1,6 +1,6 @@
 import test_tabs { BrowserTab, css, open_tab, role, wait }
+import ../helpers/playing { Silence, TestClock, choose, ledge_skip, play, scores }
 import ../keyboard { KeyClock }
-import ../playing { Silence, TestClock, choose, ledge_skip, play, scores }
 import ../speaker { Speaker }
 
 with test_tabs, Speaker = Silence {}, KeyClock = TestClock {}

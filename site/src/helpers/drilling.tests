@@ -1,8 +1,8 @@
 // Helpers for the tests of what comes of a drill. Their trick is A, then B 20–24 frames after A,
 // and then C 10–12 after B.
 import test_tabs { BrowserTab, css }
+import ../rules/helpers { a_then, after, press }
 import ./playing { headline, open_with, play }
-import ./rules/helpers { a_then, after, press }
 
 pub const abc = a_then([press("B", after(0, 20, 24)), press("C", after(1, 10, 12))])
 
@@ -51,3 +51,5 @@ pub fn finding(tab: BrowserTab) -> List<Text> { tab.texts(css(".coach :is(h3, p)
 pub fn drill_results(tab: BrowserTab) -> List<List<Text>> {
   tab.texts(css(".drill-results tbody td")).chunks(4).map(cells => cells.list()).list()
 }
+
+pub fn retests(tab: BrowserTab) -> List<Text> { tab.texts(css(".retests li")) }

@@ -1,11 +1,11 @@
 // Helpers for the tests that play tricks on the page.
 import json
 import test_tabs { BrowserTab, css, open_blank_tab, role, wait }
-import ./keyboard { KeyClock }
-import ./rules/entry { Entry }
-import ./rules/shelf { Shelf }
-import ./rules/trick { Trick }
-import ./speaker { Note, Speaker }
+import ../keyboard { KeyClock }
+import ../rules/entry { Entry }
+import ../rules/shelf { Shelf }
+import ../rules/trick { Trick }
+import ../speaker { Note, Speaker }
 
 // Opens the page with this as its only trick.
 pub fn open_with(trick: Trick) -> BrowserTab {
