@@ -10,7 +10,7 @@ import ./speaker { Speaker }
 with test_tabs, Speaker = Silence {}, KeyClock = TestClock {}
 
 fn remove(tab: BrowserTab, inputs: [Int]) {
-  _ = save_edit(tab, () => for input in inputs { tab.click("Remove input {input}") })
+  save_edit(tab, () => for input in inputs { tab.click("Remove input {input}") })
 }
 
 // The new input is this one by number, and is timed from the one before it.
@@ -29,7 +29,7 @@ test "an input that's added back, with no name and after a reload, brings its at
   wait(1s)
   tab.reload()
   expect scores(tab)[1] == "All time – 0 of 0"
-  _ = save_edit(tab, () => add(tab, 4, "x", earliest: "19", latest: "23"))
+  save_edit(tab, () => add(tab, 4, "x", earliest: "19", latest: "23"))
   expect scores(tab)[1] == "All time 100% 6 of 6"
 }
 
@@ -38,9 +38,9 @@ test "two inputs that are added back one at a time bring the attempts back" {
   tab = open_tab("/")
   for _ in 0..3 { ledge_skip(tab) }
   remove(tab, [5, 3])
-  _ = save_edit(tab, () => add(tab, 4, "x", earliest: "19", latest: "23"))
+  save_edit(tab, () => add(tab, 4, "x", earliest: "19", latest: "23"))
   expect scores(tab)[1] == "All time – 0 of 0"
-  _ = save_edit(tab, () => {
+  save_edit(tab, () => {
     add(tab, 5, "x", earliest: "9", latest: "15")
     tab.type("Press or release for input 5", "release")
     tab.type("Reference for input 5", "2. Jump")
@@ -58,7 +58,7 @@ fn replace_c_and_d() -> BrowserTab {
   ]))
   for _ in 0..5 { play(tab, "0+a 12+b 30+c 42+d 42-a 42-b 42-c 42-d") }
   remove(tab, [4, 3])
-  _ = save_edit(tab, () => for at, key in ["d", "c"] { add(tab, at + 3, key) })
+  save_edit(tab, () => for at, key in ["d", "c"] { add(tab, at + 3, key) })
   tab
 }
 
@@ -69,7 +69,7 @@ test "an added input isn't blamed for a removed one's misses" {
   tab = replace_c_and_d()
   expect standing(tab) == ["All time – 0 of 0", "5 attempts to go"]
   remove(tab, [4, 3])
-  _ = save_edit(tab, () => for at, key in ["c", "d"] { add(tab, at + 3, key) })
+  save_edit(tab, () => for at, key in ["c", "d"] { add(tab, at + 3, key) })
   expect standing(tab) == ["All time 0% 0 of 5", "Press C"]
 }
 
@@ -83,7 +83,7 @@ test "new keys alone keep what counts now, and only bring an earlier save back i
 
   // It's now the latest save with these keys.
   remove(tab, [4])
-  _ = save_edit(tab, () => add(tab, 4, "d"))
+  save_edit(tab, () => add(tab, 4, "d"))
   expect scores(tab)[1] == expected
 }
 
@@ -94,10 +94,10 @@ test "a drill's result comes back with its attempts" {
   pass_drill(tab, "C")
   passed = drill_results(tab)
   remove(tab, [3])
-  _ = save_edit(tab, () => add(tab, 3, "d", latest: "12"))
+  save_edit(tab, () => add(tab, 3, "d", latest: "12"))
   expect passed.size == 1 and drill_results(tab) == []
   remove(tab, [3])
-  _ = save_edit(tab, () => {
+  save_edit(tab, () => {
     add(tab, 3, "c", latest: "12")
     tab.type("Name of input 3", "C")
   })
@@ -110,7 +110,7 @@ test "two tabs that each add an input don't take them for the same one" {
   (tab, other) = (open_abc(), open_tab("/"))
   other.click("Edit")
   add(other, 4, "e")
-  _ = save_edit(tab, () => add(tab, 4, "d"))
+  save_edit(tab, () => add(tab, 4, "d"))
   play(tab, "0+a 22+b 33+c 45+d 45-a 45-b 45-c 45-d")
   wait(1s)
   expect scores(tab)[1] == "All time 100% 1 of 1"

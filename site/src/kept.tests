@@ -2,20 +2,16 @@
 import json
 import test_tabs { BrowserTab, css, open_tab, wait }
 import ./helpers/drilling {
-  abc, b_late, c_late, clean, drill_results, figures, finding, leave_drill, open_abc, pass_drill,
+  b_late, c_late, clean, drill_results, figures, finding, leave_drill, open_abc, pass_drill,
   reach_whole_trick,
 }
+import ./helpers/editing { save_edit, set_key }
 import ./helpers/playing { Silence, TestClock, play, scores }
 import ./keyboard { KeyClock }
+import ./rules/helpers { abc }
 import ./speaker { Speaker }
 
 with test_tabs, Speaker = Silence {}, KeyClock = TestClock {}
-
-fn edit_field(tab: BrowserTab, field: Str, text: Str) {
-  tab.click("Edit")
-  tab.type(field, text)
-  tab.click("Save")
-}
 
 fn erase(tab: BrowserTab) {
   tab.click("More")
@@ -41,11 +37,11 @@ test "a result outlasts a reload and a new name, is set aside with its attempts,
   wait(1s)
   tab.reload()
   expect drill_results(tab) == better and drill_results(open_tab("/")) == better
-  edit_field(tab, "Last frame for input 3", "13")
+  save_edit(tab, () => tab.type("Last frame for input 3", "13"))
   expect drill_results(tab) == []
-  edit_field(tab, "Last frame for input 3", "12")
+  save_edit(tab, () => tab.type("Last frame for input 3", "12"))
   expect drill_results(tab) == better
-  edit_field(tab, "Name of input 3", "Dodge")
+  save_edit(tab, () => tab.type("Name of input 3", "Dodge"))
   expect drill_results(tab) == [["Dodge Mar 1, 2027 · took 12 attempts"] + rest]
   erase(tab)
   c_late(tab, 5)
@@ -61,16 +57,13 @@ test "a retest that's set aside isn't touched by the other trick's play or drill
   tab = open_abc()
   pass_drill(tab, "C")
   clean(tab, 2)
-  edit_field(tab, "Last frame for input 2", "25")
+  save_edit(tab, () => tab.type("Last frame for input 2", "25"))
   clean(tab, 1)
   expect drill_results(tab) == [] and figures(tab)[1] == "– – 0 of 1"
   pass_drill(tab, "C")
   expect drill_results(tab).size == 1
-  edit_field(tab, "Last frame for input 2", "24")
-  tab.click("Edit")
-  tab.click("Key for input 3")
-  tab.press("d")
-  tab.click("Save")
+  save_edit(tab, () => tab.type("Last frame for input 2", "24"))
+  save_edit(tab, () => set_key(tab, 3, "d"))
   play(tab, "0+a 22+b 33+d 33-a 33-b 33-d")
   expect drill_results(tab).map(cells => cells[3]) == ["Retest: 3 of 20"]
   expect figures(tab)[1] == "– – 0 of 3 since its drill"
@@ -223,8 +216,8 @@ test "with the clock put back, a drill of the edited trick doesn't undo a retest
   tab = open_old_drill("whole", year: "2031")
   clean(tab, 4)
   tab.click("Drill C")
-  edit_field(tab, "Last frame for input 3", "13")
+  save_edit(tab, () => tab.type("Last frame for input 3", "13"))
   tab.click("Drill C")
-  edit_field(tab, "Last frame for input 3", "12")
+  save_edit(tab, () => tab.type("Last frame for input 3", "12"))
   expect drill_results(tab).map(cells => cells[3]) == ["Cut short"]
 }

@@ -1,6 +1,6 @@
 // What's said before an edit or another drill ends a drill.
 import test_tabs { BrowserTab, css, open_tab, wait }
-import ./helpers/drilling { clean, open_abc, reach_whole_trick }
+import ./helpers/drilling { clean, drill_air_dash, open_abc, reach_whole_trick }
 import ./helpers/editing { ends_drill_of, save_edit, set_key, warnings }
 import ./helpers/playing { Silence, TestClock, choose, play }
 import ./keyboard { KeyClock }
@@ -12,16 +12,8 @@ fn drill(tab: BrowserTab) -> List<Text> {
   tab.texts(css(".drill :is(h3, [aria-current] > span:first-child)"))
 }
 
-fn drill_air_dash(hits: Int) -> BrowserTab {
-  tab = open_tab("/")
-  tab.set_frame_rate(2)
-  tab.click("Drill Air dash")
-  for _ in 0..hits { play(tab, "5+x 17-x 35+c 38-c") }
-  tab
-}
-
 test "the editor warns that a new window will end the drill, though she has no real attempts" {
-  tab = drill_air_dash(9)
+  tab = drill_air_dash(hits: 9, frame_rate: 2)
   tab.click("Edit")
   tab.type("Name of input 4", "Dodge")
   set_key(tab, 4, "v")
@@ -34,7 +26,7 @@ test "the editor warns that a new window will end the drill, though she has no r
 }
 
 test "another drill asks before it replaces one that has cleared a stage" {
-  tab = drill_air_dash(9)
+  tab = drill_air_dash(hits: 9, frame_rate: 2)
   tab.click("Drill Jump")
   expect tab.texts(css("dialog h2")) == ["End your drill of Air dash?"]
   tab.click("Keep drilling")
@@ -114,7 +106,7 @@ test "a drill of any link asks first just when the running one has stages to los
 
 test "a yes doesn't end a drill that another tab has moved on to" {
   set_time_limit(120s)
-  tab = drill_air_dash(3)
+  tab = drill_air_dash(hits: 3, frame_rate: 2)
   other = open_tab("/")
   tab.click("Drill Jump")
   if each(false, true) {

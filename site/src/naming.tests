@@ -20,11 +20,11 @@ test "a recorded input with no name is blamed by its present key" {
   play(tab, "0+z 20+x 40+c 45-z 45-x 45-c")
   tab.click("Use these inputs")
   tab.click("Save")
-  _ = save_edit(tab, () => for at, key in ["c", "x"] { set_key(tab, at + 2, key) })
+  save_edit(tab, () => for at, key in ["c", "x"] { set_key(tab, at + 2, key) })
   for _ in 0..5 { play(tab, "0+z 25+c 45+x 50-z 50-c 50-x") }
   expect headline(tab) == "Press C was 3 frames late"
   expect tab.texts(css(".coach h3")) == ["Press C"]
-  _ = save_edit(tab, () => {
+  save_edit(tab, () => {
     tab.type("Press or release for input 3", "release")
     set_key(tab, 3, "z")
   })
@@ -34,7 +34,7 @@ test "a recorded input with no name is blamed by its present key" {
 
 test "a name that she typed stays when its key is changed" {
   tab = open_tab("/")
-  _ = save_edit(tab, () => set_key(tab, 4, "v"))
+  save_edit(tab, () => set_key(tab, 4, "v"))
   expect tab.texts(css("#arena .name div"))[3] == "Air dash press V"
 }
 

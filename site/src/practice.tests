@@ -1,26 +1,17 @@
 import json
 import test_tabs { BrowserTab, css, open_tab, wait }
+import ./helpers/drilling { drill_air_dash }
 import ./helpers/playing {
   Silence, TestClock, choose, headline, ledge_skip, open_with, play, results, scores,
 }
 import ./keyboard { KeyClock }
 import ./rules/entry { Entry }
-import ./rules/helpers { a_then, after, press, release }
+import ./rules/helpers { a_then, abc, after, chord, chord_and_more, press, release }
 import ./rules/samples
 import ./rules/shelf { Shelf }
 import ./speaker { Speaker }
 
 with test_tabs, Speaker = Silence {}, KeyClock = TestClock {}
-
-// Drills the air dash until its lead-in is joined on, and then hits that this many times.
-fn drill_to_lead_in(hits: Int) -> BrowserTab {
-  tab = open_tab("/")
-  tab.set_frame_rate(2)
-  tab.click("Drill Air dash")
-  for _ in 0..9 { play(tab, "5+x 17-x 35+c 38-c") }
-  for _ in 0..hits { ledge_skip(tab) }
-  tab
-}
 
 test "starting over counts the attempt that was given up" {
   tab = open_tab("/")
@@ -30,7 +21,8 @@ test "starting over counts the attempt that was given up" {
 }
 
 test "a press that ends the fifth miss begins an attempt at the easier stage" {
-  tab = drill_to_lead_in(3)
+  tab = drill_air_dash(hits: 9, frame_rate: 2)
+  for _ in 0..3 { ledge_skip(tab) }
   for _ in 0..5 { play(tab, "0+right 40+x 41-x 42-right") }
   expect results(tab).size == 5
   ledge_skip(tab)
@@ -40,7 +32,8 @@ test "a press that ends the fifth miss begins an attempt at the easier stage" {
 }
 
 test "an attempt is kept with the plan that it began with, though another tab moves the drill on" {
-  first = drill_to_lead_in(2)
+  first = drill_air_dash(hits: 9, frame_rate: 2)
+  for _ in 0..2 { ledge_skip(first) }
   second = open_tab("/")
 
   // Both tabs play the lead-in together, until the second makes its dash a little sooner.
@@ -139,10 +132,8 @@ test "a second input that's up to three seconds late is a miss, and counts" {
   expect headline(tab) == "False start, not counted" and scores(tab)[1] == "All time 16% 1 of 6"
 }
 
-const three_in_turn = a_then([press("B", after(0, 20, 24)), press("C", after(1, 10, 12))])
-
 test "an attempt goes on after a bad miss, and such a miss breaks a drill's streak" {
-  tab = open_with(three_in_turn)
+  tab = open_with(abc)
   play(tab, "0+a 5-a 69+b 75-b 80+c 85-c")
   expect results(tab) == ["start", "45 late", "hit"] and scores(tab)[1] == "All time 0% 0 of 1"
   tab.click("Drill C")
@@ -174,9 +165,6 @@ test "the first key starts afresh after half a second, though a step is waiting 
   wait(4s)
   expect headline(tab) == "Landed!" and scores(tab)[1] == "All time 100% 1 of 1"
 }
-
-const chord = a_then([press("B", after(0, 0, 1))])
-const chord_and_more = a_then([press("B", after(0, 0, 1)), press("C", after(1, 20, 22))])
 
 // A is down from 0 to 80 ms, and B goes down at 400 ms.
 fn tap_a_then_hold_b(tab: BrowserTab) {

@@ -2,13 +2,13 @@
 // and then C 10–12 after B.
 import test_tabs { BrowserTab, css, open_tab, wait }
 import ./helpers/drilling {
-  abc, c_late, clean, drill_results, figures, finding, leave_drill, open_abc, pass_drill, whole,
+  c_late, clean, drill_results, figures, finding, leave_drill, open_abc, pass_drill, whole,
 }
 import ./helpers/playing {
   Silence, TestClock, choose, headline, open_with, percent, play, results, scores, tap,
 }
 import ./keyboard { KeyClock }
-import ./rules/helpers { a_then, after, press }
+import ./rules/helpers { a_then, abc, after, press }
 import ./rules/trick { Trick }
 import ./speaker { Speaker }
 
@@ -204,7 +204,7 @@ test "slowed attempts are in no rate, streak or figure, even once the trick has 
   expect scores(tab)[1] == "All time – 0 of 0"
 }
 
-fn stage(tab: BrowserTab) -> Text {
+fn stage_and_hits(tab: BrowserTab) -> Text {
   "{tab.texts(css(".mode")).join("")}, {tab.name_of(css(".mode .pips"))}"
 }
 
@@ -213,11 +213,14 @@ test "a drill stays at its stage, and its widened window is slowed too" {
   tab.click("Drill C")
   tap(tab, "b c", [183])
   tab.click("50%")
-  expect stage(tab) == "2 frames of slack, 1 of 3 in a row" and results(tab) == ["start", "8–14 f"]
+  expect stage_and_hits(tab) == "2 frames of slack, 1 of 3 in a row"
+    and results(tab) == ["start", "8–14 f"]
   tap(tab, "b c", [467])
-  expect results(tab) == ["start", "hit"] and stage(tab) == "2 frames of slack, 2 of 3 in a row"
+  expect results(tab) == ["start", "hit"]
+    and stage_and_hits(tab) == "2 frames of slack, 2 of 3 in a row"
   tap(tab, "b c", [500])
-  expect results(tab) == ["start", "1 late"] and stage(tab) == "2 frames of slack, 0 of 3 in a row"
+  expect results(tab) == ["start", "1 late"]
+    and stage_and_hits(tab) == "2 frames of slack, 0 of 3 in a row"
   expect (tab.count(css(".try.hit")), tab.count(css(".try.late"))) == (2, 1)
 }
 
@@ -229,10 +232,10 @@ test "a drill is climbed at 50% while it has slack, and from its true window onl
   tab.click("Drill C")
   expect notice(tab) == ["50% speed · not in your rates"]
   for _ in 0..6 { tap(tab, "b c", [367]) }
-  expect stage(tab) == "True window, 0 of 3 in a row"
+  expect stage_and_hits(tab) == "True window, 0 of 3 in a row"
   for gap in [367, 367, 367, 600, 600, 600, 600, 600] {
     tap(tab, "b c", [gap])
-    expect stage(tab) == "True window, 0 of 3 in a row"
+    expect stage_and_hits(tab) == "True window, 0 of 3 in a row"
   }
 
   expect notice(tab) == ["50% speed · this stage only counts at 100%"]
@@ -244,7 +247,8 @@ test "a drill is climbed at 50% while it has slack, and from its true window onl
     tap(tab, "b c", [gap])
   }
 
-  expect stage(tab) == "Whole trick, 0 of 3 in a row" and scores(tab)[1] == "All time – 0 of 0"
+  expect stage_and_hits(tab) == "Whole trick, 0 of 3 in a row"
+    and scores(tab)[1] == "All time – 0 of 0"
   expect (tab.count(css(".try.hit")), tab.count(css(".try.late"))) == (12, 6)
 }
 
@@ -259,7 +263,7 @@ test "a drill is only passed at 100%, and its result counts the slowed attempts 
   for _ in 0..3 { tap(tab, "b c", [183]) }
   tab.click("50%")
   whole(tab, 3, 44, 22)
-  expect stage(tab) == "Whole trick, 0 of 3 in a row" and drill_results(tab) == []
+  expect stage_and_hits(tab) == "Whole trick, 0 of 3 in a row" and drill_results(tab) == []
   expect notice(tab) == ["50% speed · this stage only counts at 100%"]
   tab.click("100%")
   clean(tab, 3)

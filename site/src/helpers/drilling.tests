@@ -1,11 +1,24 @@
-// Helpers for the tests of what comes of a drill. Their trick is A, then B 20–24 frames after A,
-// and then C 10–12 after B.
-import test_tabs { BrowserTab, css }
-import ../rules/helpers { a_then, after, press }
+// Helpers for the tests of drills, and of what comes of them.
+import test_tabs { BrowserTab, css, open_tab }
+import ../rules/helpers { abc }
 import ./playing { headline, open_with, play }
 
-pub const abc = a_then([press("B", after(0, 20, 24)), press("C", after(1, 10, 12))])
+// Plays the jump and the air dash alone, with the dash this far from the middle of its window.
+pub fn dash_alone(tab: BrowserTab, by: Int, times: Int = 1) {
+  for _ in 0..times { play(tab, "5+x 17-x {35 + by}+c {38 + by}-c") }
+}
 
+// Opens the Ledge skip, drills its air dash, and hits that this many times. Nine hits join its
+// lead-in on. A low frame rate makes a long test quicker.
+pub fn drill_air_dash(hits: Int = 0, frame_rate: Int = 60) -> BrowserTab {
+  tab = open_tab("/")
+  tab.set_frame_rate(frame_rate)
+  tab.click("Drill Air dash")
+  dash_alone(tab, 0, times: hits)
+  tab
+}
+
+// The helpers from here on are for the trick `abc`.
 pub fn open_abc() -> BrowserTab {
   tab = open_with(abc)
   tab.set_frame_rate(2)

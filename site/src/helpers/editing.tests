@@ -20,7 +20,7 @@ pub fn move_down(tab: BrowserTab, input: Int) {
 pub fn warnings(tab: BrowserTab) -> List<Text> { tab.texts(css("dialog .warning")) }
 
 // Makes an edit and saves it. Returns what the editor warned of.
-pub fn save_edit(tab: BrowserTab, change: fn()) -> List<Text> {
+pub fn save_edit(tab: BrowserTab, change: fn()) -> ignorable List<Text> {
   tab.click("Edit")
   change()
   warned = warnings(tab)

@@ -4,7 +4,7 @@ import ./samples { ledge_skip }
 
 // Plays the air dash's drill. Each "o" is a perfect attempt, and each "x" has a very late dash.
 // "O" and "X" are the same at half speed.
-fn after(results: Str) -> Drill {
+fn drilled(results: Str) -> Drill {
   var drill = Drill(3, [])
   for result in results.chars {
     dash = if result is 'o' | 'O' { 60 } else { 75 }
@@ -17,27 +17,27 @@ fn after(results: Str) -> Drill {
 }
 
 test "three hits in a row clear each stage" {
-  stages = [0, 1, 2, 3, 4, 5, 6].map(cleared => after("ooo".repeat(cleared)).stage)
+  stages = [0, 1, 2, 3, 4, 5, 6].map(cleared => drilled("ooo".repeat(cleared)).stage)
   expect stages == [:alone(2), :alone(1), :alone(0), :lead_in, :whole, :passed, :passed]
 }
 
 test "a miss starts the count again" {
-  expect after("ooxoo").stage == :alone(2)
-  expect after("ooxooo").stage == :alone(1)
+  expect drilled("ooxoo").stage == :alone(2)
+  expect drilled("ooxooo").stage == :alone(1)
 }
 
 test "five misses in a row go back a stage, but no further than the first" {
-  expect after("oooxxxxoxxxx").stage == :alone(1)
-  expect after("oooxxxxx").stage == :alone(2)
-  expect after("xxxxx").stage == :alone(2)
-  expect after("ooo".repeat(3) + "xxxxx").stage == :alone(0)
-  expect after("ooo".repeat(4) + "xxxxx").stage == :lead_in
+  expect drilled("oooxxxxoxxxx").stage == :alone(1)
+  expect drilled("oooxxxxx").stage == :alone(2)
+  expect drilled("xxxxx").stage == :alone(2)
+  expect drilled("ooo".repeat(3) + "xxxxx").stage == :alone(0)
+  expect drilled("ooo".repeat(4) + "xxxxx").stage == :lead_in
 }
 
 test "slowed attempts move a drill up and down, as far as its true window" {
-  expect after("OoO").stage == :alone(1) and after("ooXo").stage == :alone(2)
-  expect after("OOOXXxXX").stage == :alone(2)
-  expect after("OOO".repeat(4)).stage == :alone(0)
+  expect drilled("OoO").stage == :alone(1) and drilled("ooXo").stage == :alone(2)
+  expect drilled("OOOXXxXX").stage == :alone(2)
+  expect drilled("OOO".repeat(4)).stage == :alone(0)
 }
 
 test "from the true window on, a slowed attempt is neither a hit nor a miss" {
@@ -47,15 +47,15 @@ test "from the true window on, a slowed attempt is neither a hit nor a miss" {
     (2, Stage.whole, Stage.passed),
   )
   climb = "OOO".repeat(2) + "ooo".repeat(cleared)
-  expect after(climb + "OOOXXXXX") == after(climb)
-  expect after(climb + "OOo").stage == stage and after(climb + "ooO").stage == stage
-  expect after(climb + "ooXo").stage == next
+  expect drilled(climb + "OOOXXXXX") == drilled(climb)
+  expect drilled(climb + "OOo").stage == stage and drilled(climb + "ooO").stage == stage
+  expect drilled(climb + "ooXo").stage == next
 }
 
 test "an attempt that was made at another stage isn't counted" {
-  var drill = after("oo")
+  var drill = drilled("oo")
   drill.count(ledge([0, 30, 42, 60, 81]), ledge_skip)
-  expect drill == after("oo")
+  expect drill == drilled("oo")
 }
 
 test "the first window fits most of the earlier attempts" {
@@ -81,8 +81,8 @@ test "stepping back passes over a lead-in that the link doesn't have" {
 }
 
 test "a saved drill is read back, unless it's wider than it began" {
-  saved = json.encode(after("oooo"))
+  saved = json.encode(drilled("oooo"))
   expect saved == `{"step":3,"widest":2,"stage":{"alone":1},"hits":1,"misses":0}`
-  expect json.try_decode<Drill>(saved) == after("oooo")
+  expect json.try_decode<Drill>(saved) == drilled("oooo")
   expect json.try_decode<Drill>(saved.replace(`"alone":1`, `"alone":3`)) is none
 }

@@ -34,6 +34,10 @@ pub fn a_then(steps: List<Step>) -> Trick {
   Trick { name: "Test", rate: 60, steps: [press("A")] + steps }
 }
 
+pub const abc = a_then([press("B", after(0, 20, 24)), press("C", after(1, 10, 12))])
+pub const chord = a_then([press("B", after(0, 0, 1))])
+pub const chord_and_more = a_then([press("B", after(0, 0, 1)), press("C", after(1, 20, 22))])
+
 // At 50 frames a second a frame is 20 ms, so B is a hit from 390 ms until 410 ms.
 pub const one_frame = Trick { ..a_then([press("B", after(0, 20, 20))]), rate: 50 }
 

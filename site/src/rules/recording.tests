@@ -1,15 +1,15 @@
 import ./helpers { micros }
 
-fn played(name: Str, edge: Edge, frame: Int) -> Played {
+fn heard(name: Str, edge: Edge, frame: Int) -> Played {
   Played { button: Key { code: name, name }, edge, at: micros(frame) }
 }
 
 const performance = [
-  played("Q", :release, 90),
-  played("A", :press, 100),
-  played("B", :press, 101),
-  played("A", :release, 110),
-  played("A", :press, 131),
+  heard("Q", :release, 90),
+  heard("A", :press, 100),
+  heard("B", :press, 101),
+  heard("A", :release, 110),
+  heard("A", :press, 131),
 ]
 
 fn shown(lines: [Line]) -> List<Text> {
@@ -29,5 +29,5 @@ test "a release is timed from its own press, and left out if that wasn't recorde
 }
 
 test "a recording stops at the most steps that a trick can have" {
-  expect lines_for(List.filled_by(99, at => played("A", :press, 9 * at)), 60, false).size == 24
+  expect lines_for(List.filled_by(99, at => heard("A", :press, 9 * at)), 60, false).size == 24
 }

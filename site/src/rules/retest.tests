@@ -1,14 +1,14 @@
-import ./helpers { a_then, after, played, press }
+import ./helpers { abc, played }
 import ./plan { real }
 
-const trick = a_then([press("B", after(0, 20, 24)), press("C", after(1, 10, 12))])
+// These are the links of `abc`.
 const b = 1
 const c = 2
 
 type Play = clean | c_late | b_late | b_late_and_stops | b_and_stops
 
 fn attempt_for(play: Play) -> Attempt {
-  played(real(trick), match play {
+  played(real(abc), match play {
     :clean => [0, 22, 33]
     :c_late => [0, 22, 36]
     :b_late => [0, 28, 39]
@@ -25,7 +25,7 @@ fn attempts_for(runs: [(Size, Play)]) -> List<Attempt> {
 fn around_a_drill(earlier: [(Size, Play)], later: [(Size, Play)]) -> Comparison {
   began = attempts_for(earlier).size
   log = attempts_for(earlier) + attempts_for([(3, :clean)]) + attempts_for(later)
-  compare(0, [Span { step: c, began, passed: began + 3 }], Record(trick, log))
+  compare(0, [Span { step: c, began, passed: began + 3 }], Record(abc, log))
 }
 
 test "it's better if the share of failures has at least halved" {
@@ -49,7 +49,7 @@ test "attempts that didn't reach the link aren't made up for by older ones" {
 
 test "a retest that's drilled again just before its pass is empty" {
   drills = [Span { step: c, began: 0, passed: 3 }, Span { step: c, began: 2, passed: none }]
-  found = compare(0, drills, Record(trick, attempts_for([(9, :clean)])))
+  found = compare(0, drills, Record(abc, attempts_for([(9, :clean)])))
   expect found.after.made == 0 and found.standing == :cut_short
 }
 
@@ -130,7 +130,7 @@ test "fresh starts and results agree with a model, through any play and drills" 
     }
   }
 
-  record = Record(trick, log)
+  record = Record(abc, log)
   for step in [b, c] {
     tally = own_attempts(step, drills, record, log.size).tally(step)
     expect (tally.failed, tally.made)

@@ -1,27 +1,40 @@
 import ./frames { FrameWindow, Rate, Speed }
-import ./helpers { a_then, after, micros, press, release }
+import ./helpers { a_then, after, chord, chord_and_more, micros, press, release }
 import ./keys { Keys }
 import ./plan { real }
 import ./samples { ledge_skip, slide_cancel, triple_hop }
 import ./stage { Stage, plan_for }
 import ./trick { Edge, Key, Link, Step, has_its_press, last_use_of_key, most_steps }
 
-// Plays a script such as "0+KeyX 5-KeyX", which presses X on frame 0 and lets go on frame 5, and
-// then waits. Returns the attempts that it made.
+// Gives these to a new session in turn, and returns the attempts that it hands over.
+fn attempts_from(
+  inputs: [Input],
+  trick: Trick,
+  asked: Plan,
+  then_waits: Bool = true,
+) -> List<Attempt> {
+  var session = Session(), attempts = List<Attempt>()
+  for input in inputs {
+    if session.end_before(input) is some(ended) { attempts.push(ended) }
+    if session.hear(input, trick, asked) is some(ended) { attempts.push(ended) }
+  }
+
+  if then_waits and session.time_out(micros(100_000)) is some(ended) { attempts.push(ended) }
+  attempts
+}
+
+// Plays a script such as "0+KeyX 5-KeyX", which presses X on frame 0 and lets go on frame 5.
 fn perform(trick: Trick, script: Str) -> List<Attempt> {
-  var keys = Keys(), session = Session(), attempts = List<Attempt>()
+  var keys = Keys(), inputs = List<Input>()
   for word in script.words() {
     is_press = word.has('+')
     (frame, code) = word.cut(if is_press { '+' } else { '-' })
     at = micros(frame.to_int() else panic("a word begins with its frame"))
     key = code else panic("a word ends with its key")
-    input = (if is_press { keys.down(key, at, false) } else { keys.up(key, at) }) else continue
-    if session.end_before(input) is some(ended) { attempts.push(ended) }
-    if session.hear(input, trick, real(trick)) is some(ended) { attempts.push(ended) }
+    inputs.push((if is_press { keys.down(key, at, false) } else { keys.up(key, at) }) else continue)
   }
 
-  if session.time_out(micros(100_000)) is some(ended) { attempts.push(ended) }
-  attempts
+  attempts_from(inputs, trick, real(trick))
 }
 
 // The frame of each link of each attempt, from its own reference.
@@ -80,50 +93,32 @@ test "pressing the first key afresh ends one attempt and begins the next" {
   expect frames_of(ledge_skip, script) == [[10, 2, none, none], [30, none, none, none]]
 }
 
-const chord = Trick {
-  name: "Chord",
-  rate: 60,
-  steps: [
-    Step { label: "A", key: Key { code: "A", name: "A" }, edge: :press },
-    Step {
-      label: "B",
-      key: Key { code: "B", name: "B" },
-      edge: :press,
-      link: Link { reference: 0, window: FrameWindow { earliest: 0, latest: 1 } },
-    },
-  ],
-}
-
 test "a press just before the first key is judged, and one from long before isn't" {
-  expect frames_of(chord, "10+B 10+A") == [[0]]
-  expect frames_of(chord, "8+B 10+A") == [[-2]]
-  expect frames_of(chord, "0+B 10+A") == [[none]]
+  expect frames_of(chord, "10+KeyB 10+KeyA") == [[0]]
+  expect frames_of(chord, "8+KeyB 10+KeyA") == [[-2]]
+  expect frames_of(chord, "0+KeyB 10+KeyA") == [[none]]
 }
 
 test "a key that's still held from one attempt isn't a press in the next" {
-  expect frames_of(chord, "0+B 1+A 2-A 3+A") == [[-1], [none]]
-  expect frames_of(chord, "0+A 1+B 2-A 3+A") == [[1], [none]]
+  expect frames_of(chord, "0+KeyB 1+KeyA 2-KeyA 3+KeyA") == [[-1], [none]]
+  expect frames_of(chord, "0+KeyA 1+KeyB 2-KeyA 3+KeyA") == [[1], [none]]
 }
 
 test "a press just before a fresh start is judged, though the attempt before was still going" {
-  link = Link { reference: 1, window: FrameWindow { earliest: 58, latest: 62 } }
-  follow_up = Step { label: "C", key: Key { code: "C", name: "C" }, edge: :press, link }
-  trick = Trick { ..chord, steps: chord.steps + [follow_up] }
-  given_up = "0+A 5+B 10-A 10-B"
-  expect frames_of(trick, "{given_up} 30+B 30+A 90+C") == [[5, none], [0, 60]]
+  trick = Trick { ..chord, steps: chord.steps + [press("C", after(1, 58, 62))] }
+  given_up = "0+KeyA 5+KeyB 10-KeyA 10-KeyB"
+  expect frames_of(trick, "{given_up} 30+KeyB 30+KeyA 90+KeyC") == [[5, none], [0, 60]]
 
   // Here the first attempt runs out of time between the two keys.
-  expect frames_of(trick, "{given_up} 96+B 99+A 156+C") == [[5, none], [-3, 60]]
+  expect frames_of(trick, "{given_up} 96+KeyB 99+KeyA 156+KeyC") == [[5, none], [-3, 60]]
 }
-
-const chord_and_more = a_then([press("B", after(0, 0, 1)), press("C", after(1, 20, 22))])
 
 test "a late press stays with the old attempt if it's let go, or is over 120 ms too soon" {
   tap = "0+KeyA 5-KeyA"
   expect frames_of(chord_and_more, "{tap} 24+KeyB 31+KeyA") == [[none, none], [-7, none]]
   expect frames_of(chord_and_more, "{tap} 24+KeyB 32+KeyA") == [[24, none], [none, none]]
   expect frames_of(chord_and_more, "{tap} 24+KeyB 25-KeyB 26+KeyA") == [[24, none], [none, none]]
-  expect frames_of(chord, "0+A 5-A 24+B 25-B 26+B 26+A") == [[24], [0]]
+  expect frames_of(chord, "0+KeyA 5-KeyA 24+KeyB 25-KeyB 26+KeyB 26+KeyA") == [[24], [0]]
 }
 
 test "a late press stays with the old attempt unless its window opens with the first input" {
@@ -225,28 +220,16 @@ fn in_turn(trick: Trick, asked: Plan) -> List<Cue> {
 }
 
 // Does each step at its time, and lets go of a key that's down just before pressing it again.
-fn make(
-  moves: [(Step, Micros)],
-  trick: Trick,
-  asked: Plan,
-  then_waits: Bool = false,
-) -> List<Attempt> {
-  var keys = Keys(), session = Session(), attempts = List<Attempt>()
+fn inputs_for(moves: [(Step, Micros)]) -> List<Input> {
+  var keys = Keys(), inputs = List<Input>()
   for (step, at) in moves {
-    var inputs = List<Input>()
     if keys.up(step.key.code, at) is some(input) { inputs.push(input) }
     if step.edge == :press and keys.down(step.key.code, at, false) is some(input) {
       inputs.push(input)
     }
-
-    for input in inputs {
-      if session.end_before(input) is some(ended) { attempts.push(ended) }
-      if session.hear(input, trick, asked) is some(ended) { attempts.push(ended) }
-    }
   }
 
-  if then_waits and session.time_out(micros(100_000)) is some(ended) { attempts.push(ended) }
-  attempts
+  inputs
 }
 
 test "following the cues lands the attempt, at each speed and each stage of a drill" (
@@ -261,11 +244,13 @@ test "following the cues lands the attempt, at each speed and each stage of a dr
   trick = Trick { name: "", rate, steps }
   asked = Plan { ..plan_for(trick, 1 + drilled % (steps.size - 1), stage), speed }
   moves = in_turn(trick, asked).map(cue => (steps[cue.step], to_micros(cue.due, asked.pace())))
-  expect make(moves, trick, asked).map(attempt => attempt.is_landed()) == [true]
+  attempts = attempts_from(inputs_for(moves), trick, asked, then_waits: false)
+  expect attempts.map(attempt => attempt.is_landed()) == [true]
 }
 
 fn counted(moves: [(Step, Micros)], trick: Trick, asked: Plan) -> List<Attempt> {
-  make(moves, trick, asked, then_waits: true).filter(attempt => not is_false_start(attempt, trick))
+  attempts_from(inputs_for(moves), trick, asked)
+    .filter(attempt => not is_false_start(attempt, trick))
 }
 
 type Delay = Int where 0 <= it <= 3_000_000
@@ -357,9 +342,9 @@ test "the waits of three seconds and half a second stay in real time" {
 }
 
 test "a chord's 120 ms stay in real time" {
-  (speed, trick) = (each(Speed.all), a_then([press("B", after(0, 0, 1))]))
-  expect times_at(speed, trick, [(1, 0), (0, 120_000)]) == [[0, -120_000]]
-  expect times_at(speed, trick, [(1, 0), (0, 120_001)]) == []
+  speed = each(Speed.all)
+  expect times_at(speed, chord, [(1, 0), (0, 120_000)]) == [[0, -120_000]]
+  expect times_at(speed, chord, [(1, 0), (0, 120_001)]) == []
 }
 
 test "a chord's second key is only given up if it's late at the attempt's speed" {
@@ -375,5 +360,6 @@ test "the longest trick can be landed at half speed, with one frame for each inp
   trick = Trick { ..a_then(steps), rate }
   asked = Plan { ..real(trick), speed: :half }
   moves = List.filled_by(most_steps, at => (trick.steps[at], at * 720_000_000_000 / rate.units))
-  expect make(moves, trick, asked).map(attempt => attempt.is_landed()) == [true]
+  attempts = attempts_from(inputs_for(moves), trick, asked, then_waits: false)
+  expect attempts.map(attempt => attempt.is_landed()) == [true]
 }

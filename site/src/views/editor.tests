@@ -312,7 +312,7 @@ test "recording a trick again keeps its attempts, unless the order or the keys a
   for (second, third, own) in [
     ("b", "c", 1), ("c", "b", 0), ("d", "e", 0), ("e", "d", 0), ("b", "c", 1),
   ] {
-    _ = save_edit(tab, () => {
+    save_edit(tab, () => {
       tab.click("Record it instead")
       play(tab, "0+a 10+{second} 20+{third} 25-a 25-{second} 25-{third}")
       tab.click("Use these inputs")

@@ -1,5 +1,5 @@
 import test_tabs { BrowserTab, css, open_tab, wait }
-import ../helpers/drilling { drill_results }
+import ../helpers/drilling { dash_alone, drill_air_dash, drill_results }
 import ../helpers/playing {
   Silence, TestClock, choose, headline, ledge_skip, open_with, percent, play, results, scores, tap,
 }
@@ -9,18 +9,7 @@ import ../speaker { Speaker }
 
 with test_tabs, Speaker = Silence {}, KeyClock = TestClock {}
 
-// Plays the jump and the air dash alone, with the dash this far from the middle of its window.
-fn dash_alone(tab: BrowserTab, by: Int, times: Int = 1) {
-  for _ in 0..times { play(tab, "5+x 17-x {35 + by}+c {38 + by}-c") }
-}
-
-fn stage(tab: BrowserTab) -> Text { tab.texts(css(".drill [aria-current]")).join("") }
-
-fn drill_the_dash() -> BrowserTab {
-  tab = open_tab("/")
-  tab.click("Drill Air dash")
-  tab
-}
+fn current_rung(tab: BrowserTab) -> Text { tab.texts(css(".drill [aria-current]")).join("") }
 
 test "the weakest link's drill begins wide enough for the way that it's been missed" {
   tab = open_tab("/")
@@ -39,17 +28,17 @@ test "the weakest link's drill begins wide enough for the way that it's been mis
 }
 
 test "the window tightens, the trick is joined back on, and only then do attempts count" {
-  tab = drill_the_dash()
+  tab = drill_air_dash()
   dash_alone(tab, 3, times: 3)
   expect headline(tab) == "Cleared! Next: 1 frame of slack"
   dash_alone(tab, 3)
   expect headline(tab) == "Air dash was 1 frame late"
   dash_alone(tab, -2, times: 3)
-  expect stage(tab) == "True window 29–31 f"
+  expect current_rung(tab) == "True window 29–31 f"
   dash_alone(tab, 1, times: 3)
   expect results(tab) == ["start", "26–34 f", "9–15 f", "29–31 f"]
   for _ in 0..3 { ledge_skip(tab) }
-  expect stage(tab) == "Whole trick 5 inputs"
+  expect current_rung(tab) == "Whole trick 5 inputs"
   expect scores(tab)[1] == "All time – 0 of 0"
   expect tab.has_text(css(".uncounted"), "That leaves out 13.")
 
@@ -62,7 +51,7 @@ test "the window tightens, the trick is joined back on, and only then do attempt
 }
 
 test "a hit in a widened window isn't called a landing" {
-  tab = drill_the_dash()
+  tab = drill_air_dash()
   dash_alone(tab, 3)
   expect headline(tab) == "Hit!"
   expect tab.name_of(css(".drill .pips")) == "1 of 3 in a row"
@@ -70,16 +59,14 @@ test "a hit in a widened window isn't called a landing" {
 }
 
 test "five misses in a row widen the window again" {
-  tab = drill_the_dash()
-  dash_alone(tab, 0, times: 3)
+  tab = drill_air_dash(hits: 3)
   dash_alone(tab, 8, times: 5)
   expect headline(tab) == "Back a stage: 2 frames of slack"
 }
 
 test "the chart shows each attempt against the window that it had" {
   set_time_limit(120s)
-  tab = drill_the_dash()
-  dash_alone(tab, 0, times: 3)
+  tab = drill_air_dash(hits: 3)
   dash_alone(tab, 3)
 
   // The axis is 11 frames high, and the windows are 7 and then 5.
@@ -105,26 +92,25 @@ test "the chart has just the last 40 attempts, and the result counts them all" {
   for _ in 0..39 { tap(tab, "a b", [600]) }
   expect hits_and_lates(tab) == (1, 39)
   tap(tab, "a b", [600])
-  expect hits_and_lates(tab) == (0, 40) and stage(tab) == "2 frames of slack 18–22 f"
+  expect hits_and_lates(tab) == (0, 40) and current_rung(tab) == "2 frames of slack 18–22 f"
   for _ in 0..12 { tap(tab, "a b", [400]) }
   expect headline(tab) == "Drill passed!" and hits_and_lates(tab) == (12, 28)
   expect drill_results(tab)[0][0] == "B Mar 1, 2027 · took 53 attempts"
 }
 
 test "a drill stays with its trick, through a reload" {
-  tab = drill_the_dash()
-  dash_alone(tab, 0, times: 4)
+  tab = drill_air_dash(hits: 4)
   choose(tab, "Triple hop")
   expect tab.count(css(".drill")) == 0
   wait(1s)
   tab.reload()
   choose(tab, "Ledge skip")
-  expect stage(tab) == "1 frame of slack 28–32 f"
+  expect current_rung(tab) == "1 frame of slack 28–32 f"
   expect tab.name_of(css(".drill .pips")) == "1 of 3 in a row"
 }
 
 test "ending a drill in the middle of an attempt drops that attempt" {
-  tab = drill_the_dash()
+  tab = drill_air_dash()
   play(tab, "0+x")
   tab.click("End the drill")
   play(tab, "30+c")
