@@ -1,14 +1,13 @@
 // What becomes of results, retests and fresh starts outside of play.
-import json
 import test_tabs { BrowserTab, css, open_tab, wait }
 import ./helpers/drilling {
   b_late, c_late, clean, drill_results, figures, finding, leave_drill, open_abc, pass_drill,
   reach_whole_trick,
 }
 import ./helpers/editing { save_edit, set_key }
+import ./helpers/old_saves { store_old_drill }
 import ./helpers/playing { Silence, TestClock, play, scores }
 import ./keyboard { KeyClock }
-import ./rules/helpers { abc }
 import ./speaker { Speaker }
 
 with test_tabs, Speaker = Silence {}, KeyClock = TestClock {}
@@ -122,57 +121,9 @@ test "two tabs share a drill and its retest, and pass it once" {
   expect second.texts(css(".retests li")) == ["C Cut short"]
 }
 
-// These are as the page saved them before drills had results.
-fn old_attempt(second: Int, roles: Str, times: Str) -> Text {
-  `{"trick_id":"only","at":"2027-02-01T10:`
-    + "{(second / 60).zero_pad(2)}:{(second % 60).zero_pad(2)}"
-    + `.000Z","attempt":{"plan":{"rate":60.00,"roles":[`
-    + roles
-    + `]},"times":[`
-    + times
-    + `]},`
-    + `"lineup":[{"id":0,"edge":"press"},{"id":1,"edge":"press"},{"id":2,"edge":"press"}]}`
-}
-
-fn timed(reference: Int, earliest: Int, latest: Int) -> Text {
-  `{"timed":{"reference":`
-    + "{reference}"
-    + `,"window":{"earliest":`
-    + "{earliest}"
-    + `,"latest":`
-    + "{latest}"
-    + `}}}`
-}
-
-// Opens the page on 30 late attempts and a drill of C, which is at "whole" or "passed".
 fn open_old_drill(stage: Str, year: Str = "2027") -> BrowserTab {
   tab = open_abc()
-  whole = "\"untimed\",{timed(0, 20, 24)},{timed(1, 10, 12)}"
-  for order in 0..if stage == "passed" { 42 } else { 39 } {
-    slack = 2 - (order - 30) / 3
-    (roles, times) = if order < 30 {
-      (whole, "0,366667,600000")
-    } else if order < 39 {
-      ("\"left_out\",\"untimed\",{timed(1, 10 - slack, 12 + slack)}", "null,0,183333")
-    } else {
-      (whole, "0,366667,550000")
-    }
-
-    tab.store_file(
-      "attempts/{order}",
-      old_attempt(2 * order, roles, times).replace("2027", year).bytes,
-    )
-  }
-
-  drilling = `"drilling":{"drill":{"step":2,"widest":2,"stage":"`
-    + stage
-    + `","hits":0,"misses":0},`
-    + `"began":"`
-    + year
-    + `-02-01T10:00:59.000Z"}`
-  shelf =
-    `{"entries":[{"id":"only","trick":` + json.encode(abc) + "," + drilling + `}],"open_id":"only"}`
-  tab.store(:local, "shelf", shelf)
+  store_old_drill(tab, stage, year)
   tab.reload()
   tab
 }

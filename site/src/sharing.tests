@@ -1,4 +1,5 @@
 import test_tabs { css, open_tab, role }
+import ./helpers/old_saves { old_shelf, old_trick }
 import ./rules/samples
 
 with test_tabs
@@ -34,17 +35,6 @@ test "a link that's cut short says so" {
   tab = open_tab("/#{encode(samples.triple_hop).first_bytes(60)}")
   expect tab.is_visible("That link's trick can't be read. It may have been cut short.")
 }
-
-// A trick and its drill, as they were saved before inputs had ids.
-const old_trick = `{"name":"Old","rate":60.00,"steps":[`
-  + `{"label":"A","key":{"code":"KeyA","name":"A"},"edge":"press"},`
-  + `{"label":"B","key":{"code":"KeyB","name":"B"},"edge":"press",`
-  + `"link":{"reference":0,"window":{"earliest":10,"latest":12}}}]}`
-
-const old_shelf = `{"open_id":"old","entries":[{"id":"old","trick":`
-  + old_trick
-  + `,"drilling":{"drill":{"step":1,"widest":2,"stage":{"alone":1},"hits":2,"misses":0},`
-  + `"began":"2027-01-01T00:00:00Z"}}]}`
 
 test "an old link still opens its trick and drill, even after that's been through the editor" {
   tab = open_tab("/")

@@ -1,5 +1,6 @@
 import test_tabs { BrowserTab, css, open_tab, wait }
 import ../helpers/editing { ends_drill_of, move_down, save_edit, set_key, set_window, warnings }
+import ../helpers/old_saves { attempt_with_no_lineup }
 import ../helpers/playing {
   Silence, TestClock, choose, headline, ledge_skip, open_with, play, results, scores,
 }
@@ -253,19 +254,10 @@ test "a new order sets the attempts aside and ends the drill, until it's changed
   expect scores(tab)[1] == "All time 0% 0 of 5" and tab.texts(css(".coach h3")) == ["Dodge"]
 }
 
-// A landed Ledge skip, as it was saved before attempts said which inputs they were for.
-const unmarked_attempt = `{"trick_id":"ledge-skip","at":"2027-01-01T00:00:00Z","attempt":{"plan":`
-  + `{"rate":60.00,"roles":["untimed",`
-  + `{"timed":{"reference":0,"window":{"earliest":26,"latest":34}}},`
-  + `{"timed":{"reference":1,"window":{"earliest":9,"latest":15}}},`
-  + `{"timed":{"reference":1,"window":{"earliest":29,"latest":31}}},`
-  + `{"timed":{"reference":3,"window":{"earliest":19,"latest":23}}}]},`
-  + `"times":[0,500000,700000,1000000,1350000]}}`
-
 test "making a release a press sets the attempts aside, until it's changed back" {
   tab = open_tab("/")
   if each(false, true) {
-    tab.store_file("attempts/old", unmarked_attempt.bytes)
+    tab.store_file("attempts/old", attempt_with_no_lineup.bytes)
     tab.reload()
   } else {
     ledge_skip(tab)
