@@ -5,7 +5,7 @@ import ./helpers/drilling {
   c_late, clean, drill_results, figures, finding, leave_drill, open_abc, pass_drill, whole,
 }
 import ./helpers/playing {
-  Silence, TestClock, choose, headline, open_with, percent, play, results, scores, tap,
+  Silence, TestClock, choose, headline, open_with, percent, results, scores, tap,
 }
 import ./keyboard { KeyClock }
 import ./rules/helpers { a_then, abc, after, press }

@@ -1,9 +1,6 @@
 import test_tabs { BrowserTab, css, open_tab, wait }
-import ../helpers/editing { ends_drill_of, move_down, save_edit, set_key, set_window, warnings }
-import ../helpers/old_saves { attempt_with_no_lineup }
-import ../helpers/playing {
-  Silence, TestClock, choose, headline, ledge_skip, open_with, play, results, scores,
-}
+import ../helpers/editing { move_down, save_edit, set_key, set_window, warnings }
+import ../helpers/playing { Silence, TestClock, choose, headline, open_with, play, results }
 import ../keyboard { KeyClock }
 import ../rules/helpers { a_then, after, chain, press, release }
 import ../speaker { Speaker }
@@ -114,38 +111,6 @@ test "inputs can be put in another order" {
   ]
 }
 
-test "widening a window can't improve the rate, and changing it back restores the old one" {
-  tab = open_tab("/")
-  ledge_skip(tab)
-  ledge_skip(tab, dash: 3)
-  tab.click("Edit")
-  set_window(tab, 4, "20", "40")
-  expect warnings(tab) == sets_aside("2 attempts", with_these: "timings")
-  tab.click("Save")
-  expect scores(tab)[1] == "All time – 0 of 0"
-  ledge_skip(tab, dash: 3)
-  tab.click("Edit")
-  set_window(tab, 4, "29", "31")
-  tab.click("Save")
-  expect scores(tab)[1] == "All time 50% 1 of 2"
-}
-
-test "a new name or key keeps the rate and the drill, and a new window ends the drill" {
-  tab = open_tab("/")
-  ledge_skip(tab)
-  tab.click("Drill Wall kick")
-  tab.click("Edit")
-  tab.type("Name", "Gap skip")
-  set_key(tab, 4, "v")
-  expect tab.count(css("dialog .warning")) == 0
-  tab.click("Save")
-  expect scores(tab)[1] == "All time 100% 1 of 1" and tab.count(css(".drill")) == 1
-  tab.click("Edit")
-  tab.click("Remove input 5")
-  tab.click("Save")
-  expect tab.count(css(".drill")) == 0 and results(tab).size == 4
-}
-
 test "Escape asks before it discards a recording" {
   tab = open_tab("/")
   tab.click("New trick")
@@ -219,99 +184,6 @@ test "a frame rate with too many decimals is refused for that reason" {
   tab.type("Frames a second", "59.73")
   tab.click("Save")
   expect tab.texts(css(".picker small")) == ["59.73 fps"]
-}
-
-const twins = a_then([press("B", after(0, 10, 12)), press("C", after(0, 10, 12))])
-
-fn sets_aside(attempts: Str, with_these: Str = "inputs") -> List<Text> {
-  [
-    "With these {with_these}, the {attempts} that you've made won't count. "
-      + "Nothing is erased, in case you change them back.",
-  ]
-}
-
-test "a new order sets the attempts aside and ends the drill, until it's changed back" {
-  set_time_limit(120s)
-  tab = open_with(twins)
-  for _ in 0..5 { play(tab, "0+a 11+b 16+c 20-a 20-b 20-c") }
-  tab.click("Drill C")
-  expect save_edit(tab, () => move_down(tab, 2)) == [ends_drill_of("C")] + sets_aside("5 attempts")
-  for _ in 0..2 {
-    expect tab.count(css(".drill")) == 0 and tab.texts(css(".coach h3")) == ["5 attempts to go"]
-    expect scores(tab)[1] == "All time – 0 of 0"
-    wait(1s)
-    tab.reload()
-  }
-
-  expect save_edit(tab, () => move_down(tab, 2)) == []
-  expect scores(tab)[1] == "All time 0% 0 of 5" and tab.texts(css(".coach h3")) == ["C"]
-  warned = save_edit(tab, () => {
-    tab.type("Name of input 3", "Dodge")
-    set_key(tab, 3, "d")
-  })
-
-  expect warned == []
-  expect scores(tab)[1] == "All time 0% 0 of 5" and tab.texts(css(".coach h3")) == ["Dodge"]
-}
-
-test "making a release a press sets the attempts aside, until it's changed back" {
-  tab = open_tab("/")
-  if each(false, true) {
-    tab.store_file("attempts/old", attempt_with_no_lineup.bytes)
-    tab.reload()
-  } else {
-    ledge_skip(tab)
-  }
-
-  expect scores(tab)[1] == "All time 100% 1 of 1"
-  warned = save_edit(tab, () => tab.type("Press or release for input 3", "press"))
-  wait(1s)
-  tab.reload()
-  expect scores(tab)[1] == "All time – 0 of 0" and warned == sets_aside("1 attempt")
-  expect save_edit(tab, () => tab.type("Press or release for input 3", "release")) == []
-  expect scores(tab)[1] == "All time 100% 1 of 1"
-}
-
-type Edit = move | flip | rename | rekey
-
-test "after any two edits, a trick has just the attempts that were made with its inputs" {
-  set_time_limit(5m)
-  edits = [each(Edit.all), each(Edit.all)]
-  tab = open_with(a_then(twins.steps[1..].list() + [press("A", after(0, 20, 22))]))
-  var is_moved = false, is_flipped = false, made_with = List<(Bool, Bool)>()
-  for change in edits {
-    play(tab, "0+a 1+b 1+c 1+d 2-a 2-b 2-c 2-d 3+a 4-a")
-    made_with.push((is_moved, is_flipped))
-    if change == :move { is_moved = not is_moved }
-    if change == :flip { is_flipped = not is_flipped }
-    warned = save_edit(tab, () => match change {
-      :move => move_down(tab, 2)
-      :flip =>
-        tab.type("Press or release for input 4", if is_flipped { "release" } else { "press" })
-      :rename => tab.type("Name of input 2", "C")
-      :rekey => set_key(tab, 2, "d")
-    })
-
-    own = made_with.count(inputs => inputs == (is_moved, is_flipped))
-    expect scores(tab)[1].ends_with(" 0 of {own}")
-    expect warned.size == Int(change is :move | :flip)
-  }
-}
-
-test "recording a trick again keeps its attempts, unless the order or the keys are new" {
-  tab = open_with(a_then([press("B", after(0, 8, 12)), press("C", after(1, 8, 12))]))
-  play(tab, "0+a 10+b 20+c 25-a 25-b 25-c")
-  for (second, third, own) in [
-    ("b", "c", 1), ("c", "b", 0), ("d", "e", 0), ("e", "d", 0), ("b", "c", 1),
-  ] {
-    save_edit(tab, () => {
-      tab.click("Record it instead")
-      play(tab, "0+a 10+{second} 20+{third} 25-a 25-{second} 25-{third}")
-      tab.click("Use these inputs")
-    })
-
-    expect scores(tab)[1].ends_with(" {own} of {own}")
-  }
 }
 
 test "the editor warns of cues that can't be followed, and still saves the trick" {

@@ -1,4 +1,4 @@
-import test_tabs { BrowserTab, css, open_tab, role, wait }
+import test_tabs { css, open_tab, role, wait }
 import ../helpers/playing {
   Silence, TestClock, choose, headline, ledge_skip, open_with, percent, play, scores, tap,
 }
