@@ -7,7 +7,8 @@ import ./history
 import ./keyboard { BrowserKeyClock, KeyClock }
 import ./library
 import ./practice
-import ./rules/session { Session, is_false_start }
+import ./rules/false_start { is_false_start }
+import ./rules/session { Session }
 import ./rules/shelf { Shelf }
 import ./speaker { BrowserSpeaker, Speaker }
 import ./views/arena { Arena }

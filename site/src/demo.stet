@@ -1,9 +1,8 @@
 // Plays a perfect attempt at the current plan, to watch and to hear. Nothing is recorded.
 import ./library
 import ./practice
-import ./rules/attempt { Attempt }
+import ./rules/attempt { Attempt, blank }
 import ./rules/frames { Fine, Micros, from_milliseconds, to_fine, to_micros }
-import ./rules/session { blank }
 import ./rules/timeline
 import ./sound
 

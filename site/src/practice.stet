@@ -1,10 +1,11 @@
 // The keys that are down and the attempt that's under way.
 import ./history
 import ./library
-import ./rules/attempt { Attempt }
+import ./rules/attempt { Attempt, blank }
+import ./rules/false_start { is_false_start }
 import ./rules/frames { Fine, Micros, Speed, from_milliseconds, to_fine }
 import ./rules/keys { Input, Keys }
-import ./rules/session { Session, blank, is_false_start }
+import ./rules/session { Session }
 import ./rules/stage { Stage }
 import ./sound
 

@@ -11,6 +11,9 @@ pub type Elapsed = Int where -day <= it <= day
 pub data Attempt { plan: Plan, times: List<Elapsed?> } where times.size == plan.roles.size
 Attempt is Json
 
+// An attempt in which nothing has come yet.
+pub fn blank(plan: Plan) -> Attempt { Attempt { plan, times: List.filled(plan.roles.size, none) } }
+
 // Early and late hold how many frames outside its window an input was. A step is missed if it never
 // came. It's unjudged if it wasn't asked for, or if the fault was another step's.
 pub type Verdict = hit | early(Int) | late(Int) | missed | unjudged

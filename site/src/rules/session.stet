@@ -1,252 +1,12 @@
 // Sorts a stream of inputs into attempts. An attempt begins when its plan's first key is pressed.
 import ./attempt { Attempt }
-import ./frames { FrameWindow, Micros, Pace, to_micros, whole_frames }
+import ./frames { Micros }
 import ./keys { Input }
 import ./plan { Plan }
-import ./stage { is_released_by, press_for }
-import ./timeline { Cue, is_true_to }
+import ./run { Run, has_landed, head_start, is_opener, is_to_come, opens }
 import ./trick { Trick }
 
 part proofs/session
-
-// How long an input is waited for after its window has closed, so that a late one can be plotted.
-const grace: Micros = 500_000
-
-// The wait is longer while an attempt would still be a false start, so that a bad miss is counted.
-const long_grace: Micros = 3_000_000
-
-// An untimed input is given longer, since it has no window to miss.
-const untimed_grace: Micros = 3_000_000
-
-// Two keys that are meant to go down together come in either order. So a press that comes this
-// little before an attempt begins is taken as part of it.
-const head_start: Micros = 120_000
-
-// An attempt that's under way.
-pub type Run { trick: Trick, pub readonly began: Micros, pub readonly attempt: Attempt }
-  claim @attempt.times.size == @trick.steps.size
-
-pub fn blank(plan: Plan) -> Attempt { Attempt { plan, times: List.filled(plan.roles.size, none) } }
-
-fn Run.awaits(self, step: Size) -> Bool {
-  @attempt.plan.includes(step) and @attempt.times[step] is none
-}
-
-// A key's steps are taken in order, so an input can only be for the first one that's still to come.
-spec fn is_wanted(input: Input, at: Size, trick: Trick, attempt: Attempt) -> Bool {
-  is_to_come(attempt, at)
-    and trick.steps[at].key.code == input.code
-    and trick.steps[at].edge == input.edge
-    and every earlier in 0..at {
-      not (is_to_come(attempt, earlier) and trick.steps[earlier].key.code == input.code)
-    }
-}
-
-spec fn Run.wants(self, input: Input) -> Bool {
-  any at in 0..@trick.steps.size { is_wanted(input, at, @trick, @attempt) }
-}
-
-spec fn is_to_come(attempt: Attempt, at: Size) -> Bool {
-  attempt.plan.roles[at] != :left_out and attempt.times[at] is none
-}
-
-// The step that was waiting for this input has its time, and nothing else has changed.
-spec fn has_landed(input: Input, before: Run, after: Attempt) -> Bool {
-  after.plan == before.attempt.plan and every at in 0..before.trick.steps.size {
-    if is_wanted(input, at, before.trick, before.attempt) {
-      after.times[at] == input.at - before.began
-    } else {
-      after.times[at] == before.attempt.times[at]
-    }
-  }
-}
-
-fn Run.step_for(self, input: Input) -> Size? {
-  claim result is not some(found) or found < @trick.steps.size
-  claim every at in 0..@trick.steps.size {
-    (result == at) == is_wanted(input, at, @trick, @attempt)
-  }
-
-  for at, step in @trick.steps {
-    if step.key.code == input.code and @awaits(at) {
-      return if step.edge == input.edge { at } else { none }
-    }
-  }
-
-  none
-}
-
-// Returns false if no step was waiting for this input.
-fn Run.land(edit self, input: Input) -> Bool {
-  claim @trick == old @trick and @began == old @began and has_landed(input, old self, @attempt)
-  claim result == any at in 0..@trick.steps.size { is_wanted(input, at, @trick, old @attempt) }
-
-  // An input only lands a step that asks for its key and edge, and never moves one that has landed.
-  claim every at in 0..@trick.steps.size {
-    @attempt.times[at] == old @attempt.times[at]
-      or (old @attempt.times[at] is none
-        and @attempt.times[at] == input.at - @began
-        and @trick.steps[at].key.code == input.code
-        and @trick.steps[at].edge == input.edge)
-  }
-
-  // One press can't do for two steps.
-  claim every a in 0..@trick.steps.size {
-    every b in 0..a {
-      @attempt.times[a] == old @attempt.times[a] or @attempt.times[b] == old @attempt.times[b]
-    }
-  }
-
-  // It makes no difference to which other keys' presses may be given up.
-  claim every other: Input {
-    other.code == input.code or @may_give_up(other) == old @may_give_up(other)
-  }
-
-  step = @step_for(input) else return false
-  @attempt.times[step] = input.at - @began
-  true
-}
-
-// Whether it's at most `wait` past a step's window, or three seconds into the attempt if the step
-// is untimed. A window that's counted from an input which hasn't come has no end yet.
-spec fn Run.has_time_for(self, at: Size, now: Int, wait: Micros) -> Bool {
-  match @attempt.plan.roles[at] {
-    :left_out => false
-    :untimed => now - @began <= 3_000_000
-    :timed(link) => @attempt.times[link.reference] is some(from)
-      and is_by_end_of(link.window, now - @began - from - wait, @attempt.plan.pace())
-  }
-}
-
-// A window ends half a frame after its last frame. The unit here is a frame over 10 billion.
-spec fn is_by_end_of(window: FrameWindow, elapsed: Int, pace: Pace) -> Bool {
-  elapsed * pace.units <= window.latest * 10_000_000_000 + 5_000_000_000
-}
-
-spec fn Run.is_worth_waiting(self, now: Micros, wait: Micros) -> Bool {
-  any at in 0..@trick.steps.size { is_to_come(@attempt, at) and @has_time_for(at, now, wait) }
-}
-
-spec fn Run.is_ready_for(self, input: Input, wait: Micros) -> Bool {
-  any at in 0..@trick.steps.size {
-    is_wanted(input, at, @trick, @attempt) and @has_time_for(at, input.at, wait)
-  }
-}
-
-fn Run.wait(self) -> Micros {
-  claim result == if is_false_start(@attempt, @trick) { 3_000_000 } else { 500_000 }
-
-  if is_false_start(@attempt, @trick) { long_grace } else { grace }
-}
-
-// The time at which to give up on the steps that are still to come.
-fn Run.deadline(self) -> Micros { @deadline_with(@wait()) }
-
-fn Run.deadline_with(self, wait: Micros) -> Micros {
-  claim every now: Micros {
-    if @is_worth_waiting(now, wait) { now <= result }
-  }
-
-  // Only an untimed step is waited for any longer than that.
-  claim result == @began or @is_worth_waiting(result, wait) or any at in 0..@trick.steps.size {
-    is_to_come(@attempt, at) and @attempt.plan.roles[at] == :untimed
-  }
-
-  waiting = timeline.cues(@trick, @attempt).filter(cue => cue.landed is none)
-  prove every cue in waiting { is_true_to(cue, @attempt) and is_to_come(@attempt, cue.step) }
-
-  @began + (waiting.filter_map(cue => @last_chance(cue, wait)).max() else 0)
-}
-
-// A step whose reference hasn't landed has no time of its own yet.
-fn Run.last_chance(self, cue: Cue, wait: Micros) -> Micros? {
-  claim if is_true_to(cue, @attempt) and cue.target is not none and result is some(last) {
-    @has_time_for(cue.step, @began + last, wait)
-  }
-
-  pace = @attempt.plan.pace()
-  target = cue.target else return to_micros(cue.due, pace) + untimed_grace
-  (try @attempt.times[target.reference]) + to_micros(target.window.closes(), pace) + wait
-}
-
-fn Run.is_complete(self) -> Bool {
-  claim result == not any at in 0..@attempt.times.size { is_to_come(@attempt, at) }
-
-  every step in 0..@trick.steps.size { not @awaits(step) }
-}
-
-fn is_opener(input: Input, trick: Trick, plan: Plan) -> Bool {
-  input.edge == :press and trick.steps[plan.opener() else return false].key.code == input.code
-}
-
-// Only the first key was tapped, which is more likely a stray touch than a try at the trick. But if
-// letting go of it is the very next thing to do, a tap is a try.
-pub fn is_false_start(attempt: Attempt, trick: Trick) -> Bool {
-  require attempt.times.size == trick.steps.size
-  claim if attempt.plan.opener() is some(first) {
-    result == not any at in 0..attempt.times.size {
-      at != first
-        and attempt.times[at] is not none
-        and (not is_released_by(trick, first, at) or next_due(trick, attempt.plan) == at)
-    }
-  }
-
-  first = attempt.plan.opener() else return true
-  every at in 0..attempt.times.size {
-    at == first
-      or attempt.times[at] is none
-      or (press_for(trick, at) == first and next_due(trick, attempt.plan) != at)
-  }
-}
-
-// The step whose cue comes next after the first press. A tie goes to the one that's listed first.
-fn next_due(trick: Trick, plan: Plan) -> Size? {
-  spec rest = timeline.cues(trick, blank(plan)).filter(cue => cue.step != plan.opener())
-  claim match result {
-    none => rest.is_empty()
-    some(next) => any cue in rest {
-      cue.step == next and every other in rest {
-        cue.due < other.due or (cue.due == other.due and next <= other.step)
-      }
-    }
-  }
-
-  later = timeline.cues(trick, blank(plan)).filter(cue => cue.step != plan.opener())
-  later.min_by(cue => (cue.due, cue.step))?.step
-}
-
-// Whether this press landed late, on a step whose window opens together with the first input. It
-// may then really be half of the next attempt's chord.
-fn Run.is_late_in_chord(self, press: Input, at: Size) -> Bool {
-  @attempt.plan.last_frame_in_chord(at) is some(last_frame)
-    and @trick.steps[at].key.code == press.code
-    and @trick.steps[at].edge == :press
-    and @attempt.times[at] == press.at - @began
-    and whole_frames(press.at - @began, @attempt.plan.pace()) > last_frame
-}
-
-fn Run.may_give_up(self, press: Input) -> Bool {
-  any at in 0..@trick.steps.size { @is_late_in_chord(press, at) }
-}
-
-// What would be left of this attempt if another began now, and took its share of these presses.
-fn Run.without(self, presses: [Input], now: Micros) -> Run {
-  claim result.trick == @trick and result.began == @began and result.attempt.plan == @attempt.plan
-  claim every at in 0..@trick.steps.size {
-    is_given_up = any press in presses {
-      now - press.at <= 120_000 and @is_late_in_chord(press, at)
-    }
-
-    result.attempt.times[at] == if is_given_up { none } else { @attempt.times[at] }
-  }
-
-  times = List.filled_by(@trick.steps.size, at => {
-    is_taken = presses.any(press => now - press.at <= head_start and @is_late_in_chord(press, at))
-    if is_taken { none } else { @attempt.times[at] }
-  })
-
-  Run { ..self, attempt: Attempt { plan: @attempt.plan, times } }
-}
 
 // `spare` holds the presses that the next attempt may take, of keys that are still down. They're
 // the ones that no step has taken, and those that this attempt may give up.
@@ -306,17 +66,6 @@ pub fn Session.time_out(edit self, now: Micros) -> Attempt? {
 
   if now <= (try @run).deadline() or @is_in_doubt(now) { return none }
   @finish()
-}
-
-// Whether this is the first key being pressed afresh. That key never gets the longer wait, since it
-// couldn't be told from a new try.
-fn Run.is_restarted_by(self, input: Input) -> Bool {
-  claim result
-    == (opens(input, @trick, @attempt.plan)
-      and (not @wants(input) or input.at > @deadline_with(500_000)))
-
-  is_opener(input, @trick, @attempt.plan)
-    and (@step_for(input) is none or input.at > @deadline_with(grace))
 }
 
 // A press that would go to the next attempt can't keep this one waiting for the first key.
@@ -445,12 +194,6 @@ pub fn Session.hear(edit self, input: Input, trick: Trick, plan: Plan) -> Attemp
   if (try @run).is_complete() and not @is_in_doubt(input.at) { @finish() } else { none }
 }
 
-spec fn opens(input: Input, trick: Trick, plan: Plan) -> Bool {
-  input.edge == :press
-    and plan.opener() is some(first)
-    and trick.steps[first].key.code == input.code
-}
-
 // Whether this step is the first that the plan has for an input's key, and asks for its edge.
 spec fn is_first_for(input: Input, at: Size, trick: Trick, plan: Plan) -> Bool {
   plan.roles[at] != :left_out
@@ -488,7 +231,7 @@ fn Session.begin(edit self, input: Input, trick: Trick, plan: Plan) {
     and run.attempt.plan == plan
     and is_begun_with(input, old @spare, trick, run.attempt)
 
-  var run = Run { trick, began: input.at, attempt: blank(plan) }
+  var run = Run(trick, plan, input.at)
   _ = run.land(input)
   for done, early in @spare {
     invariant is_begun_with(input, @spare[..done], trick, run.attempt)

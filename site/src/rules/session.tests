@@ -1,9 +1,12 @@
-import ./frames { FrameWindow, Rate, Speed }
+import ./attempt { blank }
+import ./false_start { is_false_start }
+import ./frames { FrameWindow, Rate, Speed, to_micros }
 import ./helpers { a_then, after, chord, chord_and_more, micros, press, release }
 import ./keys { Keys }
 import ./plan { real }
 import ./samples { ledge_skip, slide_cancel, triple_hop }
 import ./stage { Stage, plan_for }
+import ./timeline { Cue }
 import ./trick { Edge, Key, Link, Step, has_its_press, last_use_of_key, most_steps }
 
 // Gives these to a new session in turn, and returns the attempts that it hands over.

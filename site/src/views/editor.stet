@@ -4,11 +4,11 @@ import router
 import widgets/dialog
 import ../history
 import ../library
+import ../rules/attempt { blank }
 import ../rules/draft { Draft, Problem }
 import ../rules/entry { Entry }
 import ../rules/frames { Rate }
 import ../rules/plan { real }
-import ../rules/session { blank }
 import ../rules/timeline { clash_with }
 import ../rules/trick { Trick, most_steps }
 import ./lines { Lines }

@@ -1,10 +1,9 @@
 // The cues. Each input has a row, with a line from its reference input to its window, and a
 // playhead sweeps across them all.
-import ../rules/attempt { Attempt, Verdict }
+import ../rules/attempt { Attempt, Verdict, blank }
 import ../rules/frames { Fine, fine_per_frame }
 import ../rules/timeline { Cue, Target }
 import ../rules/trick { Step, Trick }
-import ../rules/session { blank }
 import ../wording
 import ./axis { Axis }
 
