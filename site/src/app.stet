@@ -36,8 +36,8 @@ claim before library.start_drill(_) {
 
 claim never uses library.set_drilling except [library.start_drill, library.end_drill]
 
-// An input first has the chance to end the attempt before, which can change the plan for the next.
-claim before Session.hear(_, input, _, _) { Session.end_before(_, input) called }
+// A stroke first has the chance to end the attempt before, which can change the plan for the next.
+claim before Session.hear(_, stroke, _, _) { Session.end_before(_, stroke) called }
 
 // A false start is never kept, and a drill counts no attempt that wasn't.
 claim before history.add(kept) { is_false_start(kept, _) returned false }

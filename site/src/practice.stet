@@ -4,7 +4,7 @@ import ./library
 import ./rules/attempt { Attempt, blank }
 import ./rules/false_start { is_false_start }
 import ./rules/frames { Fine, Micros, Speed, from_milliseconds, to_fine }
-import ./rules/keys { Input, Keys }
+import ./rules/keys { Stroke, Keys }
 import ./rules/session { Session }
 import ./rules/stage { Stage }
 import ./sound
@@ -29,7 +29,7 @@ pub live shown: Attempt = @current.run?.attempt else match @outcome {
 pub live playhead: Fine? =
   @current.run.map(run => to_fine(@now - run.began, run.attempt.plan.pace()))
 
-// Inputs are timed by their events' own stamps, so a slow redraw doesn't make one late.
+// Strokes are timed by their events' own stamps, so a slow redraw doesn't make one late.
 pub fn key_down(code: Str, time_stamp: F64, is_repeat: Bool = false) {
   hear(@held.down(code, from_milliseconds(time_stamp), is_repeat) else return)
 }
@@ -38,13 +38,13 @@ pub fn key_up(code: Str, time_stamp: F64) {
   hear(@held.up(code, from_milliseconds(time_stamp)) else return)
 }
 
-fn hear(input: Input) {
-  @now = max(@now, input.at)
-  if @current.end_before(input) is some(attempt) { finish(attempt) }
-  landed_before = @current.run?.attempt.times
-  completed = @current.hear(input, library.trick, @asked)
-  if completed is not none or @current.run?.attempt.times != landed_before {
-    sound.tick(input.edge)
+fn hear(stroke: Stroke) {
+  @now = max(@now, stroke.at)
+  if @current.end_before(stroke) is some(attempt) { finish(attempt) }
+  times_before = @current.run?.attempt.times
+  completed = @current.hear(stroke, library.trick, @asked)
+  if completed is not none or @current.run?.attempt.times != times_before {
+    sound.tick(stroke.edge)
   }
 
   if completed is some(attempt) { finish(attempt) }

@@ -7,7 +7,7 @@ import ./plan { Plan }
 const day: Micros = 86_400_000_000
 pub type Elapsed = Int where -day <= it <= day
 
-// `times` says when each step landed, and is none if it never did.
+// `times` says when each step came, and is none if it never did.
 pub data Attempt { plan: Plan, times: List<Elapsed?> } where times.size == plan.roles.size
 Attempt is Json
 
@@ -24,27 +24,27 @@ pub fn Verdict.is_fault(self) -> Bool {
   self is :early(_) | :late(_) | :missed
 }
 
-// The time from a step's own reference input to the step, if both have landed.
+// The time from a step's own reference input to the step, if both have come.
 pub fn Attempt.gap(self, at: Size) -> Micros? {
   link = try @plan.link(at)
   (try @times[at]) - (try @times[link.reference])
 }
 
-// The frame on which a step landed, counting from its reference input.
+// The frame on which a step came, counting from its reference input.
 pub fn Attempt.frame(self, at: Size) -> Int? { whole_frames(try @gap(at), @plan.pace()) }
 
-// How far a step landed from the middle of its window. It's negative if that was early.
+// How far a step came from the middle of its window. It's negative if that was early.
 pub fn Attempt.offset(self, at: Size) -> Fine? {
   require at < @times.size
   claim never panics
 
   // It's right to a thousandth of a frame. The unit here is a frame over 10 billion.
   claim if @plan.roles[at] is :timed(link)
-      and @times[at] is some(landed)
+      and @times[at] is some(came)
       and @times[link.reference] is some(began) {
     middle = (link.window.earliest + link.window.latest) * 5_000_000_000
     result is some(offset)
-      and 0 <= (landed - began) * @plan.pace().units - middle - offset * 10_000_000 < 10_000_000
+      and 0 <= (came - began) * @plan.pace().units - middle - offset * 10_000_000 < 10_000_000
   } else {
     result is none
   }
@@ -127,9 +127,9 @@ pub fn Attempt.verdict(self, at: Size) -> Verdict {
 
   // An input is judged by the whole frames since its own reference input, and by nothing else.
   claim if @plan.roles[at] is :timed(link)
-      and @times[at] is some(landed)
+      and @times[at] is some(came)
       and @times[link.reference] is some(began) {
-    frame = whole_frames(landed - began, @plan.pace())
+    frame = whole_frames(came - began, @plan.pace())
     match result {
       :hit => link.window.earliest <= frame <= link.window.latest
       :early(frames) => frames > 0 and frame + frames == link.window.earliest
@@ -211,9 +211,9 @@ pub proof fn a_delay_is_not_passed_on(steady: Attempt, delayed: Attempt, at: Siz
   require steady.plan == delayed.plan and at < steady.times.size
 
   claim if steady.plan.link(at) is some(link)
-      and steady.times[at] is some(landed)
+      and steady.times[at] is some(came)
       and steady.times[link.reference] is some(began)
-      and delayed.times[at] == landed + delay
+      and delayed.times[at] == came + delay
       and delayed.times[link.reference] == began + delay {
     delayed.verdict(at) == steady.verdict(at)
   }

@@ -32,7 +32,7 @@ pub fn from_entry(entry: Entry) -> Draft {
   claim result.rate == entry.trick.rate and result.lines.size == entry.trick.steps.size
   claim every at, step in entry.trick.steps {
     result.lines[at].id == at
-      and result.lines[at].input_id == entry.input(at).id
+      and result.lines[at].input_id == entry.identity(at).id
       and is_as_written(step, at, result.lines)
   }
 
@@ -44,7 +44,8 @@ pub fn from_entry(entry: Entry) -> Draft {
   }
 
   trick = entry.trick
-  lines = List.filled_by(trick.steps.size, id => line_for(trick.steps[id], id, entry.input(id).id))
+  lines =
+    List.filled_by(trick.steps.size, id => line_for(trick.steps[id], id, entry.identity(id).id))
   Draft { name: trick.name, rate: trick.rate, lines }
 }
 

@@ -8,7 +8,7 @@ import ./trick { Key, Link, Step, Trick }
 // The time of a frame, at 60 frames a second.
 pub fn micros(frame: Int) -> Micros { frame * 1_000_000 / 60 }
 
-// An attempt whose steps land on these frames, counting from its start.
+// An attempt whose steps come on these frames, counting from its start.
 pub fn played(asked: Plan, frames: [Int?]) -> Attempt {
   Attempt { plan: asked, times: frames.map(frame => frame.map(found => micros(found))) }
 }

@@ -70,7 +70,7 @@ pub fn Plan.includes(self, at: Size) -> Bool {
   @roles[at] != :left_out
 }
 
-// When a step would land if every link were hit in the middle, in thousandths of a frame. An
+// When a step would come if every link were hit in the middle, in thousandths of a frame. An
 // untimed step is put at the start. An i128 can't overflow, however long a plan is.
 pub fn Plan.due(self, at: Size) -> i128 {
   require at < @roles.size

@@ -1,9 +1,9 @@
-// One attempt while it's under way, and which step each input is for. How long it waits is in
+// One attempt while it's under way, and which step each stroke is for. How long it waits is in
 // run/waits.stet, and what it gives up to the next attempt's chord is in run/chords.stet.
 import ./attempt { Attempt, blank }
 import ./false_start { is_false_start }
 import ./frames { FrameWindow, Micros, Pace, to_micros, whole_frames }
-import ./keys { Input }
+import ./keys { Stroke }
 import ./plan { Plan }
 import ./timeline { Cue, is_true_to }
 import ./trick { Trick }
@@ -27,62 +27,62 @@ fn Run.awaits(self, step: Size) -> Bool {
   @attempt.plan.includes(step) and @attempt.times[step] is none
 }
 
-// A key's steps are taken in order, so an input can only be for the first one that's still to come.
-spec fn is_wanted(input: Input, at: Size, trick: Trick, attempt: Attempt) -> Bool {
+// A key's steps are taken in order, so a stroke can only be for the first one that's still to come.
+spec fn is_wanted(stroke: Stroke, at: Size, trick: Trick, attempt: Attempt) -> Bool {
   is_to_come(attempt, at)
-    and trick.steps[at].key.code == input.code
-    and trick.steps[at].edge == input.edge
+    and trick.steps[at].key.code == stroke.code
+    and trick.steps[at].edge == stroke.edge
     and every earlier in 0..at {
-      not (is_to_come(attempt, earlier) and trick.steps[earlier].key.code == input.code)
+      not (is_to_come(attempt, earlier) and trick.steps[earlier].key.code == stroke.code)
     }
 }
 
-pub spec fn Run.wants(self, input: Input) -> Bool {
-  any at in 0..@trick.steps.size { is_wanted(input, at, @trick, @attempt) }
+pub spec fn Run.wants(self, stroke: Stroke) -> Bool {
+  any at in 0..@trick.steps.size { is_wanted(stroke, at, @trick, @attempt) }
 }
 
 pub spec fn is_to_come(attempt: Attempt, at: Size) -> Bool {
   attempt.plan.roles[at] != :left_out and attempt.times[at] is none
 }
 
-// The step that was waiting for this input has its time, and nothing else has changed.
-pub spec fn has_landed(input: Input, before: Run, after: Attempt) -> Bool {
+// The step that was waiting for this stroke has its time, and nothing else has changed.
+pub spec fn has_filled(stroke: Stroke, before: Run, after: Attempt) -> Bool {
   after.plan == before.attempt.plan and every at in 0..before.trick.steps.size {
-    if is_wanted(input, at, before.trick, before.attempt) {
-      after.times[at] == input.at - before.began
+    if is_wanted(stroke, at, before.trick, before.attempt) {
+      after.times[at] == stroke.at - before.began
     } else {
       after.times[at] == before.attempt.times[at]
     }
   }
 }
 
-fn Run.step_for(self, input: Input) -> Size? {
+fn Run.step_for(self, stroke: Stroke) -> Size? {
   claim result is not some(found) or found < @trick.steps.size
   claim every at in 0..@trick.steps.size {
-    (result == at) == is_wanted(input, at, @trick, @attempt)
+    (result == at) == is_wanted(stroke, at, @trick, @attempt)
   }
 
   for at, step in @trick.steps {
-    if step.key.code == input.code and @awaits(at) {
-      return if step.edge == input.edge { at } else { none }
+    if step.key.code == stroke.code and @awaits(at) {
+      return if step.edge == stroke.edge { at } else { none }
     }
   }
 
   none
 }
 
-// Returns false if no step was waiting for this input.
-pub fn Run.land(edit self, input: Input) -> Bool {
-  claim @trick == old @trick and @began == old @began and has_landed(input, old self, @attempt)
-  claim result == any at in 0..@trick.steps.size { is_wanted(input, at, @trick, old @attempt) }
+// Returns false if no step was waiting for this stroke.
+pub fn Run.fill(edit self, stroke: Stroke) -> Bool {
+  claim @trick == old @trick and @began == old @began and has_filled(stroke, old self, @attempt)
+  claim result == any at in 0..@trick.steps.size { is_wanted(stroke, at, @trick, old @attempt) }
 
-  // An input only lands a step that asks for its key and edge, and never moves one that has landed.
+  // A stroke only fills a step that asks for its key and edge, and never moves one that's filled.
   claim every at in 0..@trick.steps.size {
     @attempt.times[at] == old @attempt.times[at]
       or (old @attempt.times[at] is none
-        and @attempt.times[at] == input.at - @began
-        and @trick.steps[at].key.code == input.code
-        and @trick.steps[at].edge == input.edge)
+        and @attempt.times[at] == stroke.at - @began
+        and @trick.steps[at].key.code == stroke.code
+        and @trick.steps[at].edge == stroke.edge)
   }
 
   // One press can't do for two steps.
@@ -93,12 +93,12 @@ pub fn Run.land(edit self, input: Input) -> Bool {
   }
 
   // It makes no difference to which other keys' presses may be given up.
-  claim every other: Input {
-    other.code == input.code or @may_give_up(other) == old @may_give_up(other)
+  claim every other: Stroke {
+    other.code == stroke.code or @may_give_up(other) == old @may_give_up(other)
   }
 
-  step = @step_for(input) else return false
-  @attempt.times[step] = input.at - @began
+  step = @step_for(stroke) else return false
+  @attempt.times[step] = stroke.at - @began
   true
 }
 
@@ -108,12 +108,12 @@ pub fn Run.is_complete(self) -> Bool {
   every step in 0..@trick.steps.size { not @awaits(step) }
 }
 
-pub spec fn opens(input: Input, trick: Trick, plan: Plan) -> Bool {
-  input.edge == :press
+pub spec fn opens(stroke: Stroke, trick: Trick, plan: Plan) -> Bool {
+  stroke.edge == :press
     and plan.opener() is some(first)
-    and trick.steps[first].key.code == input.code
+    and trick.steps[first].key.code == stroke.code
 }
 
-pub fn is_opener(input: Input, trick: Trick, plan: Plan) -> Bool {
-  input.edge == :press and trick.steps[plan.opener() else return false].key.code == input.code
+pub fn is_opener(stroke: Stroke, trick: Trick, plan: Plan) -> Bool {
+  stroke.edge == :press and trick.steps[plan.opener() else return false].key.code == stroke.code
 }

@@ -1,17 +1,17 @@
-// Sorts a stream of inputs into attempts. An attempt begins when its plan's first key is pressed.
+// Sorts a stream of strokes into attempts. An attempt begins when its plan's first key is pressed.
 import ./attempt { Attempt }
 import ./frames { Micros }
-import ./keys { Input }
+import ./keys { Stroke }
 import ./plan { Plan }
-import ./run { Run, has_landed, head_start, is_opener, is_to_come, opens }
+import ./run { Run, has_filled, head_start, is_opener, is_to_come, opens }
 import ./trick { Trick }
 
 part proofs/session
 
 // `spare` holds the presses that the next attempt may take, of keys that are still down. They're
 // the ones that no step has taken, and those that this attempt may give up.
-pub type Session { pub readonly run: Run?, spare: List<Input> }
-  claim every input in @spare { input.edge == :press }
+pub type Session { pub readonly run: Run?, spare: List<Stroke> }
+  claim every stroke in @spare { stroke.edge == :press }
   claim every later in 0..@spare.size {
     every earlier in 0..later { @spare[earlier].code != @spare[later].code }
   }
@@ -24,7 +24,7 @@ pub fn Session.new() -> Session {
 
 // A run's attempt is handed over just as it stands, and the presses in it are no longer spare.
 spec fn hands_over(run: Run, before: Session, after: Session, ended: Attempt?) -> Bool {
-  ended == run.attempt and after.run is none and every press: Input {
+  ended == run.attempt and after.run is none and every press: Stroke {
     after.spare.has(press) == (before.spare.has(press) and not run.may_give_up(press))
   }
 }
@@ -69,48 +69,48 @@ pub fn Session.time_out(edit self, now: Micros) -> Attempt? {
 }
 
 // A press that would go to the next attempt can't keep this one waiting for the first key.
-fn Session.is_restarted_by(self, input: Input) -> Bool {
+fn Session.is_restarted_by(self, stroke: Stroke) -> Bool {
   run = @run else return false
-  run.is_restarted_by(input) or run.without(@spare, input.at).is_restarted_by(input)
+  run.is_restarted_by(stroke) or run.without(@spare, stroke.at).is_restarted_by(stroke)
 }
 
-// Ends the attempt if this input is too late for it, or is the first key being pressed afresh.
+// Ends the attempt if this stroke is too late for it, or is the first key being pressed afresh.
 // Call this before `hear`, since an attempt's end can change the plan for the next.
-pub fn Session.end_before(edit self, input: Input) -> Attempt? {
-  spec restarts = old @is_restarted_by(input)
+pub fn Session.end_before(edit self, stroke: Stroke) -> Attempt? {
+  spec restarts = old @is_restarted_by(stroke)
   claim if restarts and old @run is some(run) {
-    hands_over(run.without(old @spare, input.at), old self, self, result)
+    hands_over(run.without(old @spare, stroke.at), old self, self, result)
   } else {
     ends_or_stays(old self, self, result)
   }
 
   claim if old @run is some(run) {
     (result is none)
-      == (not restarts and (input.at <= run.deadline() or old @is_in_doubt(input.at)))
+      == (not restarts and (stroke.at <= run.deadline() or old @is_in_doubt(stroke.at)))
   }
 
   // Starting afresh never costs the new attempt a spare press from just before it.
   claim if restarts {
-    every press in old @spare { input.at - press.at > 120_000 or @spare.has(press) }
+    every press in old @spare { stroke.at - press.at > 120_000 or @spare.has(press) }
   }
 
   // No press of the first key is swallowed. If it doesn't end this attempt, it's part of it.
-  claim if @run is some(run) and opens(input, run.trick, run.attempt.plan) {
-    run.wants(input) and input.at <= run.deadline()
+  claim if @run is some(run) and opens(stroke, run.trick, run.attempt.plan) {
+    run.wants(stroke) and stroke.at <= run.deadline()
   }
 
-  // An input that a step is waiting for, and that comes in time, is left for `hear` to land.
+  // A stroke that a step is waiting for, and that comes in time, is left for `hear` to take.
   claim if old @run is some(run) {
-    if opens(input, run.trick, run.attempt.plan) {
-      rest = run.without(old @spare, input.at)
-      if run.is_ready_for(input, 500_000) and rest.is_ready_for(input, 500_000) { result is none }
+    if opens(stroke, run.trick, run.attempt.plan) {
+      rest = run.without(old @spare, stroke.at)
+      if run.is_ready_for(stroke, 500_000) and rest.is_ready_for(stroke, 500_000) { result is none }
     } else {
-      if run.is_ready_for(input, run.wait()) { result is none }
+      if run.is_ready_for(stroke, run.wait()) { result is none }
     }
   }
 
-  if not @is_restarted_by(input) { return @time_out(input.at) }
-  @run = (try @run).without(@spare, input.at)
+  if not @is_restarted_by(stroke) { return @time_out(stroke.at) }
+  @run = (try @run).without(@spare, stroke.at)
   @finish()
 }
 
@@ -119,23 +119,23 @@ spec fn Session.latest(self, ended: Attempt?) -> Attempt? {
   if ended is none { @run?.attempt } else { ended }
 }
 
-spec fn is_taken_for_good(press: Input, before: Run?, after: Run?) -> Bool {
+spec fn is_taken_for_good(press: Stroke, before: Run?, after: Run?) -> Bool {
   before is some(run)
     and run.wants(press)
     and press.at <= run.deadline()
     and not (after is some(going_on) and going_on.may_give_up(press))
 }
 
-// Returns the attempt if this input completes it.
-pub fn Session.hear(edit self, input: Input, trick: Trick, plan: Plan) -> Attempt? {
+// Returns the attempt if this stroke completes it.
+pub fn Session.hear(edit self, stroke: Stroke, trick: Trick, plan: Plan) -> Attempt? {
   require plan.roles.size == trick.steps.size
 
-  // An input that a step is waiting for does land, unless the attempt is out of time. The attempt
+  // A stroke that a step is waiting for fills it, unless the attempt is out of time. The attempt
   // keeps the plan that it began with, whatever is asked for now.
   claim if old @run is some(before) {
     @latest(result) is some(after)
-      and if input.at <= before.deadline() {
-        has_landed(input, before, after)
+      and if stroke.at <= before.deadline() {
+        has_filled(stroke, before, after)
       } else {
         after == before.attempt
       }
@@ -146,27 +146,29 @@ pub fn Session.hear(edit self, input: Input, trick: Trick, plan: Plan) -> Attemp
   }
 
   // Otherwise, an attempt at this plan begins just when its first key is pressed.
-  claim if old @run is none { (@latest(result) is not none) == opens(input, trick, plan) }
+  claim if old @run is none { (@latest(result) is not none) == opens(stroke, trick, plan) }
   claim if old @run is none and @latest(result) is some(begun) {
-    begun.plan == plan and is_begun_with(input, old @spare, trick, begun)
+    begun.plan == plan and is_begun_with(stroke, old @spare, trick, begun)
   }
 
   claim if old @run is none and @run is some(begun) {
-    begun.trick == trick and begun.began == input.at
+    begun.trick == trick and begun.began == stroke.at
   }
 
   // No press is thrown away. One that this attempt doesn't take for good is kept for the next.
-  claim if input.edge == :press and old @run is not none {
-    @spare.has(input) != is_taken_for_good(input, old @run, @run)
+  claim if stroke.edge == :press and old @run is not none {
+    @spare.has(stroke) != is_taken_for_good(stroke, old @run, @run)
   }
 
   // A press is kept until its key is heard from again, or an attempt begins or ends with it.
-  spec begins = old @run is none and opens(input, trick, plan)
-  claim every other: Input {
+  spec begins = old @run is none and opens(stroke, trick, plan)
+  claim every other: Stroke {
     @spare.has(other)
       == (not begins
-        and if other.code == input.code {
-          other == input and input.edge == :press and not is_taken_for_good(input, old @run, @run)
+        and if other.code == stroke.code {
+          other == stroke
+            and stroke.edge == :press
+            and not is_taken_for_good(stroke, old @run, @run)
         } else {
           old @spare.has(other)
             and not (result is not none and old @run is some(before) and before.may_give_up(other))
@@ -176,36 +178,36 @@ pub fn Session.hear(edit self, input: Input, trick: Trick, plan: Plan) -> Attemp
   // An attempt is handed over as soon as it's sure of all its inputs, and none is left behind.
   claim if @latest(result) is some(attempt) {
     (result is none)
-      == (@is_in_doubt(input.at) or any at in 0..attempt.times.size { is_to_come(attempt, at) })
+      == (@is_in_doubt(stroke.at) or any at in 0..attempt.times.size { is_to_come(attempt, at) })
   }
 
   claim if result is not none { @run is none }
 
-  @spare.retain(other => other.code != input.code)
+  @spare.retain(other => other.code != stroke.code)
   if edit @run is some(run) {
-    lands = input.at <= run.deadline() and run.land(input)
-    if input.edge == :press and (not lands or run.may_give_up(input)) { @spare.push(input) }
-  } else if is_opener(input, trick, plan) {
-    @begin(input, trick, plan)
-  } else if input.edge == :press {
-    @spare.push(input)
+    is_taken = stroke.at <= run.deadline() and run.fill(stroke)
+    if stroke.edge == :press and (not is_taken or run.may_give_up(stroke)) { @spare.push(stroke) }
+  } else if is_opener(stroke, trick, plan) {
+    @begin(stroke, trick, plan)
+  } else if stroke.edge == :press {
+    @spare.push(stroke)
   }
 
-  if (try @run).is_complete() and not @is_in_doubt(input.at) { @finish() } else { none }
+  if (try @run).is_complete() and not @is_in_doubt(stroke.at) { @finish() } else { none }
 }
 
-// Whether this step is the first that the plan has for an input's key, and asks for its edge.
-spec fn is_first_for(input: Input, at: Size, trick: Trick, plan: Plan) -> Bool {
+// Whether this step is the first that the plan has for a stroke's key, and asks for its edge.
+spec fn is_first_for(stroke: Stroke, at: Size, trick: Trick, plan: Plan) -> Bool {
   plan.roles[at] != :left_out
-    and trick.steps[at].key.code == input.code
-    and trick.steps[at].edge == input.edge
+    and trick.steps[at].key.code == stroke.code
+    and trick.steps[at].edge == stroke.edge
     and every earlier in 0..at {
-      plan.roles[earlier] == :left_out or trick.steps[earlier].key.code != input.code
+      plan.roles[earlier] == :left_out or trick.steps[earlier].key.code != stroke.code
     }
 }
 
 // A new attempt holds its first press, the other keys that went down just before, and nothing else.
-spec fn is_begun_with(first: Input, spare: [Input], trick: Trick, begun: Attempt) -> Bool {
+spec fn is_begun_with(first: Stroke, spare: [Stroke], trick: Trick, begun: Attempt) -> Bool {
   begun.times.size == trick.steps.size and every at in 0..trick.steps.size {
     if trick.steps[at].key.code == first.code {
       begun.times[at] == if is_first_for(first, at, trick, begun.plan) { some(0) } else { none }
@@ -222,21 +224,21 @@ spec fn is_begun_with(first: Input, spare: [Input], trick: Trick, begun: Attempt
   }
 }
 
-fn Session.begin(edit self, input: Input, trick: Trick, plan: Plan) {
+fn Session.begin(edit self, stroke: Stroke, trick: Trick, plan: Plan) {
   require plan.roles.size == trick.steps.size
-  proved require every early in @spare { early.code != input.code }
+  proved require every early in @spare { early.code != stroke.code }
   claim @run is some(run)
     and run.trick == trick
-    and run.began == input.at
+    and run.began == stroke.at
     and run.attempt.plan == plan
-    and is_begun_with(input, old @spare, trick, run.attempt)
+    and is_begun_with(stroke, old @spare, trick, run.attempt)
 
-  var run = Run(trick, plan, input.at)
-  _ = run.land(input)
+  var run = Run(trick, plan, stroke.at)
+  _ = run.fill(stroke)
   for done, early in @spare {
-    invariant is_begun_with(input, @spare[..done], trick, run.attempt)
+    invariant is_begun_with(stroke, @spare[..done], trick, run.attempt)
 
-    if input.at - early.at <= head_start { _ = run.land(early) }
+    if stroke.at - early.at <= head_start { _ = run.fill(early) }
   }
 
   @spare.clear()

@@ -11,15 +11,15 @@ import ./trick { Edge, Key, Link, Step, has_its_press, last_use_of_key, most_ste
 
 // Gives these to a new session in turn, and returns the attempts that it hands over.
 fn attempts_from(
-  inputs: [Input],
+  strokes: [Stroke],
   trick: Trick,
   asked: Plan,
   then_waits: Bool = true,
 ) -> List<Attempt> {
   var session = Session(), attempts = List<Attempt>()
-  for input in inputs {
-    if session.end_before(input) is some(ended) { attempts.push(ended) }
-    if session.hear(input, trick, asked) is some(ended) { attempts.push(ended) }
+  for stroke in strokes {
+    if session.end_before(stroke) is some(ended) { attempts.push(ended) }
+    if session.hear(stroke, trick, asked) is some(ended) { attempts.push(ended) }
   }
 
   if then_waits and session.time_out(micros(100_000)) is some(ended) { attempts.push(ended) }
@@ -28,16 +28,18 @@ fn attempts_from(
 
 // Plays a script such as "0+KeyX 5-KeyX", which presses X on frame 0 and lets go on frame 5.
 fn perform(trick: Trick, script: Str) -> List<Attempt> {
-  var keys = Keys(), inputs = List<Input>()
+  var keys = Keys(), strokes = List<Stroke>()
   for word in script.words() {
     is_press = word.has('+')
     (frame, code) = word.cut(if is_press { '+' } else { '-' })
     at = micros(frame.to_int() else panic("a word begins with its frame"))
     key = code else panic("a word ends with its key")
-    inputs.push((if is_press { keys.down(key, at, false) } else { keys.up(key, at) }) else continue)
+    strokes.push(
+      (if is_press { keys.down(key, at, false) } else { keys.up(key, at) }) else continue
+    )
   }
 
-  attempts_from(inputs, trick, real(trick))
+  attempts_from(strokes, trick, real(trick))
 }
 
 // The frame of each link of each attempt, from its own reference.
@@ -223,16 +225,16 @@ fn in_turn(trick: Trick, asked: Plan) -> List<Cue> {
 }
 
 // Does each step at its time, and lets go of a key that's down just before pressing it again.
-fn inputs_for(moves: [(Step, Micros)]) -> List<Input> {
-  var keys = Keys(), inputs = List<Input>()
+fn strokes_for(moves: [(Step, Micros)]) -> List<Stroke> {
+  var keys = Keys(), strokes = List<Stroke>()
   for (step, at) in moves {
-    if keys.up(step.key.code, at) is some(input) { inputs.push(input) }
-    if step.edge == :press and keys.down(step.key.code, at, false) is some(input) {
-      inputs.push(input)
+    if keys.up(step.key.code, at) is some(stroke) { strokes.push(stroke) }
+    if step.edge == :press and keys.down(step.key.code, at, false) is some(stroke) {
+      strokes.push(stroke)
     }
   }
 
-  inputs
+  strokes
 }
 
 test "following the cues lands the attempt, at each speed and each stage of a drill" (
@@ -247,12 +249,12 @@ test "following the cues lands the attempt, at each speed and each stage of a dr
   trick = Trick { name: "", rate, steps }
   asked = Plan { ..plan_for(trick, 1 + drilled % (steps.size - 1), stage), speed }
   moves = in_turn(trick, asked).map(cue => (steps[cue.step], to_micros(cue.due, asked.pace())))
-  attempts = attempts_from(inputs_for(moves), trick, asked, then_waits: false)
+  attempts = attempts_from(strokes_for(moves), trick, asked, then_waits: false)
   expect attempts.map(attempt => attempt.is_landed()) == [true]
 }
 
 fn counted(moves: [(Step, Micros)], trick: Trick, asked: Plan) -> List<Attempt> {
-  attempts_from(inputs_for(moves), trick, asked)
+  attempts_from(strokes_for(moves), trick, asked)
     .filter(attempt => not is_false_start(attempt, trick))
 }
 
@@ -363,6 +365,6 @@ test "the longest trick can be landed at half speed, with one frame for each inp
   trick = Trick { ..a_then(steps), rate }
   asked = Plan { ..real(trick), speed: :half }
   moves = List.filled_by(most_steps, at => (trick.steps[at], at * 720_000_000_000 / rate.units))
-  attempts = attempts_from(inputs_for(moves), trick, asked, then_waits: false)
+  attempts = attempts_from(strokes_for(moves), trick, asked, then_waits: false)
   expect attempts.map(attempt => attempt.is_landed()) == [true]
 }

@@ -5,19 +5,19 @@ import ./frames { Fine, FrameWindow, to_fine, to_micros }
 import ./plan { real }
 import ./trick { Trick, last_use_of_key }
 
-// A window, with the step that it's counted from and the time at which that landed or is due.
+// A window, with the step that it's counted from and the time at which that came or is due.
 pub data Target { reference: Size, from: Fine, window: FrameWindow }
 
 // Times count from the attempt's start.
-pub data Cue { key step: Size, due: Fine, target: Target?, landed: Fine? }
+pub data Cue { key step: Size, due: Fine, target: Target?, came: Fine? }
 
-pub fn Cue.time(self) -> Fine { @landed else @due }
+pub fn Cue.time(self) -> Fine { @came else @due }
 
-// A cue has the window that will be judged, and counts it from where its reference really landed.
+// A cue has the window that will be judged, and counts it from where its reference really came.
 pub spec fn is_true_to(cue: Cue, attempt: Attempt) -> Bool {
   cue.step < attempt.times.size
     and attempt.plan.includes(cue.step)
-    and cue.landed == fine_time(attempt, cue.step)
+    and cue.came == fine_time(attempt, cue.step)
     and match (cue.target, attempt.plan.link(cue.step)) {
       (some(target), some(link)) => target.reference == link.reference
         and target.window == link.window
@@ -66,8 +66,8 @@ pub fn cues(trick: Trick, attempt: Attempt) -> List<Cue> {
     // A widened window may be lopsided, so its own middle isn't the place to aim.
     due = target.map(it => it.from + trick.window_of(step).middle())
       else max(ideal[step] - ideal[opener], 0)
-    landed = attempt.times[step].map(time => to_fine(time, attempt.plan.pace()))
-    found.push(Cue { step, due, target, landed })
+    came = attempt.times[step].map(time => to_fine(time, attempt.plan.pace()))
+    found.push(Cue { step, due, target, came })
   }
 
   found
@@ -95,7 +95,7 @@ pub proof fn the_line_agrees_with_the_verdict(
 }
 
 // An input that's made when its cue is due is a hit at any speed, in the true window or a widened
-// one. Its reference has either landed, or is made on its own cue too, as it is by "Show me".
+// one. Its reference has either come, or is made on its own cue too, as it is by "Show me".
 pub proof fn an_input_on_its_cue_is_a_hit(trick: Trick, before: Attempt, after: Attempt, cue: Cue) {
   require cues(trick, before).has(cue) and after.plan == before.plan
 
@@ -114,7 +114,7 @@ fn cue_for(among: [Cue], step: Size) -> Cue {
   among.first_where(cue => cue.step == step) else panic("a plan includes every reference")
 }
 
-// When each step would land if every one hit the middle of its window.
+// When each step would come if every one hit the middle of its window.
 fn ideal_times(trick: Trick) -> List<Fine> {
   var times = List<Fine>()
   for step in trick.steps {

@@ -6,7 +6,7 @@ import ./frames { Fine, FrameWindow, nearest_frame }
 pub const fewest_inputs = 5
 
 // - `bias` is how far the typical input is from the middle of the window. It's negative if early.
-// - `scatter` is how close to that typical input four in five of them land.
+// - `scatter` is how close to that typical input four in five of them come.
 // - `lost_to_bias` is how many fewer misses there would be if every input moved to cancel the bias.
 // - `lost_to_scatter` counts the rest of the misses.
 pub data Timing { bias: Fine, scatter: Fine, lost_to_bias: Int, lost_to_scatter: Int }

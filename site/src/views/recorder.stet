@@ -15,14 +15,14 @@ pub view Recorder(rate: Rate, on.done: List<Line>, on.cancel) {
   live lines = lines_for(@played, rate, @with_releases)
 
   fn press(button: Key, time_stamp: F64, is_repeat: Bool) {
-    input = @held.down(button.code, from_milliseconds(time_stamp), is_repeat) else return
-    @played.push(Played { button, edge: :press, at: input.at })
+    stroke = @held.down(button.code, from_milliseconds(time_stamp), is_repeat) else return
+    @played.push(Played { button, edge: :press, at: stroke.at })
   }
 
   fn release(code: Str, time_stamp: F64) {
-    input = @held.up(code, from_milliseconds(time_stamp)) else return
+    stroke = @held.up(code, from_milliseconds(time_stamp)) else return
     button = (@played.last_where(earlier => earlier.button.code == code) else return).button
-    @played.push(Played { button, edge: :release, at: input.at })
+    @played.push(Played { button, edge: :release, at: stroke.at })
   }
 
   fn key_down(event: KeyEvent) {

@@ -9,7 +9,7 @@ pub fn axis_for(windows: [FrameWindow]) -> Axis {
   Axis { start: -reach, end: reach }
 }
 
-// The class for an input that landed this far from the middle of the window.
+// The class for an input that came this far from the middle of the window.
 pub fn tone(offset: Fine, window: FrameWindow) -> Literal {
   if window.allows(nearest_frame(window.middle() + offset)) { return "hit" }
   if offset < 0 { "early" } else { "late" }

@@ -14,7 +14,7 @@ const approach: Fine = 24 * fine_per_frame
 pub view Track(trick: Trick, attempt: Attempt, playhead: Fine? = none) {
   live cues = timeline.cues(trick, attempt)
   live axis = axis_for(timeline.cues(trick, blank(attempt.plan)), @cues)
-  live is_over = playhead is none and @cues.any(cue => cue.landed is not none)
+  live is_over = playhead is none and @cues.any(cue => cue.came is not none)
 
   <div class="track" class.long={@cues.size > 10}>
     <div class="ruler" aria-hidden="true">
@@ -29,7 +29,7 @@ pub view Track(trick: Trick, attempt: Attempt, playhead: Fine? = none) {
       for row, cue in @cues {
         step = trick.steps[cue.step]
         verdict = attempt.verdict(cue.step)
-        is_settled = @is_over or cue.landed is not none
+        is_settled = @is_over or cue.came is not none
         <li class="cue {if is_settled { wording.tone(verdict) } else { "waiting" }}">
           <Name step={step}/>
           <div class="lane" aria-hidden="true">
@@ -39,7 +39,7 @@ pub view Track(trick: Trick, attempt: Attempt, playhead: Fine? = none) {
             } else {
               <div class="anytime" style.left="{@axis.place(cue.due)}%"></div>
             }
-            if cue.landed is some(time) {
+            if cue.came is some(time) {
               <div class="mark" style.left="{@axis.place(time)}%"></div>
             } else if playhead is some(time) {
               <Ring left={@axis.place(cue.due)} remaining={cue.due - time}/>

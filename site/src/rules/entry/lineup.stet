@@ -8,7 +8,7 @@ Identity is Json
 // A trick's inputs, in their order.
 pub type Lineup = List<Identity>
 
-pub fn Entry.input(self, at: Size) -> Identity {
+pub fn Entry.identity(self, at: Size) -> Identity {
   claim result.edge == @trick.steps[at].edge and result.id == (@input_ids.get(at) else at)
 
   Identity {
@@ -17,7 +17,7 @@ pub fn Entry.input(self, at: Size) -> Identity {
   }
 }
 
-pub fn Entry.lineup(self) -> Lineup { List.filled_by(@trick.steps.size, at => @input(at)) }
+pub fn Entry.lineup(self) -> Lineup { List.filled_by(@trick.steps.size, at => @identity(at)) }
 
 // Whether an attempt was made with the inputs that the trick has now. One that was saved without
 // its lineup is taken as made with the first.
@@ -40,11 +40,11 @@ fn Entry.first_size(self) -> Size {
 }
 
 fn Entry.whole_first_lineup(self) -> Lineup {
-  List.filled_by(@first_size(), at => @first_lineup.get(at) else @input(at))
+  List.filled_by(@first_size(), at => @first_lineup.get(at) else @identity(at))
 }
 
 fn Entry.agrees_with(self, lineup: Lineup) -> Bool {
-  every at in 0..min(lineup.size, @trick.steps.size) { lineup[at] == @input(at) }
+  every at in 0..min(lineup.size, @trick.steps.size) { lineup[at] == @identity(at) }
 }
 
 // Whether an attempt belongs in a trick's rates and diagnosis.

@@ -21,7 +21,7 @@ spec fn have_same_timings(a: Trick, b: Trick) -> Bool {
 
 spec fn are_one_trick(a: Entry, b: Entry) -> Bool {
   have_same_timings(a.trick, b.trick)
-    and every at in 0..a.trick.steps.size { a.input(at) == b.input(at) }
+    and every at in 0..a.trick.steps.size { a.identity(at) == b.identity(at) }
 }
 
 // What makes an edited trick a different one, which ends its drill and sets its attempts aside.
@@ -36,7 +36,7 @@ pub fn Entry.difference_from(self, before: Entry) -> Difference? {
   if share_timings(before.trick, @trick) { none } else { :timings }
 }
 
-fn Entry.ids(self) -> List<Int> { List.filled_by(@trick.steps.size, at => @input(at).id) }
+fn Entry.ids(self) -> List<Int> { List.filled_by(@trick.steps.size, at => @identity(at).id) }
 
 // The inputs of the latest save that had this shape, which may be the present one.
 fn Entry.ids_when(self, shape: Shape) -> List<Int>? {
@@ -50,13 +50,13 @@ fn Entry.keeps_everything(self, revision: Revision) -> Bool {
     == ((revision.has_attempts or @drilling is not none)
       and have_same_timings(@trick, revision.trick)
       and every at, step in @trick.steps {
-        revision.input_ids[at] == @input(at).id and revision.trick.steps[at].edge == step.edge
+        revision.input_ids[at] == @identity(at).id and revision.trick.steps[at].edge == step.edge
       })
 
   (revision.has_attempts or @drilling is not none)
     and share_timings(@trick, revision.trick)
     and every at, step in revision.trick.steps {
-      revision.input_ids[at] == @input(at).id and step.edge == @input(at).edge
+      revision.input_ids[at] == @identity(at).id and step.edge == @identity(at).edge
     }
 }
 
@@ -102,7 +102,9 @@ fn Entry.edited(self, trick: Trick, input_ids: [Int]) -> Entry {
       @first_lineup.size
     }
 
-  claim every at, input in result.first_lineup { input == (@first_lineup.get(at) else @input(at)) }
+  claim every at, input in result.first_lineup {
+    input == (@first_lineup.get(at) else @identity(at))
+  }
 
   first_lineup = @whole_first_lineup()
   replaced = Save { shape: shape_of(@trick), input_ids: @ids() }

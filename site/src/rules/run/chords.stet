@@ -5,9 +5,9 @@ part of run
 // little before an attempt begins is taken as part of it.
 pub const head_start: Micros = 120_000
 
-// Whether this press landed late, on a step whose window opens together with the first input. It
+// Whether this press came late, on a step whose window opens together with the first input. It
 // may then really be half of the next attempt's chord.
-pub fn Run.is_late_in_chord(self, press: Input, at: Size) -> Bool {
+pub fn Run.is_late_in_chord(self, press: Stroke, at: Size) -> Bool {
   @attempt.plan.last_frame_in_chord(at) is some(last_frame)
     and @trick.steps[at].key.code == press.code
     and @trick.steps[at].edge == :press
@@ -15,12 +15,12 @@ pub fn Run.is_late_in_chord(self, press: Input, at: Size) -> Bool {
     and whole_frames(press.at - @began, @attempt.plan.pace()) > last_frame
 }
 
-pub fn Run.may_give_up(self, press: Input) -> Bool {
+pub fn Run.may_give_up(self, press: Stroke) -> Bool {
   any at in 0..@trick.steps.size { @is_late_in_chord(press, at) }
 }
 
 // What would be left of this attempt if another began now, and took its share of these presses.
-pub fn Run.without(self, presses: [Input], now: Micros) -> Run {
+pub fn Run.without(self, presses: [Stroke], now: Micros) -> Run {
   claim result.trick == @trick and result.began == @began and result.attempt.plan == @attempt.plan
   claim every at in 0..@trick.steps.size {
     is_given_up = any press in presses {

@@ -30,9 +30,9 @@ pub spec fn Run.is_worth_waiting(self, now: Micros, wait: Micros) -> Bool {
   any at in 0..@trick.steps.size { is_to_come(@attempt, at) and @has_time_for(at, now, wait) }
 }
 
-pub spec fn Run.is_ready_for(self, input: Input, wait: Micros) -> Bool {
+pub spec fn Run.is_ready_for(self, stroke: Stroke, wait: Micros) -> Bool {
   any at in 0..@trick.steps.size {
-    is_wanted(input, at, @trick, @attempt) and @has_time_for(at, input.at, wait)
+    is_wanted(stroke, at, @trick, @attempt) and @has_time_for(at, stroke.at, wait)
   }
 }
 
@@ -55,13 +55,13 @@ fn Run.deadline_with(self, wait: Micros) -> Micros {
     is_to_come(@attempt, at) and @attempt.plan.roles[at] == :untimed
   }
 
-  waiting = timeline.cues(@trick, @attempt).filter(cue => cue.landed is none)
+  waiting = timeline.cues(@trick, @attempt).filter(cue => cue.came is none)
   prove every cue in waiting { is_true_to(cue, @attempt) and is_to_come(@attempt, cue.step) }
 
   @began + (waiting.filter_map(cue => @last_chance(cue, wait)).max() else 0)
 }
 
-// A step whose reference hasn't landed has no time of its own yet.
+// A step whose reference hasn't come has no time of its own yet.
 fn Run.last_chance(self, cue: Cue, wait: Micros) -> Micros? {
   claim if is_true_to(cue, @attempt) and cue.target is not none and result is some(last) {
     @has_time_for(cue.step, @began + last, wait)
@@ -74,11 +74,11 @@ fn Run.last_chance(self, cue: Cue, wait: Micros) -> Micros? {
 
 // Whether this is the first key being pressed afresh. That key never gets the longer wait, since it
 // couldn't be told from a new try.
-pub fn Run.is_restarted_by(self, input: Input) -> Bool {
+pub fn Run.is_restarted_by(self, stroke: Stroke) -> Bool {
   claim result
-    == (opens(input, @trick, @attempt.plan)
-      and (not @wants(input) or input.at > @deadline_with(500_000)))
+    == (opens(stroke, @trick, @attempt.plan)
+      and (not @wants(stroke) or stroke.at > @deadline_with(500_000)))
 
-  is_opener(input, @trick, @attempt.plan)
-    and (@step_for(input) is none or input.at > @deadline_with(grace))
+  is_opener(stroke, @trick, @attempt.plan)
+    and (@step_for(stroke) is none or stroke.at > @deadline_with(grace))
 }
