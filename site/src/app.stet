@@ -3,6 +3,7 @@ import widgets/dialog
 import widgets/toasts
 import widgets/tooltips
 import ./controller { BrowserController, Controller, Touch }
+import ./drills
 import ./history
 import ./keyboard { BrowserKeyClock, KeyClock }
 import ./library
@@ -35,6 +36,12 @@ claim before library.start_drill(_) {
 }
 
 claim never uses library.set_drilling except [library.start_drill, library.end_drill]
+
+// Only drills.stet begins a drill or moves one on, so the library and the history stay in step.
+claim never uses library.start_drill except [drills.begin]
+claim never uses history.note_start except [drills.begin]
+claim never uses library.count_in_drill except [drills.count]
+claim never uses history.note_pass except [drills.count]
 
 // A stroke first has the chance to end the attempt before, which can change the plan for the next.
 claim before Session.hear(_, stroke, _, _) { Session.end_before(_, stroke) called }

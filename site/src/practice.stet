@@ -1,4 +1,5 @@
 // The keys that are down and the attempt that's under way.
+import ./drills
 import ./history
 import ./library
 import ./rules/attempt { Attempt, blank }
@@ -57,16 +58,10 @@ fn finish(attempt: Attempt) {
   }
 
   if attempt.is_landed() { sound.chime() }
-  stage_before = library.drill?.stage
   history.add(attempt)
-  library.count_in_drill(attempt)
-  @outcome = match library.drill?.stage {
-    some(stage) if stage != stage_before => :new_stage(attempt, stage)
-    else => :judged(attempt)
-  }
-
-  if @outcome is some(:new_stage(_, :passed)) and library.entry.drilling is some(drilling) {
-    history.note_pass(drilling)
+  @outcome = match drills.count(attempt) {
+    some(stage) => :new_stage(attempt, stage)
+    none => :judged(attempt)
   }
 }
 

@@ -1,9 +1,10 @@
 // A drill's progress: the stages, the hits in a row, and a chart of the shrinking window.
 import widgets/dialog
 import widgets/toasts
+import ../drills
 import ../history
 import ../library
-import ../rules/drill { Drill, hits_to_advance, misses_to_ease }
+import ../rules/drill { hits_to_advance, misses_to_ease }
 import ../rules/entry { Drilling }
 import ../rules/stage { Stage, widened }
 import ../rules/trick { Trick }
@@ -15,7 +16,7 @@ import ./pips { Pips }
 pub action start_drill(step: Size) {
   skip if running
 
-  if not library.has_stages_to_lose() or await agrees_to_end_drill() { begin_drill(step) }
+  if not library.has_stages_to_lose() or await agrees_to_end_drill() { drills.begin(step) }
   arena.focus()
 }
 
@@ -39,15 +40,8 @@ fn agrees_to_end_drill() -> Bool {
   has_agreed and is_same
 }
 
-fn begin_drill(step: Size) {
-  drill = Drill(step, history.own[step].attempts)
-  drilling = Drilling { drill, began: history.next_moment() }
-  library.start_drill(drilling)
-  history.note_start(drilling)
-}
-
 fn end_drill() {
-  library.end_drill()
+  drills.end()
   arena.focus()
 }
 
