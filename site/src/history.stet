@@ -26,6 +26,10 @@ data Drilled { trick_id: Text, lineup: Lineup, plan: Plan, step: Size, began: Mo
 
 Drilled is Json
 
+// The attempts that count for a trick, and when each of them was made.
+type Counted { record: Record, made_at: List<Moment> }
+  claim @made_at.size == @record.attempts.size
+
 // `attempts` is how many the drill took.
 pub data DrillResult { step: Size, date: Moment, attempts: Size, comparison: Comparison }
 
@@ -33,19 +37,19 @@ live log = storage.records<Logged>("attempts")
 live drill_log = storage.records<Drilled>("drills")
 
 live for_this_trick = logged_for(library.entry.id)
+live counted = counted_in(library.entry, @for_this_trick)
 
-pub live all_time = record_from(library.entry, @for_this_trick)
+pub live all_time = @counted.record
 pub live recent = @all_time.latest(recent_count)
 pub live uncounted = @for_this_trick.size - @all_time.attempts.size
 pub live has_slowed = @for_this_trick.any(logged => logged.attempt.plan.speed != :full)
 
-live made_at = moments_from(library.entry, @for_this_trick)
 live drills = drills_of(library.entry)
 
 live spans = @drills.map(drill => Span {
   step: drill.step,
-  began: made_by(drill.began, @made_at),
-  passed: drill.pass.map(pass => made_by(pass.at, @made_at)),
+  began: made_by(drill.began, @counted.made_at),
+  passed: drill.pass.map(pass => made_by(pass.at, @counted.made_at)),
 })
 
 // For each step, the attempts that its link's figures go by.
@@ -83,41 +87,24 @@ fn logged_for(trick_id: Str) -> List<Logged> {
 }
 
 // The record of any trick, whether or not it's the one that's open.
-pub fn record_of(entry: Entry) -> Record { record_from(entry, logged_for(entry.id)) }
+pub fn record_of(entry: Entry) -> Record { counted_in(entry, logged_for(entry.id)).record }
 
 // Whether any attempt counts for a trick. Until they've been loaded, it's safer to say so.
 pub fn has_attempts(entry: Entry) -> Bool {
   @log.is_loading or not record_of(entry).attempts.is_empty()
 }
 
-fn record_from(entry: Entry, all: [Logged]) -> Record {
-  claim result.attempts
-    == all.filter(it => entry.counts(it.attempt.plan, it.lineup)).map(it => it.attempt)
+fn counted_in(entry: Entry, all: [Logged]) -> Counted {
+  spec counting = all.filter(it => entry.counts(it.attempt.plan, it.lineup))
+  claim result.record.attempts == counting.map(it => it.attempt)
+  claim result.made_at == counting.map(it => it.at)
 
-  proof filters_in_turn(entry, all)
-  Record(entry.trick, all.filter(it => entry.has_inputs(it.lineup)).map(it => it.attempt))
-}
-
-proof fn filters_in_turn(entry: Entry, all: [Logged]) {
-  claim all
-      .filter(it => entry.has_inputs(it.lineup))
-      .map(it => it.attempt)
-      .filter(attempt => is_real(attempt.plan, entry.trick))
-    == all.filter(it => entry.counts(it.attempt.plan, it.lineup)).map(it => it.attempt)
-
-  if all.size > 0 { filters_in_turn(entry, all[..all.size - 1]) }
-}
-
-// When each of the record's attempts was made.
-fn moments_from(entry: Entry, all: [Logged]) -> List<Moment> {
-  claim result == all.filter(it => entry.counts(it.attempt.plan, it.lineup)).map(it => it.at)
-
-  var moments = List<Moment>()
+  var record = Record(entry.trick, []), made_at = List<Moment>()
   for it in all {
-    if entry.has_inputs(it.lineup) and is_real(it.attempt.plan, entry.trick) { moments.push(it.at) }
+    if entry.has_inputs(it.lineup) and record.add(it.attempt) { made_at.push(it.at) }
   }
 
-  moments
+  Counted { record, made_at }
 }
 
 fn drilled_for(trick_id: Str) -> List<Drilled> {

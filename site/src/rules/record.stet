@@ -17,7 +17,19 @@ pub fn Record.new(trick: Trick, log: [Attempt]) -> Record {
   claim result.trick == trick
   claim result.attempts == log.filter(attempt => is_real(attempt.plan, trick))
 
-  Record { trick, attempts: log.filter(attempt => is_real(attempt.plan, trick)) }
+  var record = Record { trick, attempts: [] }
+  for attempt in log { _ = record.add(attempt) }
+  record
+}
+
+// Returns false if the attempt isn't a real one, and so is left out.
+pub fn Record.add(edit self, attempt: Attempt) -> Bool {
+  claim result == is_real(attempt.plan, @trick) and @trick == old @trick
+  claim @attempts == if result { old @attempts + [attempt] } else { old @attempts }
+
+  if not is_real(attempt.plan, @trick) { return false }
+  @attempts.push(attempt)
+  true
 }
 
 pub fn Record.latest(self, count: Size) -> Record {
