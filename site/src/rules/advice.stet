@@ -1,5 +1,5 @@
 // Chooses what to tell someone about a link that she keeps failing.
-import ./frames { FrameWindow, nearest_frame }
+import ./frames { FrameWindow }
 import ./timing { Timing, is_negligible }
 
 pub type Advice = learn_order | change_aim | change_aim_and_rhythm | change_rhythm | carry_on
@@ -29,7 +29,7 @@ pub fn advise(habits: Timing, absent: Int, window: FrameWindow) -> Advice {
   claim if result == :change_rhythm { habits.scatter >= half }
 
   if absent > max(habits.lost_to_bias, habits.lost_to_scatter) { return :learn_order }
-  if not window.allows(nearest_frame(window.middle() + habits.bias)) {
+  if not window.allows_offset(habits.bias) {
     return if habits.scatter > window.room() { :change_aim_and_rhythm } else { :change_aim }
   }
 

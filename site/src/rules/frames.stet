@@ -86,6 +86,13 @@ pub fn FrameWindow.closes(self) -> Fine { @latest * fine_per_frame + half_frame 
 // How far a window reaches to either side of its middle.
 pub fn FrameWindow.room(self) -> Fine { @closes() - @middle() }
 
+// Whether an input that's this far from the middle of the window is inside it.
+pub fn FrameWindow.allows_offset(self, offset: Fine) -> Bool {
+  claim result == (-@room() <= offset < @room())
+
+  @allows(nearest_frame(@middle() + offset))
+}
+
 // The box that's drawn for a window holds exactly the moments that the window allows.
 pub proof fn edges_agree_with_frames(window: FrameWindow, moment: i32) {
   claim (window.opens() <= moment < window.closes()) == window.allows(nearest_frame(moment))

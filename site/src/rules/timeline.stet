@@ -53,7 +53,6 @@ pub fn cues(trick: Trick, attempt: Attempt) -> List<Cue> {
   claim every cue in result { teaches_the_trick(cue, trick) }
 
   opener = attempt.plan.opener() else return []
-  ideal = ideal_times(trick)
   var found = List<Cue>()
   for step in 0..trick.steps.size {
     if not attempt.plan.includes(step) { continue }
@@ -65,7 +64,7 @@ pub fn cues(trick: Trick, attempt: Attempt) -> List<Cue> {
 
     // A widened window may be lopsided, so its own middle isn't the place to aim.
     due = target.map(it => it.from + trick.window_of(step).middle())
-      else max(ideal[step] - ideal[opener], 0)
+      else untimed_due(trick, opener, step)
     came = attempt.times[step].map(time => to_fine(time, attempt.plan.pace()))
     found.push(Cue { step, due, target, came })
   }
@@ -114,15 +113,11 @@ fn cue_for(among: [Cue], step: Size) -> Cue {
   among.first_where(cue => cue.step == step) else panic("a plan includes every reference")
 }
 
-// When each step would come if every one hit the middle of its window.
-fn ideal_times(trick: Trick) -> List<Fine> {
-  var times = List<Fine>()
-  for step in trick.steps {
-    time = step.link.map(link => times[link.reference] + link.window.middle()) else 0
-    times.push(time)
-  }
-
-  times
+// A step with no window is cued as long after the first as it would be in the whole trick.
+fn untimed_due(trick: Trick, opener: Size, step: Size) -> Fine {
+  if step == opener { return 0 }
+  whole = real(trick)
+  max(Int(whole.due(step) - whole.due(opener)), 0)
 }
 
 // The step before this one on its key, if this one is due no later than that. The windows may still

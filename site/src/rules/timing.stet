@@ -1,6 +1,6 @@
 // Separates a link's steady bias from its scatter. It goes by medians and ranks, so that one wild
 // input doesn't hide a habit.
-import ./frames { Fine, FrameWindow, nearest_frame }
+import ./frames { Fine, FrameWindow }
 
 // With fewer inputs than this, chance would pass for a habit.
 pub const fewest_inputs = 5
@@ -78,7 +78,7 @@ pub spec fn is_reach(distance: Int, values: [Int], center: Int) -> Bool {
 fn misses(offsets: [Fine], window: FrameWindow) -> Size {
   claim result == misses_without(0, offsets, window)
 
-  offsets.count(offset => not window.allows(nearest_frame(window.middle() + offset)))
+  offsets.count(offset => not window.allows_offset(offset))
 }
 
 fn median(values: [Fine]) -> Fine {

@@ -8,7 +8,7 @@ import ../rules/fresh_start { recent_count }
 import ../rules/record { Record }
 import ../wording
 import ./ladder
-import ./spread { Spread, axis_for }
+import ./spread { Spread }
 
 // The table sorts the links by `order`, which is text so that its column is aligned as words are.
 data Row { step: Int, order: Text, bias: Fine?, scatter: Fine?, cost: Int }
@@ -47,7 +47,6 @@ pub view Links() {
   ]
   live rows = rows_of(history.own)
   live table = data_table.table(@rows, row => "{row.step}", @columns, default_sort: "order")
-  live axis = axis_for(library.trick.steps.filter_map(step => step.link?.window))
   live weakest = history.weakest
 
   <section class="panel links" aria-label="Links">
@@ -66,7 +65,6 @@ pub view Links() {
             offsets={record.offsets(row.step)}
             window={link.window}
             bias={row.bias}
-            axis={@axis}
           />
           "bias" => <span class="amount {wording.bias_tone(row.bias else 0)}">
             {row.bias.map(bias => wording.bias(bias)) else "–"}

@@ -4,10 +4,10 @@ import locale
 import extra/data_table { Query }
 import ../history { DrillResult }
 import ../rules/retest { Comparison, Figures, retest_size }
-import ../rules/timing { fewest_inputs }
+import ../rules/timing { fewest_inputs, is_negligible }
 import ../rules/trick { Trick }
 import ../wording
-import ./spread { Spread, axis_for }
+import ./spread { Spread }
 
 data Row { at: Int }
 Row is fields.Fields
@@ -52,10 +52,7 @@ pub view Results(results: List<DrillResult>, trick: Trick) {
   </section>
 }
 
-// These have the same scale as each other, and as the table of links.
 view Plots(of: DrillResult, trick: Trick) {
-  live axis = axis_for(trick.steps.filter_map(step => step.link?.window))
-
   step = trick.steps.get(of.step) else return
   window = (step.link else return).window
 
@@ -65,7 +62,7 @@ view Plots(of: DrillResult, trick: Trick) {
         key label {
       <div class="plot" role="group" aria-label={label}>
         <span>{label}</span>
-        <Spread offsets={figures.offsets} window={window} bias={figures.timing?.bias} axis={@axis}/>
+        <Spread offsets={figures.offsets} window={window} bias={figures.timing?.bias}/>
       </div>
     }
   </figure>
@@ -77,8 +74,8 @@ view Summary(figures: Figures) {
     " "
     <small>
       if figures.timing is some(found) {
-        bias = wording.bias(found.bias)
-        "{if bias == "none" { "no bias" } else { bias }}, ±{wording.tenths(found.scatter)}"
+        bias = if is_negligible(found.bias) { "no bias" } else { wording.bias(found.bias) }
+        "{bias}, ±{wording.tenths(found.scatter)}"
       } else {
         "bias needs {fewest_inputs} inputs"
       }

@@ -1,22 +1,24 @@
 // Plots a link's inputs as early or late, around its window.
-import ../rules/frames { Fine, FrameWindow, fine_per_frame, nearest_frame }
+import ../library
+import ../rules/frames { Fine, FrameWindow, fine_per_frame }
 import ./axis { Axis }
 
-// All the links share one scale, so that they can be compared by eye.
-pub fn axis_for(windows: [FrameWindow]) -> Axis {
-  widest = windows.map(window => window.width()).max() else 1
+// Every plot has this one scale, so that links, and a drill's before and after, can be compared by
+// eye.
+live axis = {
+  widest = library.trick.steps.filter_map(step => step.link?.window.width()).max() else 1
   reach = (min(widest / 2, 10) + 4) * fine_per_frame
   Axis { start: -reach, end: reach }
 }
 
 // The class for an input that came this far from the middle of the window.
-pub fn tone(offset: Fine, window: FrameWindow) -> Literal {
-  if window.allows(nearest_frame(window.middle() + offset)) { return "hit" }
+fn tone(offset: Fine, window: FrameWindow) -> Literal {
+  if window.allows_offset(offset) { return "hit" }
   if offset < 0 { "early" } else { "late" }
 }
 
-pub view Spread(offsets: List<Fine>, window: FrameWindow, bias: Fine?, axis: Axis) {
-  live half = window.closes() - window.middle()
+pub view Spread(offsets: List<Fine>, window: FrameWindow, bias: Fine?) {
+  live room = window.room()
   live early = offsets.count(offset => tone(offset, window) == "early")
   live late = offsets.count(offset => tone(offset, window) == "late")
 
@@ -27,18 +29,18 @@ pub view Spread(offsets: List<Fine>, window: FrameWindow, bias: Fine?, axis: Axi
   >
     <div
       class="band"
-      style.left="{axis.place(-@half)}%"
-      style.width="{axis.length(-@half, @half)}%"
-      style.background-size="{100.0 * F64(fine_per_frame) / F64(min(2 * @half, axis.end - axis.start))}% 100%"
+      style.left="{@axis.place(-@room)}%"
+      style.width="{@axis.length(-@room, @room)}%"
+      style.background-size="{100.0 * F64(fine_per_frame) / F64(min(2 * @room, @axis.end - @axis.start))}% 100%"
     ></div>
     if bias is some(typical) {
-      <div class="typical" style.left="{axis.place(typical)}%"></div>
+      <div class="typical" style.left="{@axis.place(typical)}%"></div>
     }
     for at, offset in offsets key at {
       <div
         class="dot {tone(offset, window)}"
-        class.beyond={offset.abs() > axis.end}
-        style.left="{axis.place(offset)}%"
+        class.beyond={offset.abs() > @axis.end}
+        style.left="{@axis.place(offset)}%"
         style.top="{12 + 76 * (at + 1) / offsets.size}%"
       ></div>
     }
