@@ -1,13 +1,12 @@
-import browser
 import widgets/dialog
 import widgets/toasts
 import widgets/tooltips
-import ./controller { BrowserController, Controller, Touch }
+import ./controller { BrowserController, Controller }
 import ./drills
+import ./hearing
 import ./history
 import ./keyboard { BrowserKeyClock, KeyClock }
 import ./library
-import ./practice
 import ./rules/false_start { is_false_start }
 import ./rules/session { Session }
 import ./rules/shelf { Shelf }
@@ -57,41 +56,8 @@ claim before history.add(kept) {
     or (any Session.time_out(_, _) returned ended { ended == kept })
 }
 
-fn is_for_trick(code: Str) -> Bool { library.trick.has_key(code) and not practice.is_covered() }
-
-fn key_down(event: KeyboardEvent) {
-  // A Mac doesn't report the keys that come up while Command is down.
-  if event.key == "Meta" { practice.interrupt() }
-  if not is_for_trick(event.code) { return }
-  if event.in_text_field or keyboard.is_left_to_browser(event) {
-    // This press is left to the browser, and mustn't be blamed for never coming.
-    if not event.repeat { practice.interrupt() }
-    return
-  }
-
-  event.prevent_default()
-  practice.key_down(event.code, KeyClock.time_of(event.time_stamp), is_repeat: event.repeat)
-}
-
-fn key_up(event: KeyboardEvent) {
-  // Letting go of Space would otherwise click whichever button has the focus.
-  if practice.held.is_held(event.code) { event.prevent_default() }
-  practice.key_up(event.code, KeyClock.time_of(event.time_stamp))
-}
-
-// These are heard at the window. While nothing has the focus, a handler in the markup would only
-// get a copy of each event, which is stamped with the time of the copying.
-fn hear_keys() {
-  window.on_keydown(event => key_down(event))
-  window.on_keyup(event => key_up(event))
-}
-
-fn button_down(touch: Touch) {
-  if is_for_trick(touch.button.code) { practice.key_down(touch.button.code, touch.time_stamp) }
-}
-
 view Page() {
-  <div class="app dark" on.mount={hear_keys()}>
+  <div class="app dark" on.mount={hearing.listen_for_keys()}>
     <Toolbar/>
     <main>
       <div class="column">
@@ -113,11 +79,7 @@ view Page() {
         <Scoreboard/>
       </div>
     </main>
-    <controller.Listener
-      on.down={button_down(value)}
-      on.up={practice.key_up(value.button.code, value.time_stamp)}
-      on.lost={practice.interrupt()}
-    />
+    <hearing.ControllerButtons/>
     <dialog.ConfirmDialog/>
     <toasts.ToastList/>
     <tooltips.Tooltips/>

@@ -17,18 +17,21 @@ pub const common: List<Key> = [
 // These work the page itself, or don't report both going down and coming up.
 const reserved: List<Text> = ["Tab", "Enter", "Escape", "CapsLock", "Control", "Alt", "Meta"]
 
-// Gives none for a key that's left to the page or the browser.
+// Whether a press is left to the page or the browser. `is_shortcut` is true if Ctrl, Alt or Command
+// is down.
+fn is_reserved(code: Str, key: Str, is_shortcut: Bool) -> Bool {
+  is_shortcut or reserved.has(key) or code.is_empty()
+}
+
+// Gives none for a press that's reserved.
 pub fn key_of(event: KeyEvent) -> Key? {
-  if event.ctrl or event.alt or event.meta or reserved.has(event.key) { return none }
-  if event.code.is_empty() { return none }
+  if is_reserved(event.code, event.key, event.ctrl or event.alt or event.meta) { return none }
   common.first_where(key => key.code == event.code)
     else Key { code: event.code, name: name_of(event) }
 }
 
-// The same question, of the browser's own event.
 pub fn is_left_to_browser(event: KeyboardEvent) -> Bool {
-  (ctrl, alt, meta) = (event.ctrl_key, event.alt_key, event.meta_key)
-  key_of(KeyEvent { code: event.code, key: event.key, ctrl, alt, meta }) is none
+  is_reserved(event.code, event.key, event.ctrl_key or event.alt_key or event.meta_key)
 }
 
 fn name_of(event: KeyEvent) -> Text {
