@@ -57,3 +57,4 @@ expect key_of(KeyEvent { code: "KeyQ", key: "a" }) == Key { code: "KeyQ", name: 
 expect key_of(KeyEvent { code: "Digit1", key: "!", shift: true })?.name == "1"
 expect key_of(KeyEvent { code: "KeyW", key: "w", ctrl: true }) is none
 expect key_of(KeyEvent { code: "NumpadEnter", key: "Enter" }) is none
+expect key_of(KeyEvent { code: "CapsLock", key: "CapsLock" }) is none

@@ -87,6 +87,7 @@ table Distraction | control: Str | key: Str {
   picker          | "Trick"      | "down"
   editor          | "Edit"       | "enter"
   alt             | "Sound"      | "alt"
+  ctrl            | "Sound"      | "control"
 }
 
 test "a perfect attempt never counts as a failure, whatever takes its keys and when" {
@@ -98,7 +99,7 @@ test "a perfect attempt never counts as a failure, whatever takes its keys and w
   for at, input in inputs {
     if at == before {
       tab.key_down(distraction.key)
-      if distraction != :alt { tab.key_up(distraction.key) }
+      if distraction is not (:alt | :ctrl) { tab.key_up(distraction.key) }
     }
 
     play(tab, input)

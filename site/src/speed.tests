@@ -4,6 +4,7 @@ import test_tabs { BrowserTab, css, open_tab, wait }
 import ./helpers/drilling {
   c_late, clean, drill_results, figures, finding, leave_drill, open_abc, pass_drill, whole,
 }
+import ./helpers/editing { save_edit }
 import ./helpers/playing {
   Silence, TestClock, choose, headline, open_with, percent, results, scores, tap,
 }
@@ -106,6 +107,17 @@ test "changing the speed drops an attempt, here or in another tab" {
   wait(2s)
   expect headline(tab) == "Interrupted, not counted" and scores(tab)[1] == "All time – 0 of 0"
   expect not tab.has_text(css(".uncounted"), "leaves out")
+}
+
+test "the recorder stays in real time" {
+  tab = open_at("50%")
+  save_edit(tab, () => {
+    tab.click("Record it instead")
+    tap(tab, "a b", [500])
+    tab.click("Use these inputs")
+  })
+
+  expect results(tab) == ["start", "28–32 f"]
 }
 
 test "changing the speed stops Show me" {
@@ -286,4 +298,15 @@ test "a retest waits while the trick is slowed, and loses nothing" {
   tab.click("100%")
   clean(tab, 1)
   expect tab.texts(css(".retests li")) == ["C Retest: 3 of 20"]
+}
+
+test "if the browser can't save, the page says so, and a change lasts until it's reloaded" {
+  tab = open_tab("/")
+  tab.set_storage_full(true)
+  tab.click("50%")
+  wait(1s)
+  expect speed(tab) == "50%"
+  expect tab.is_visible("Your changes couldn't be saved on this device.")
+  tab.reload()
+  expect speed(tab) == "100%"
 }
